@@ -1,0 +1,4 @@
+// The text that people may send.
+
+pub type Name = Text
+  where not it.is_blank() and it.char_count() <= 200, "must have 1 to 200 characters"
