@@ -1,4 +1,5 @@
 // These tests run the real server beside an empty database, on a simulated network and clock.
+import json
 import keys { FakeKeys }
 import server/db { Schema }
 import server/scenarios { TestClient, anonymous, as_user }
@@ -20,6 +21,12 @@ fn with_token(name: Str, token: Str) -> TestClient {
 
 fn office() -> TestClient { with_token("office", admin_token) }
 
+fn add_person(name: Str, role: Str) -> TestClient {
+  body = json.object().put("name", name).put("role", role).finish()
+  id = office().post("/accounts", body).int_at("id")
+  with_token(name, office().post("/accounts/{id}/token", "").text_at("token"))
+}
+
 // ## Accounts
 
 test "the office adds an account, which needs a name and a known role" {
@@ -28,5 +35,19 @@ test "the office adds an account, which needs a name and a known role" {
     expect office().post("/accounts", `{"name":" ","role":"customer"}`).status() == 400
     expect office().post("/accounts", `{"name":"ann","role":"dean"}`).status() == 400
     expect office().post("/accounts", `{"name":"ann","role":"customer"}`).int_at("id") == 2
+  })
+}
+
+test "only the office hands out tokens, and a new token ends the last one" {
+  with_server(() => {
+    (ann, otto) = (add_person("ann", "customer"), add_person("otto", "operator"))
+    for person in [ann, otto] {
+      expect person.post("/accounts", `{"name":"x","role":"office"}`).status() == 403
+      expect person.post("/accounts/1/token", "").status() == 403
+    }
+
+    expect add_person("olga", "office").post("/accounts/2/token", "").status() == 201
+    expect ann.post("/accounts/1/token", "").status() == 401
+    expect office().post("/accounts/99/token", "").status() == 404
   })
 }
