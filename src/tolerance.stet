@@ -1,0 +1,42 @@
+// How many copies an address will accept.
+import json { Json }
+import sql { Row }
+
+pub type Quantity = Int where 1 <= it <= 100_000
+pub type Copies = Int where 0 <= it <= 1_000_000_000
+
+pub type OverPercent = Int where 0 <= it <= 100
+
+// At 100, an address that got nothing would count as filled.
+pub type UnderPercent = Int where 0 <= it <= 99
+
+pub data Tolerance is Json, Row { over_percent: OverPercent, under_percent: UnderPercent }
+
+// What one address needs of one version. It's short with fewer than `least` copies, and won't take
+// more than `most`.
+pub data Need is Row { is_exact: Bool, least: Copies, ordered: Quantity, most: Copies }
+  where 1 <= least <= ordered <= most <= 2 * ordered and (not is_exact or least == most)
+
+pub fn Tolerance.need(self, ordered: Quantity, is_exact: Bool) -> Need {
+  claim result.ordered == ordered and result.is_exact == is_exact
+  claim if is_exact { result.least == ordered and result.most == ordered }
+
+  // A flexible address accepts just the counts that are within the percentages.
+  claim every count: Int {
+    if not is_exact {
+      (result.least <= count <= result.most)
+        == (ordered * (100 - @under_percent) <= count * 100 <= ordered * (100 + @over_percent))
+    }
+  }
+
+  if is_exact {
+    return Need { is_exact, least: ordered, ordered, most: ordered }
+  }
+
+  Need {
+    is_exact,
+    least: ordered - ordered * @under_percent / 100,
+    ordered,
+    most: ordered + ordered * @over_percent / 100,
+  }
+}
