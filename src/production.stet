@@ -1,0 +1,34 @@
+// Decides whether a version is complete, and how many copies to print if it isn't.
+import ./distribution
+import ./tolerance { Copies, Need }
+
+// The part of a batch that's expected to spoil.
+pub type WastePercent = Int where 0 <= it <= 90
+
+pub type Needs = List<Need> where 1 <= it.size <= 500
+
+// Returns the size of the next batch, or none if `good` copies are enough for every address. Once
+// the press has to be set up, it aims for what was ordered, and not just for the least that would
+// do.
+pub fn next_batch(good: Copies, needs: Needs, waste: WastePercent) -> Copies? {
+  claim never panics
+  claim (result is none) == (good >= needs.sum(need => need.least))
+
+  // It's the smallest batch that makes up the order after the expected waste.
+  claim if result is some(planned) {
+    missing = needs.sum(need => need.ordered) - good
+    planned >= 1
+      and planned * (100 - waste) >= missing * 100
+      and (planned - 1) * (100 - waste) < missing * 100
+  }
+
+  if good >= needs.sum(need => need.least) { return none }
+  missing = needs.sum(need => need.ordered) - good
+  (missing * 100).ceil_div(100 - waste)
+}
+
+// A version is reprinted exactly when one of its addresses is short.
+pub proof fn reprints_only_for_a_shortage(good: Copies, needs: Needs, waste: WastePercent) {
+  claim (next_batch(good, needs, waste) is not none)
+    == any i in 0..needs.size { distribution.distribute(good, needs)[i] < needs[i].least }
+}
