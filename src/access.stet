@@ -6,8 +6,11 @@ import keys
 import sql { Row }
 import server/auth
 import server/http { Staff }
+import server/row_ids { Id }
 import server/tables
 import server/verbs
+import ./billing { Price }
+import ./production { WastePercent }
 
 // ## Callers
 
@@ -59,4 +62,32 @@ Accounts is tables.OfMember {
 
 pub fn Office.accounts(self) -> sql.Writable<Accounts, sql.Everyone> {
   Accounts.whole().for_staff(@staff)
+}
+
+// ## The price list
+
+pub type Products {}
+
+Products is tables.Unowned {
+  name = "product"
+  Public = Product
+}
+
+pub Products is row_ids.Table {
+  Key = Int
+  fn column() -> row_ids.Column { Products.whole().ids_in("id") }
+}
+
+pub data Product is Json, Row {
+  id: Id<Products>,
+  name: Text,
+  setup_price: Price,
+  copy_price: Price,
+  waste_percent: WastePercent,
+}
+
+pub fn products() -> sql.Rows<Product> { Products.readable() }
+
+pub fn Office.products(self) -> sql.Writable<Products, sql.Everyone> {
+  Products.whole().for_staff(@staff)
 }

@@ -20,13 +20,10 @@ data NewAccount is Json { name: Name, role: Role }
 data Added is Json, Row { id: Int }
 
 fn add_account(office: Office, edit tx: Tx, new: NewAccount) -> Created<Added> {
-  Created(
-    row.required(
-      tx.execute_one<Added>(
-        "insert into {office.accounts()} (name, role) values ({new.name}, {new.role}) returning id"
-      )
-    )
+  added = tx.execute_one<Added>(
+    "insert into {office.accounts()} (name, role) values ({new.name}, {new.role}) returning id"
   )
+  Created(row.required(added))
 }
 
 // The account's last token stops working.

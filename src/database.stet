@@ -22,5 +22,16 @@ pub Migrations is db.Schema {
         insert into account (name, role) values ('admin', 'office')
         """,
     ),
+    db.step(
+      "create_product",
+      """
+        create table product (
+          id bigserial primary key,
+          name text not null,
+          setup_price numeric(7, 2) not null check (setup_price >= 0),
+          copy_price numeric(7, 2) not null check (copy_price >= 0),
+          waste_percent int not null check (waste_percent between 0 and 90))
+        """,
+    ),
   ]
 }
