@@ -1,11 +1,12 @@
 // Who is calling, and which rows they may reach. A statement takes each table from one of these
 // functions, so a handler can't forget whose rows they are.
 
+import error
 import json { Json }
 import keys
 import sql { Row }
 import server/auth
-import server/http { Staff }
+import server/http { MaybeStaff, SignedIn, Staff }
 import server/row_ids { Id }
 import server/tables
 import server/verbs
@@ -51,6 +52,20 @@ pub Office is verbs.Caller<Text> {
   }
 }
 
+pub check Customer { pub readonly id: Int }
+
+pub Customer is verbs.Caller<Text> {
+  checks = ["customer"]
+  fn admit(take by: SignedIn<Text>, _given: (), edit _tx: verbs.NoDatabase) -> Customer {
+    if by.role != Int(Role.customer) { fail error.forbidden("Only a customer can do that.") }
+    Customer { id: account_id(by) }
+  }
+}
+
+fn account_id(caller: SignedIn<Text>) -> Int {
+  caller.id.to_int() else panic("sign_in gives an account's number")
+}
+
 // ## Accounts
 
 pub type Accounts {}
@@ -90,4 +105,57 @@ pub fn products() -> sql.Rows<Product> { Products.readable() }
 
 pub fn Office.products(self) -> sql.Writable<Products, sql.Everyone> {
   Products.whole().for_staff(@staff)
+}
+
+// ## Orders
+// An order is seen by its customer and by all staff, and the other tables' rows go with it.
+
+pub type Orders {}
+
+Orders is tables.Shared {
+  name = "print_order"
+  fixed = ["customer_id", "over_percent", "under_percent"]
+}
+
+pub type Versions {}
+
+Versions is tables.OfParent {
+  Parent = Orders
+  name = "version"
+  parent_column = "order_id"
+  fixed = ["order_id", "setup_price", "copy_price"]
+}
+
+pub type Deliveries {}
+
+Deliveries is tables.OfParent {
+  Parent = Versions
+  name = "delivery"
+  parent_column = "version_id"
+  fixed = ["version_id", "is_exact", "least", "ordered", "most"]
+}
+
+// The orders that a caller reaches. Only this module can make one.
+pub type Scope { whose: Whose }
+type Whose = everyone | customer(Int)
+
+pub fn Customer.scope(self) -> Scope { Scope { whose: :customer(@id) } }
+
+pub fn scope_of(user: MaybeStaff<Text>) -> Scope {
+  Scope { whose: if user.staff is none { :customer(account_id(user.caller)) } else { :everyone } }
+}
+
+pub fn Scope.orders(self) -> sql.Writable<Orders, sql.Everyone> {
+  match @whose {
+    :everyone => Orders.rows()
+    :customer(id) => Orders.rows().restrict_to("customer_id = {id}")
+  }
+}
+
+pub fn Scope.versions(self) -> sql.Writable<Versions, sql.Children> {
+  Versions.under(@orders().as_parents()).writable()
+}
+
+pub fn Scope.deliveries(self) -> sql.Writable<Deliveries, sql.Children> {
+  Deliveries.under(@versions().as_parents()).writable()
 }

@@ -33,5 +33,41 @@ pub Migrations is db.Schema {
           waste_percent int not null check (waste_percent between 0 and 90))
         """,
     ),
+    db.step(
+      "create_order",
+      """
+        create table print_order (
+          id bigserial primary key,
+          customer_id bigint not null references account,
+          title text not null,
+          over_percent int not null,
+          under_percent int not null,
+          placed_at timestamptz not null default now());
+        create index order_by_customer on print_order (customer_id, id);
+
+        create table version (
+          id bigserial primary key,
+          order_id bigint not null references print_order,
+          name text not null,
+          product text not null,
+          setup_price numeric(7, 2) not null,
+          copy_price numeric(7, 2) not null,
+          waste_percent int not null);
+        create index version_by_order on version (order_id, id);
+
+        create table delivery (
+          id bigserial primary key,
+          version_id bigint not null references version,
+          position int not null,
+          address text not null,
+          is_exact boolean not null,
+          least int not null,
+          ordered int not null,
+          most int not null,
+          allotted int not null default 0,
+          unique (version_id, position),
+          constraint within_tolerance check (allotted between 0 and most))
+        """,
+    ),
   ]
 }

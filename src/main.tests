@@ -76,3 +76,68 @@ test "a price is whole cents and not negative, and some of a batch has to surviv
     }
   })
 }
+
+// ## Orders
+
+// English needs 110 to 130 copies, and Spanish 45 to 55.
+const programs: Str = `{"title":"Commencement","over_percent":10,"under_percent":10,"versions":[`
+  + `{"name":"English","product_id":1,"deliveries":[`
+  + `{"address":"Great Hall","ordered":100,"is_exact":false},`
+  + `{"address":"Library","ordered":20,"is_exact":true}]},`
+  + `{"name":"Spanish","product_id":1,"deliveries":[`
+  + `{"address":"Chapel","ordered":50,"is_exact":false}]}]}`
+
+// Runs a scene in which the customer has placed `programs`, as order 1.
+fn with_order(scene: fn(TestClient, TestClient)) {
+  with_server(() => {
+    (customer, operator) = (add_person("ann", "customer"), add_person("otto", "operator"))
+    expect office().post("/products", booklet).status() == 201
+    expect customer.post("/orders", programs).json_at("quoted") == "335.00"
+    scene(customer, operator)
+  })
+}
+
+test "an order shows what each address accepts, and keeps its prices" {
+  with_order((ann, _) => {
+    expect office().delete("/products/1").status() == 204
+    order = ann.get("/orders/1")
+    expect order.text_at("title") == "Commencement"
+    expect order.json_at("versions.1.copy_price") == "1.50"
+    expect order.json_at("versions.0.deliveries")
+      == `[{"id":1,"address":"Great Hall","is_exact":false,"least":90,"ordered":100,"most":110,"allotted":0},`
+        + `{"id":2,"address":"Library","is_exact":true,"least":20,"ordered":20,"most":20,"allotted":0}]`
+  })
+}
+
+test "staff see every order, and a customer only their own" {
+  with_order((ann, otto) => {
+    bo = add_person("bo", "customer")
+    expect bo.get("/orders/1").status() == 404 and bo.get("/orders").int_at("items.size") == 0
+    for person in [ann, otto, office()] {
+      expect person.get("/orders").int_at("items.size") == 1
+      expect person.get("/orders/1").status() == 200
+    }
+
+    expect otto.post("/orders", programs).status() == 403
+  })
+}
+
+test "a bad order is refused whole" {
+  with_order((ann, _) => {
+    for (good, bad) in [
+      (`"Spanish","product_id":1`, `"Spanish","product_id":2`),
+      (`"Spanish"`, `"english"`),
+      (`"ordered":50`, `"ordered":0`),
+      (`"under_percent":10`, `"under_percent":100`),
+      (`"over_percent":10`, `"over_percent":-1`),
+      (`,"is_exact":true`, ""),
+      (`{"address":"Chapel","ordered":50,"is_exact":false}`, ""),
+      ("Chapel", " "),
+      ("Chapel", `Cha\u0000pel`),
+    ] {
+      expect ann.post("/orders", programs.replace(good, bad)).status() == 400
+    }
+
+    expect ann.get("/orders").int_at("items.size") == 1
+  })
+}

@@ -10,11 +10,11 @@ pub type OverPercent = Int where 0 <= it <= 100
 // At 100, an address that got nothing would count as filled.
 pub type UnderPercent = Int where 0 <= it <= 99
 
-pub data Tolerance is Json, Row { over_percent: OverPercent, under_percent: UnderPercent }
+pub data Tolerance { over_percent: OverPercent, under_percent: UnderPercent }
 
 // What one address needs of one version. It's short with fewer than `least` copies, and won't take
 // more than `most`.
-pub data Need is Row { is_exact: Bool, least: Copies, ordered: Quantity, most: Copies }
+pub data Need is Json, Row { is_exact: Bool, least: Copies, ordered: Quantity, most: Copies }
   where 1 <= least <= ordered <= most <= 2 * ordered and (not is_exact or least == most)
 
 pub fn Tolerance.need(self, ordered: Quantity, is_exact: Bool) -> Need {

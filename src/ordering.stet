@@ -1,0 +1,83 @@
+// A customer places an order.
+import error
+import json { Json }
+import sql { Row }
+import unicode
+import server/db { Tx }
+import server/http { Created }
+import server/row
+import server/verbs { Verbs }
+import ./access { Customer, Product, Scope }
+import ./billing { Money, Prices }
+import ./names { Address, Name }
+import ./production { Needs }
+import ./tolerance { Need, OverPercent, Quantity, Tolerance, UnderPercent }
+
+pub fn add_routes(edit router: http.Router<Text>) {
+  router.with(http.Options { max_body: 4 << 20 }, large => large.change("POST /orders", place))
+}
+
+data NewDelivery is Json { address: Address, ordered: Quantity, is_exact: Bool }
+type NewDeliveries = List<NewDelivery> where 1 <= it.size <= 500
+data NewVersion is Json { name: Name, product_id: Int, deliveries: NewDeliveries }
+type NewVersions = List<NewVersion> where 1 <= it.size <= 20
+
+data NewOrder is Json {
+  title: Name,
+  over_percent: OverPercent,
+  under_percent: UnderPercent,
+  versions: NewVersions,
+}
+
+data Placed is Json { id: Int, quoted: Money }
+
+fn place(customer: Customer, edit tx: Tx, new: NewOrder) -> Created<Placed> {
+  // Operators tell an order's versions apart by name.
+  if Set.of(new.versions.map(version => unicode.name_key(version.name))).size < new.versions.size {
+    fail error.bad_request("Two versions have the same name.", code: "duplicate_version")
+  }
+
+  scope = customer.scope()
+  added = tx.execute_one<Int>("""
+    insert into {scope.orders()} (customer_id, title, over_percent, under_percent)
+    values ({customer.id}, {new.title}, {new.over_percent}, {new.under_percent})
+    returning id
+    """)
+  id = row.required(added)
+
+  terms = Tolerance { over_percent: new.over_percent, under_percent: new.under_percent }
+  var quoted: Money = 0
+  for version in new.versions { quoted += add_version(edit tx, scope, id, terms, version) }
+  Created(Placed { id, quoted })
+}
+
+data DeliveryRow is Row { position: Int, address: Text, need: Need }
+
+// Returns its quoted price.
+fn add_version(
+  edit tx: Tx,
+  scope: Scope,
+  order_id: Int,
+  terms: Tolerance,
+  new: NewVersion,
+) -> Money {
+  product = tx.find<Product>(access.products(), new.product_id)
+    else fail error.bad_request("That product isn't on the price list.", code: "unknown_product")
+  added = tx.execute_one<Int>("""
+    insert into {scope.versions().under_parent(order_id)}
+      (name, product, setup_price, copy_price, waste_percent)
+    values
+      ({new.name}, {product.name}, {product.setup_price}, {product.copy_price}, {product.waste_percent})
+    returning id
+    """)
+  id = row.required(added)
+
+  needs: Needs = new.deliveries.map(delivery => terms.need(delivery.ordered, delivery.is_exact))
+  rows = List.filled_by(needs.size, position => {
+    DeliveryRow { position, address: new.deliveries[position].address, need: needs[position] }
+  })
+
+  _ = tx.insert_all(scope.deliveries().under_parent(id), rows)
+
+  billing.quote(Prices { setup_price: product.setup_price, copy_price: product.copy_price }, needs)
+}

@@ -1,0 +1,55 @@
+// Customers and staff look at orders.
+import error
+import format { Flat }
+import json { Json }
+import sql { Row }
+import server/db { Page, Tx }
+import server/http { MaybeStaff }
+import server/owned
+import server/verbs { Verbs }
+import ./access { Scope }
+import ./billing { Prices }
+import ./versions { Delivery, Version }
+
+pub fn add_routes(edit router: http.Router<Text>) {
+  router.read("GET /orders", list_orders)
+  router.query("GET /orders/:id", show_order)
+}
+
+pub data Order is Json, Row {
+  id: Int,
+  customer_id: Int,
+  title: Text,
+  over_percent: Int,
+  under_percent: Int,
+  placed_at: Moment,
+}
+
+fn list_orders(user: MaybeStaff<Text>, paging: owned.Wanted<100>) -> Page<Order> {
+  db.page<Order>(access.scope_of(user).orders(), "id", paging.page())
+}
+
+data OrderView is Json { order: Flat<Order>, versions: List<VersionView> }
+
+data VersionView is Json {
+  name: Text,
+  product: Text,
+  prices: Flat<Prices>,
+  deliveries: List<Delivery>,
+}
+
+fn show_order(user: MaybeStaff<Text>, edit tx: Tx, id: Int) -> OrderView {
+  scope = access.scope_of(user)
+  order = error.found(tx.find<Order>(scope.orders(), id))
+  views = versions.of_order(edit tx, scope, id).map(version => view(edit tx, scope, version))
+  OrderView { order: Flat(order), versions: views }
+}
+
+fn view(edit tx: Tx, scope: Scope, version: Version) -> VersionView {
+  VersionView {
+    name: version.name,
+    product: version.product,
+    prices: Flat(version.prices),
+    deliveries: version.deliveries(edit tx, scope),
+  }
+}
