@@ -135,11 +135,22 @@ Deliveries is tables.OfParent {
   fixed = ["version_id", "is_exact", "least", "ordered", "most"]
 }
 
+pub type Batches {}
+
+Batches is tables.OfParent {
+  Parent = Versions
+  name = "batch"
+  parent_column = "version_id"
+  fixed = ["version_id", "is_reprint"]
+}
+
 // The orders that a caller reaches. Only this module can make one.
 pub type Scope { whose: Whose }
 type Whose = everyone | customer(Int)
 
 pub fn Customer.scope(self) -> Scope { Scope { whose: :customer(@id) } }
+
+pub fn staff_scope(_: Staff<Text>) -> Scope { Scope { whose: :everyone } }
 
 pub fn scope_of(user: MaybeStaff<Text>) -> Scope {
   Scope { whose: if user.staff is none { :customer(account_id(user.caller)) } else { :everyone } }
@@ -158,4 +169,8 @@ pub fn Scope.versions(self) -> sql.Writable<Versions, sql.Children> {
 
 pub fn Scope.deliveries(self) -> sql.Writable<Deliveries, sql.Children> {
   Deliveries.under(@versions().as_parents()).writable()
+}
+
+pub fn Scope.batches(self) -> sql.Writable<Batches, sql.Children> {
+  Batches.under(@versions().as_parents()).writable()
 }

@@ -69,5 +69,25 @@ pub Migrations is db.Schema {
           constraint within_tolerance check (allotted between 0 and most))
         """,
     ),
+    db.step(
+      "create_batch",
+      """
+        create table batch (
+          id bigserial primary key,
+          version_id bigint not null references version,
+          is_reprint boolean not null,
+          stage text not null default 'waiting'
+            check (stage in ('waiting', 'printed', 'bound', 'withdrawn')),
+          planned int not null check (planned > 0),
+          printed int check (printed >= 0),
+          bound int check (bound between 0 and printed),
+          check ((printed is not null) = (stage in ('printed', 'bound'))),
+          check ((bound is not null) = (stage = 'bound')));
+        create index batch_by_version on batch (version_id, id);
+        create index open_batches on batch (id) where stage in ('waiting', 'printed');
+        create unique index one_open_batch on batch (version_id)
+          where stage in ('waiting', 'printed')
+        """,
+    ),
   ]
 }

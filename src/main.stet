@@ -11,6 +11,7 @@ import server/db { Db }
 import server/http
 import ./access { Role }
 import ./accounts
+import ./batches
 import ./database
 import ./ordering
 import ./orders
@@ -21,6 +22,7 @@ fn add_routes(edit router: http.Router<Text>) {
   products.add_routes(edit router)
   ordering.add_routes(edit router)
   orders.add_routes(edit router)
+  batches.add_routes(edit router)
   router.health("/healthz", () => true)
 }
 

@@ -2,7 +2,7 @@
 import json
 import keys { FakeKeys }
 import server/db { Schema }
-import server/scenarios { TestClient, anonymous, as_user }
+import server/scenarios { Reply, TestClient, anonymous, as_user }
 import server/test_db
 
 with scenarios
@@ -139,5 +139,36 @@ test "a bad order is refused whole" {
     }
 
     expect ann.get("/orders").int_at("items.size") == 1
+  })
+}
+
+// ## Batches
+
+fn report(operator: TestClient, batch: Int, stage: Str, good: Int) -> Reply {
+  operator.put("/batches/{batch}/{stage}", json.object().put("good", good).finish())
+}
+
+test "each version is queued with an allowance for waste" {
+  with_order((ann, otto) => {
+    queue = otto.get("/batches")
+    expect queue.int_at("items.size") == 2 and queue.int_at("items.1.planned") == 63
+    expect queue.json_at("items.0")
+      == `{"id":1,"version_id":1,"is_reprint":false,"stage":"waiting","planned":150,`
+        + `"order_id":1,"title":"Commencement","version":"English","product":"Booklet"}`
+    expect ann.get("/batches").status() == 403
+  })
+}
+
+test "printed copies can be counted again, and aren't promised to anyone" {
+  with_order((ann, otto) => {
+    expect report(otto, 1, "printed", 14).text_at("stage") == "printed"
+    expect report(otto, 1, "printed", 140).status() == 200
+    expect report(otto, 1, "printed", -1).status() == 400
+    expect report(otto, 3, "printed", 1).status() == 404
+    expect report(ann, 1, "printed", 1).status() == 403
+
+    order = ann.get("/orders/1")
+    expect order.int_at("versions.0.batches.0.printed") == 140
+    expect order.int_at("versions.0.deliveries.1.allotted") == 0
   })
 }

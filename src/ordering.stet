@@ -12,6 +12,7 @@ import ./billing { Money, Prices }
 import ./names { Address, Name }
 import ./production { Needs }
 import ./tolerance { Need, OverPercent, Quantity, Tolerance, UnderPercent }
+import ./versions
 
 pub fn add_routes(edit router: http.Router<Text>) {
   router.with(http.Options { max_body: 4 << 20 }, large => large.change("POST /orders", place))
@@ -78,6 +79,10 @@ fn add_version(
   })
 
   _ = tx.insert_all(scope.deliveries().under_parent(id), rows)
+
+  planned =
+    production.next_batch(0, needs, product.waste_percent) else panic("every address needs a copy")
+  versions.raise_batch(edit tx, scope, id, planned, is_reprint: false)
 
   billing.quote(Prices { setup_price: product.setup_price, copy_price: product.copy_price }, needs)
 }

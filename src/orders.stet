@@ -9,7 +9,7 @@ import server/owned
 import server/verbs { Verbs }
 import ./access { Scope }
 import ./billing { Prices }
-import ./versions { Delivery, Version }
+import ./versions { Batch, Delivery, Version }
 
 pub fn add_routes(edit router: http.Router<Text>) {
   router.read("GET /orders", list_orders)
@@ -36,6 +36,7 @@ data VersionView is Json {
   product: Text,
   prices: Flat<Prices>,
   deliveries: List<Delivery>,
+  batches: List<Batch>,
 }
 
 fn show_order(user: MaybeStaff<Text>, edit tx: Tx, id: Int) -> OrderView {
@@ -51,5 +52,6 @@ fn view(edit tx: Tx, scope: Scope, version: Version) -> VersionView {
     product: version.product,
     prices: Flat(version.prices),
     deliveries: version.deliveries(edit tx, scope),
+    batches: version.batches(edit tx, scope),
   }
 }
