@@ -1,5 +1,6 @@
 // The tables, and the rules that the database keeps whichever route writes to them.
 import server/db
+import server/db_rules
 import server/idempotency_sql
 
 pub type Migrations {}
@@ -87,6 +88,22 @@ pub Migrations is db.Schema {
         create index open_batches on batch (id) where stage in ('waiting', 'printed');
         create unique index one_open_batch on batch (version_id)
           where stage in ('waiting', 'printed')
+        """,
+    ),
+    db.step(
+      "add_order_status",
+      """
+        alter table print_order add column status text not null default 'in_production'
+          check (status in ('in_production', 'complete', 'invoiced', 'canceled'));
+        create index order_by_status on print_order (status, id)
+        """,
+    ),
+    db_rules.always(
+      "shares_come_from_own_batches",
+      "version",
+      """
+        (select coalesce(sum(allotted), 0) from delivery where version_id = version.id)
+          <= (select coalesce(sum(bound), 0) from batch where version_id = version.id)
         """,
     ),
   ]

@@ -172,3 +172,70 @@ test "printed copies can be counted again, and aren't promised to anyone" {
     expect order.int_at("versions.0.deliveries.1.allotted") == 0
   })
 }
+
+// Reports a batch that lost five copies in the bindery.
+fn finish(operator: TestClient, batch: Int, good: Int) -> Reply {
+  expect report(operator, batch, "printed", good + 5).status() == 200
+  report(operator, batch, "bound", good)
+}
+
+// What the Great Hall, the Library and the Chapel have.
+fn shares(order: Reply) -> List<Int> {
+  ["0.deliveries.0", "0.deliveries.1", "1.deliveries.0"].map(
+    at => order.int_at("versions.{at}.allotted")
+  )
+}
+
+test "a short run within the tolerance is complete" {
+  with_order((ann, otto) => {
+    expect finish(otto, 1, 110).body == `{"good":110,"short":0}`
+    expect ann.get("/orders/1").text_at("status") == "in_production"
+    expect ann.get("/orders?status=complete").int_at("items.size") == 0
+
+    expect finish(otto, 2, 45).status() == 200
+    expect shares(ann.get("/orders/1")) == [90, 20, 45]
+    expect ann.get("/orders?status=complete").int_at("items.size") == 1
+    expect otto.get("/batches").int_at("items.size") == 0
+  })
+}
+
+test "a shortage is reprinted, however many extras the other version has" {
+  with_order((ann, otto) => {
+    expect finish(otto, 2, 500).int_at("short") == 0
+    expect finish(otto, 1, 109).body
+      == `{"good":109,"short":1,"next_batch":`
+        + `{"id":3,"version_id":1,"is_reprint":true,"stage":"waiting","planned":14}}`
+    expect shares(ann.get("/orders/1")) == [89, 20, 55]
+    expect ann.get("/orders/1").text_at("status") == "in_production"
+
+    // A reprint can spoil too.
+    expect finish(otto, 3, 0).int_at("next_batch.planned") == 14
+    expect finish(otto, 4, 13).int_at("short") == 0
+    expect shares(ann.get("/orders/1")) == [102, 20, 55]
+    expect ann.get("/orders/1").text_at("status") == "complete"
+  })
+}
+
+test "a batch is bound once, after it's printed" {
+  with_order((ann, otto) => {
+    expect report(otto, 1, "bound", 15).text_at("code") == "not_printed"
+    expect report(otto, 1, "printed", 20).status() == 200
+    expect report(otto, 1, "bound", 21).text_at("code") == "more_than_printed"
+    expect report(ann, 1, "bound", 15).status() == 403
+
+    first = report(otto, 1, "bound", 15)
+    expect finish(otto, 1, 15).body == first.body
+    expect report(otto, 1, "bound", 16).text_at("code") == "already_bound"
+    expect report(otto, 1, "printed", 30).text_at("code") == "already_bound"
+    expect shares(ann.get("/orders/1")) == [0, 15, 0]
+    expect otto.get("/batches").int_at("items.size") == 2
+  })
+}
+
+test "a count that takes a version past its limit is refused" {
+  with_order((_, otto) => {
+    expect finish(otto, 1, 10).status() == 200
+    expect finish(otto, 3, 999_999_991).text_at("code") == "too_many_copies"
+    expect finish(otto, 3, 999_999_990).int_at("good") == 1_000_000_000
+  })
+}

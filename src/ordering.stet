@@ -82,7 +82,7 @@ fn add_version(
 
   planned =
     production.next_batch(0, needs, product.waste_percent) else panic("every address needs a copy")
-  versions.raise_batch(edit tx, scope, id, planned, is_reprint: false)
+  _ = versions.raise_batch(edit tx, scope, id, planned, is_reprint: false)
 
   billing.quote(Prices { setup_price: product.setup_price, copy_price: product.copy_price }, needs)
 }

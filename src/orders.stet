@@ -16,17 +16,26 @@ pub fn add_routes(edit router: http.Router<Text>) {
   router.query("GET /orders/:id", show_order)
 }
 
+pub type Status = in_production | complete
+pub Status is Json
+pub Status is Row
+
 pub data Order is Json, Row {
   id: Int,
   customer_id: Int,
   title: Text,
+  status: Status,
   over_percent: Int,
   under_percent: Int,
   placed_at: Moment,
 }
 
-fn list_orders(user: MaybeStaff<Text>, paging: owned.Wanted<100>) -> Page<Order> {
-  db.page<Order>(access.scope_of(user).orders(), "id", paging.page())
+data Filter is http.Query { status: Status? = none }
+
+fn list_orders(user: MaybeStaff<Text>, filter: Filter, paging: owned.Wanted<100>) -> Page<Order> {
+  var rows = access.scope_of(user).orders()
+  if filter.status is some(status) { rows = rows.where("status = {status}") }
+  db.page<Order>(rows, "id", paging.page())
 }
 
 data OrderView is Json { order: Flat<Order>, versions: List<VersionView> }

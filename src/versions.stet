@@ -1,8 +1,10 @@
 // One version of an order, as it's stored.
+import error
 import format { Flat }
 import json { Json }
 import sql { Row }
 import server/db { Tx }
+import server/row
 import ./access { Scope }
 import ./billing { Prices }
 import ./production { Needs, WastePercent }
@@ -36,6 +38,12 @@ pub data Batch is Json, Row {
   bound: Copies?,
 }
 
+pub fn Batch.is_open(self) -> Bool { @stage is :waiting | :printed }
+
+pub fn of_batch(edit tx: Tx, scope: Scope, batch: Batch) -> Version {
+  row.required(tx.find<Version>(scope.versions(), batch.version_id))
+}
+
 pub fn of_order(edit tx: Tx, scope: Scope, order_id: Int) -> List<Version> {
   tx.all<Version>("select * from {scope.versions()} where order_id = {order_id} order by id")
 }
@@ -49,7 +57,25 @@ pub fn Version.batches(self, edit tx: Tx, scope: Scope) -> List<Batch> {
   tx.all<Batch>("select * from {scope.batches()} where version_id = {@id} order by id")
 }
 
-pub fn raise_batch(edit tx: Tx, scope: Scope, version_id: Int, planned: Copies, is_reprint: Bool) {
-  batches = scope.batches().under_parent(version_id)
-  tx.execute("insert into {batches} (planned, is_reprint) values ({planned}, {is_reprint})")
+pub fn raise_batch(
+  edit tx: Tx,
+  scope: Scope,
+  version_id: Int,
+  planned: Copies,
+  is_reprint: Bool,
+) -> Batch {
+  added = tx.execute_one<Batch>("""
+    insert into {scope.batches().under_parent(version_id)} (planned, is_reprint)
+    values ({planned}, {is_reprint})
+    returning *
+    """)
+  row.required(added)
+}
+
+pub fn needs_of(deliveries: [Delivery]) -> Needs { deliveries.map(delivery => delivery.need.value) }
+
+// Only bound copies count.
+pub fn good_copies(batches: [Batch]) -> Copies {
+  Copies.of(batches.sum(batch => batch.bound else 0))
+    else fail error.conflict("A version can't have over a billion copies.", code: "too_many_copies")
 }

@@ -1,0 +1,47 @@
+// Brings a version's shares, its reprint and its order's status into line with its bound copies.
+import json { Json }
+import server/db { Tx }
+import ./access { Scope }
+import ./distribution
+import ./orders
+import ./production
+import ./tolerance { Copies }
+import ./versions { Batch, Version }
+
+// Where a version stands. `short` is how many copies its addresses lack of the least they accept.
+pub data Standing is Json { good: Copies, short: Int, next_batch: Batch? }
+
+// It works everything out afresh from the batches, so calling it again changes nothing.
+pub fn settle(edit tx: Tx, scope: Scope, version: Version) -> Standing {
+  needs = versions.needs_of(version.deliveries(edit tx, scope))
+  batches = version.batches(edit tx, scope)
+  good = versions.good_copies(batches)
+
+  shares = distribution.distribute(good, needs)
+  tx.execute("""
+    update {scope.deliveries()} set allotted = ({shares}::int[])[position + 1]
+    where version_id = {version.id}
+    """)
+
+  var next_batch = batches.first_where(batch => batch.is_open())
+  if next_batch is none
+      and production.next_batch(good, needs, version.waste_percent) is some(planned) {
+    next_batch = versions.raise_batch(edit tx, scope, version.id, planned, is_reprint: true)
+  }
+
+  update_status(edit tx, scope, version.order_id)
+  Standing { good, short: max(needs.sum(need => need.least) - good, 0), next_batch }
+}
+
+// A version that's short always has an open batch, so an order with none is complete.
+fn update_status(edit tx: Tx, scope: Scope, order_id: Int) {
+  open = tx.one<Int>("""
+    select batch.id from {scope.batches()} join {scope.versions()} on version.id = batch.version_id
+    where version.order_id = {order_id} and batch.stage in ('waiting', 'printed')
+    limit 1
+    """)
+  status: orders.Status = if open is none { :complete } else { :in_production }
+  tx.execute(
+    "update {scope.orders()} set status = {status} where id = {order_id} and status <> {status}"
+  )
+}
