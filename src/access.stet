@@ -150,6 +150,8 @@ type Whose = everyone | customer(Int)
 
 pub fn Customer.scope(self) -> Scope { Scope { whose: :customer(@id) } }
 
+pub fn Office.scope(self) -> Scope { staff_scope(@staff) }
+
 pub fn staff_scope(_: Staff<Text>) -> Scope { Scope { whose: :everyone } }
 
 pub fn scope_of(user: MaybeStaff<Text>) -> Scope {

@@ -106,5 +106,18 @@ pub Migrations is db.Schema {
           <= (select coalesce(sum(bound), 0) from batch where version_id = version.id)
         """,
     ),
+    db.step(
+      "index_shortages",
+      "create index short_deliveries on delivery (id) where allotted < delivery.least",
+    ),
+    db_rules.always(
+      "shortage_has_a_batch",
+      "version",
+      """
+        exists (select 1 from batch where version_id = version.id and stage in ('waiting', 'printed'))
+          or not exists (
+            select 1 from delivery where version_id = version.id and allotted < delivery.least)
+        """,
+    ),
   ]
 }

@@ -16,6 +16,7 @@ import ./database
 import ./ordering
 import ./orders
 import ./products
+import ./shortages
 
 fn add_routes(edit router: http.Router<Text>) {
   accounts.add_routes(edit router)
@@ -23,6 +24,7 @@ fn add_routes(edit router: http.Router<Text>) {
   ordering.add_routes(edit router)
   orders.add_routes(edit router)
   batches.add_routes(edit router)
+  shortages.add_routes(edit router)
   router.health("/healthz", () => true)
 }
 

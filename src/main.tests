@@ -239,3 +239,28 @@ test "a count that takes a version past its limit is refused" {
     expect finish(otto, 3, 999_999_990).int_at("good") == 1_000_000_000
   })
 }
+
+// ## Shortages
+
+test "an address is on the office's list until it's within the tolerance" {
+  with_order((ann, otto) => {
+    expect office().get("/shortages").int_at("items.size") == 3
+    expect office().get("/shortages?order_id=2").int_at("items.size") == 0
+    expect office().get("/shortages?awaits_reprint=true").int_at("items.size") == 0
+
+    _ = finish(otto, 1, 100)
+    expect office().get("/shortages?order_id=1").int_at("items.size") == 2
+    expect office().get("/shortages?awaits_reprint=true").json_at("items")
+      == `[{"delivery_id":1,"order_id":1,"customer":"ann","title":"Commencement",`
+        + `"version":"English","address":"Great Hall","is_exact":false,"ordered":100,`
+        + `"allotted":80,"short":10,"batch_id":3,"awaits_reprint":true}]`
+
+    next = office().get("/shortages?limit=1").text_at("next")
+    expect office().get("/shortages?after={next}").text_at("items.0.address") == "Chapel"
+
+    _ = finish(otto, 2, 45)
+    _ = finish(otto, 3, 10)
+    expect office().get("/shortages").int_at("items.size") == 0
+    expect ann.get("/shortages").status() == 403 and otto.get("/shortages").status() == 403
+  })
+}
