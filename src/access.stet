@@ -176,3 +176,52 @@ pub fn Scope.deliveries(self) -> sql.Writable<Deliveries, sql.Children> {
 pub fn Scope.batches(self) -> sql.Writable<Batches, sql.Children> {
   Batches.under(@versions().as_parents()).writable()
 }
+
+// ## Invoices
+// An invoice is seen by its customer and by the office, but not by operators.
+
+pub type Invoices {}
+
+Invoices is tables.OfParent {
+  Parent = Orders
+  name = "invoice"
+  parent_column = "order_id"
+}
+
+pub type Lines {}
+
+Lines is tables.OfParent {
+  Parent = Orders
+  name = "invoice_line"
+  parent_column = "order_id"
+  mentions = ["version_id"]
+}
+
+pub check InvoiceReader { pub readonly scope: Scope }
+
+pub InvoiceReader is verbs.Caller<Text> {
+  checks = ["customer or office"]
+  fn admit(take by: MaybeStaff<Text>, _given: (), edit _tx: verbs.NoDatabase) -> InvoiceReader {
+    if by.caller.role == Int(Role.operator) {
+      fail error.forbidden("Operators can't see invoices.")
+    }
+
+    InvoiceReader { scope: scope_of(by) }
+  }
+}
+
+pub fn InvoiceReader.invoices(self) -> sql.Rows<Invoices> {
+  Invoices.under(@scope.orders().as_parents()).readable()
+}
+
+pub fn InvoiceReader.lines(self) -> sql.Rows<Lines> {
+  Lines.under(@scope.orders().as_parents()).readable()
+}
+
+pub fn Office.invoices(self) -> sql.Writable<Invoices, sql.Children> {
+  Invoices.under(@scope().orders().as_parents()).writable()
+}
+
+pub fn Office.lines(self) -> sql.Writable<Lines, sql.Children> {
+  Lines.under(@scope().orders().as_parents()).writable()
+}

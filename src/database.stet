@@ -119,5 +119,51 @@ pub Migrations is db.Schema {
             select 1 from delivery where version_id = version.id and allotted < delivery.least)
         """,
     ),
+    db.step(
+      "create_invoice",
+      """
+        alter table print_order add unique (id, customer_id);
+        alter table version add unique (id, order_id);
+
+        create table invoice (
+          order_id bigint primary key references print_order,
+          customer_id bigint not null,
+          issued_at timestamptz not null default now(),
+          quoted numeric(16, 2) not null,
+          adjustment numeric(16, 2) not null,
+          amount numeric(16, 2) not null,
+          foreign key (order_id, customer_id) references print_order (id, customer_id));
+        create index invoice_by_time on invoice (issued_at, order_id);
+
+        create table invoice_line (
+          order_id bigint not null references print_order,
+          version_id bigint primary key,
+          version text not null,
+          setup_price numeric(7, 2) not null,
+          copy_price numeric(7, 2) not null,
+          free_reprints int not null,
+          ordered int not null,
+          delivered int not null,
+          spare int not null,
+          quoted numeric(16, 2) not null,
+          adjustment numeric(16, 2) not null,
+          amount numeric(16, 2) not null,
+          foreign key (version_id, order_id) references version (id, order_id),
+          constraint one_setup check (amount = setup_price + copy_price * delivered));
+        create index line_by_order on invoice_line (order_id, version_id)
+        """,
+    ),
+    db_rules.always(
+      "billed_as_delivered",
+      "invoice_line",
+      "delivered = (select sum(allotted) from delivery where version_id = invoice_line.version_id)",
+    ),
+    db_rules.always(
+      "invoice_adds_up",
+      "invoice",
+      "amount = (select sum(amount) from invoice_line where order_id = invoice.order_id)",
+    ),
+    db_rules.on_update("invoice_is_final", "invoice", "false"),
+    db_rules.on_update("invoice_line_is_final", "invoice_line", "false"),
   ]
 }

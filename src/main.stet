@@ -13,6 +13,7 @@ import ./access { Role }
 import ./accounts
 import ./batches
 import ./database
+import ./invoices
 import ./ordering
 import ./orders
 import ./products
@@ -25,6 +26,7 @@ fn add_routes(edit router: http.Router<Text>) {
   orders.add_routes(edit router)
   batches.add_routes(edit router)
   shortages.add_routes(edit router)
+  invoices.add_routes(edit router)
   router.health("/healthz", () => true)
 }
 

@@ -264,3 +264,50 @@ test "an address is on the office's list until it's within the tolerance" {
     expect ann.get("/shortages").status() == 403 and otto.get("/shortages").status() == 403
   })
 }
+
+// ## Invoices
+
+test "an invoice credits unders, charges overs within the tolerance, and no reprint's setup" {
+  with_order((ann, otto) => {
+    _ = finish(otto, 1, 100)
+    _ = finish(otto, 2, 500)
+    _ = finish(otto, 3, 4)
+    _ = finish(otto, 4, 8)
+    draft = ann.get("/orders/1/invoice")
+    expect draft.body
+      == `{"order_id":1,"customer_id":2,"quoted":335.00,"adjustment":-4.50,"amount":330.50,"lines":[`
+        + `{"version_id":1,"version":"English","setup_price":40.00,"copy_price":1.50,`
+        + `"free_reprints":2,"ordered":120,"delivered":112,"spare":0,`
+        + `"quoted":220.00,"adjustment":-12.00,"amount":208.00},`
+        + `{"version_id":2,"version":"Spanish","setup_price":40.00,"copy_price":1.50,`
+        + `"free_reprints":0,"ordered":50,"delivered":55,"spare":445,`
+        + `"quoted":115.00,"adjustment":7.50,"amount":122.50}]}`
+
+    expect office().post("/orders/1/invoice", "").json_at("amount") == "330.50"
+    issued = ann.get("/orders/1/invoice")
+    expect issued.json_at("lines") == draft.json_at("lines")
+    expect issued.text_at("issued_at").starts_with("2027-03-01")
+    expect office().get("/invoices").json_at("items.0.adjustment") == "-4.50"
+  })
+}
+
+test "an invoice is issued once, when the order is complete" {
+  with_order((ann, otto) => {
+    _ = finish(otto, 1, 120)
+    expect office().post("/orders/1/invoice", "").text_at("code") == "not_complete"
+    _ = finish(otto, 2, 50)
+    expect ann.post("/orders/1/invoice", "").status() == 403
+    expect office().post("/orders/1/invoice", "").status() == 201
+
+    // A late retry of a report doesn't reopen the order.
+    expect finish(otto, 2, 50).status() == 200
+    expect ann.get("/orders/1").text_at("status") == "invoiced"
+    expect office().post("/orders/1/invoice", "").text_at("code") == "already_invoiced"
+
+    bo = add_person("bo", "customer")
+    expect ann.get("/invoices").int_at("items.size") == 1
+    expect bo.get("/invoices").int_at("items.size") == 0
+    expect bo.get("/orders/1/invoice").status() == 404
+    expect otto.get("/invoices").status() == 403 and otto.get("/orders/1/invoice").status() == 403
+  })
+}

@@ -16,7 +16,7 @@ pub fn add_routes(edit router: http.Router<Text>) {
   router.query("GET /orders/:id", show_order)
 }
 
-pub type Status = in_production | complete
+pub type Status = in_production | complete | invoiced
 pub Status is Json
 pub Status is Row
 
@@ -28,6 +28,10 @@ pub data Order is Json, Row {
   over_percent: Int,
   under_percent: Int,
   placed_at: Moment,
+}
+
+pub fn already_invoiced() -> error.Error {
+  error.conflict("That order's invoice has been issued.", code: "already_invoiced")
 }
 
 data Filter is http.Query { status: Status? = none }

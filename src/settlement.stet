@@ -41,7 +41,8 @@ fn update_status(edit tx: Tx, scope: Scope, order_id: Int) {
     limit 1
     """)
   status: orders.Status = if open is none { :complete } else { :in_production }
-  tx.execute(
-    "update {scope.orders()} set status = {status} where id = {order_id} and status <> {status}"
-  )
+  tx.execute("""
+    update {scope.orders()} set status = {status}
+    where id = {order_id} and status <> {status} and status <> 'invoiced'
+    """)
 }

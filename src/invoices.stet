@@ -1,0 +1,99 @@
+// An order's invoice is a draft that follows the counts, until the office issues it.
+import error
+import format { Flat }
+import json { Json }
+import sql { Row }
+import server/db { Page, Tx }
+import server/http { Created }
+import server/owned
+import server/row
+import server/verbs { Verbs }
+import ./access { InvoiceReader, Office, Scope }
+import ./billing { Charge, Money, Prices }
+import ./orders { Order }
+import ./versions { Version }
+
+pub fn add_routes(edit router: http.Router<Text>) {
+  router.read("GET /invoices", list_issued)
+  router.query("GET /orders/:id/invoice", show_invoice)
+  router.change("POST /orders/:id/invoice", issue)
+}
+
+data Summary is Json, Row {
+  order_id: Int,
+  customer_id: Int,
+  issued_at: Moment?,  // A draft has none.
+  quoted: Money,
+  adjustment: Money,
+  amount: Money,
+}
+
+data Line is Json, Row {
+  version_id: Int,
+  version: Text,
+  prices: Flat<Prices>,
+  free_reprints: Int,
+  charge: Flat<Charge>,
+}
+
+data Invoice is Json { summary: Flat<Summary>, lines: List<Line> }
+
+fn list_issued(reader: InvoiceReader, paging: owned.Wanted<100>) -> Page<Summary> {
+  db.page<Summary>(reader.invoices(), "issued_at, order_id", paging.page())
+}
+
+fn show_invoice(reader: InvoiceReader, edit tx: Tx, id: Int) -> Invoice {
+  order = error.found(tx.find<Order>(reader.scope.orders(), id))
+  summary = tx.one<Summary>("select * from {reader.invoices()} where order_id = {id}")
+    else return draft(edit tx, reader.scope, order)
+  lines = tx.all<Line>("select * from {reader.lines()} where order_id = {id} order by version_id")
+  Invoice { summary: Flat(summary), lines }
+}
+
+fn issue(office: Office, edit tx: Tx, id: Int) -> Created<Summary> {
+  scope = office.scope()
+  order = error.found(tx.find<Order>(scope.orders(), id))
+  match order.status {
+    :in_production => fail error.conflict("That order isn't complete.", code: "not_complete")
+    :invoiced => fail orders.already_invoiced()
+    :complete => {}
+  }
+
+  invoice = draft(edit tx, scope, order)
+  summary = invoice.summary.value
+  issued = tx.execute_one<Summary>("""
+    insert into {office.invoices().under_parent(id)} (customer_id, quoted, adjustment, amount)
+    values ({summary.customer_id}, {summary.quoted}, {summary.adjustment}, {summary.amount})
+    returning *
+    """)
+  _ = tx.insert_all(office.lines().under_parent(id), invoice.lines)
+  tx.save(scope.orders(), order, Order { ..order, status: :invoiced })
+  Created(row.required(issued))
+}
+
+fn draft(edit tx: Tx, scope: Scope, order: Order) -> Invoice {
+  lines = versions.of_order(edit tx, scope, order.id).map(version => line(edit tx, scope, version))
+  charges = lines.map(each_line => each_line.charge.value)
+  summary = Summary {
+    order_id: order.id,
+    customer_id: order.customer_id,
+    issued_at: none,
+    quoted: charges.sum(charge => charge.quoted),
+    adjustment: charges.sum(charge => charge.adjustment),
+    amount: charges.sum(charge => charge.amount),
+  }
+
+  Invoice { summary: Flat(summary), lines }
+}
+
+fn line(edit tx: Tx, scope: Scope, version: Version) -> Line {
+  needs = versions.needs_of(version.deliveries(edit tx, scope))
+  batches = version.batches(edit tx, scope)
+  Line {
+    version_id: version.id,
+    version: version.name,
+    prices: Flat(version.prices),
+    free_reprints: batches.count(batch => batch.is_reprint and batch.printed is not none),
+    charge: Flat(billing.charge(version.prices, needs, versions.good_copies(batches))),
+  }
+}
