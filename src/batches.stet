@@ -6,8 +6,10 @@ import sql { Row }
 import server/db { Page, Tx }
 import server/http { Staff }
 import server/owned
+import server/row
 import server/verbs { Verbs }
-import ./access
+import ./access { Office, Scope }
+import ./orders { Order }
 import ./settlement { Standing }
 import ./tolerance { Copies }
 import ./versions { Batch }
@@ -16,6 +18,7 @@ pub fn add_routes(edit router: http.Router<Text>) {
   router.read("GET /batches", list_open)
   router.change("PUT /batches/:id/printed", report_printed)
   router.change("PUT /batches/:id/bound", report_bound)
+  router.change("PUT /batches/:id/correction", correct)
 }
 
 data Job is Json, Row {
@@ -43,7 +46,7 @@ data Report is Json { good: Copies }
 // A press may run over, so the count can be more than was planned.
 fn report_printed(staff: Staff<Text>, edit tx: Tx, id: Int, report: Report) -> Batch {
   scope = access.staff_scope(staff)
-  batch = error.found(tx.find<Batch>(scope.batches(), id))
+  batch = find_batch(edit tx, scope, id)
   if batch.stage == :bound {
     if batch.printed == report.good { return batch }
     fail already_bound()
@@ -57,15 +60,45 @@ fn report_printed(staff: Staff<Text>, edit tx: Tx, id: Int, report: Report) -> B
 // The same count can be sent again, so a retry is safe without an idempotency key.
 fn report_bound(staff: Staff<Text>, edit tx: Tx, id: Int, report: Report) -> Standing {
   scope = access.staff_scope(staff)
-  batch = error.found(tx.find<Batch>(scope.batches(), id))
+  batch = find_batch(edit tx, scope, id)
   printed =
     batch.printed else fail error.conflict("Report the printed copies first.", code: "not_printed")
   if batch.bound is some(bound) and bound != report.good { fail already_bound() }
-  if report.good > printed {
+  finish(edit tx, scope, batch, Counts { printed, bound: report.good })
+}
+
+data Counts is Json { printed: Copies, bound: Copies }
+
+// The office can mend a finished batch's counts until it has issued the invoice.
+fn correct(office: Office, edit tx: Tx, id: Int, counts: Counts) -> Standing {
+  scope = office.scope()
+  batch = find_batch(edit tx, scope, id)
+  if batch.stage != :bound {
+    fail error.conflict("That batch isn't finished.", code: "not_bound")
+  }
+
+  version = versions.of_batch(edit tx, scope, batch)
+  order = row.required(tx.find<Order>(scope.orders(), version.order_id))
+  if order.status == :invoiced { fail orders.already_invoiced() }
+  finish(edit tx, scope, batch, counts)
+}
+
+fn find_batch(edit tx: Tx, scope: Scope, id: Int) -> Batch {
+  batch = error.found(tx.find<Batch>(scope.batches(), id))
+  if batch.stage == :withdrawn {
+    fail error.conflict("That reprint is no longer needed.", code: "withdrawn")
+  }
+
+  batch
+}
+
+fn finish(edit tx: Tx, scope: Scope, batch: Batch, counts: Counts) -> Standing {
+  if counts.bound > counts.printed {
     fail error.conflict("That's more copies than were printed.", code: "more_than_printed")
   }
 
-  tx.save(scope.batches(), batch, Batch { ..batch, stage: :bound, bound: report.good })
+  finished = Batch { ..batch, stage: :bound, printed: counts.printed, bound: counts.bound }
+  tx.save(scope.batches(), batch, finished)
   settlement.settle(edit tx, scope, versions.of_batch(edit tx, scope, batch))
 }
 

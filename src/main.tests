@@ -311,3 +311,56 @@ test "an invoice is issued once, when the order is complete" {
     expect otto.get("/invoices").status() == 403 and otto.get("/orders/1/invoice").status() == 403
   })
 }
+
+// ## Corrections
+
+fn correct(client: TestClient, batch: Int, good: Int) -> Reply {
+  counts = json.object().put("printed", good + 5).put("bound", good).finish()
+  client.put("/batches/{batch}/correction", counts)
+}
+
+test "a corrected count resizes or withdraws a reprint that's still waiting" {
+  with_order((ann, otto) => {
+    expect finish(otto, 1, 12).int_at("next_batch.planned") == 135
+    expect correct(otto, 1, 120).status() == 403
+    expect correct(office(), 3, 120).text_at("code") == "not_bound"
+    expect office().put("/batches/1/correction", `{"printed":1,"bound":2}`).text_at("code")
+      == "more_than_printed"
+
+    resized = correct(office(), 1, 100)
+    expect resized.int_at("next_batch.id") == 3 and resized.int_at("next_batch.planned") == 25
+
+    expect correct(office(), 1, 120).body == `{"good":120,"short":0}`
+    expect report(otto, 3, "printed", 25).text_at("code") == "withdrawn"
+    expect shares(ann.get("/orders/1")) == [100, 20, 0]
+    expect ann.get("/orders/1/invoice").int_at("lines.0.free_reprints") == 0
+  })
+}
+
+test "a reprint that's been printed is finished, even if a correction shows that it wasn't needed" {
+  with_order((ann, otto) => {
+    _ = finish(otto, 2, 50)
+    _ = finish(otto, 1, 12)
+    expect report(otto, 3, "printed", 135).status() == 200
+    expect correct(office(), 1, 120).text_at("next_batch.stage") == "printed"
+    expect ann.get("/orders/1").text_at("status") == "in_production"
+
+    expect report(otto, 3, "bound", 130).int_at("good") == 250
+    expect shares(ann.get("/orders/1")) == [110, 20, 50]
+    expect ann.get("/orders/1").text_at("status") == "complete"
+  })
+}
+
+test "a lower count reopens a complete order, but not an invoiced one" {
+  with_order((ann, otto) => {
+    _ = finish(otto, 1, 120)
+    _ = finish(otto, 2, 500)
+    expect correct(office(), 2, 40).int_at("next_batch.planned") == 13
+    expect ann.get("/orders/1").text_at("status") == "in_production"
+    expect office().get("/shortages").text_at("items.0.address") == "Chapel"
+
+    _ = finish(otto, 3, 10)
+    expect office().post("/orders/1/invoice", "").json_at("amount") == "335.00"
+    expect correct(office(), 3, 0).text_at("code") == "already_invoiced"
+  })
+}

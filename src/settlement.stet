@@ -23,14 +23,28 @@ pub fn settle(edit tx: Tx, scope: Scope, version: Version) -> Standing {
     where version_id = {version.id}
     """)
 
-  var next_batch = batches.first_where(batch => batch.is_open())
-  if next_batch is none
-      and production.next_batch(good, needs, version.waste_percent) is some(planned) {
-    next_batch = versions.raise_batch(edit tx, scope, version.id, planned, is_reprint: true)
+  wanted = production.next_batch(good, needs, version.waste_percent)
+  next_batch = match batches.first_where(batch => batch.is_open()) {
+    some(open) => replan(edit tx, scope, open, wanted)
+    none => wanted.map(
+      planned => versions.raise_batch(edit tx, scope, version.id, planned, is_reprint: true)
+    )
   }
 
   update_status(edit tx, scope, version.order_id)
   Standing { good, short: max(needs.sum(need => need.least) - good, 0), next_batch }
+}
+
+// Resizes or withdraws a batch that hasn't been printed yet. Returns it if it's still open.
+fn replan(edit tx: Tx, scope: Scope, open: Batch, wanted: Copies?) -> Batch? {
+  if open.stage != :waiting { return open }
+  replanned = match wanted {
+    some(planned) => Batch { ..open, planned }
+    none => Batch { ..open, stage: :withdrawn }
+  }
+
+  tx.save(scope.batches(), open, replanned)
+  if replanned.is_open() { replanned } else { none }
 }
 
 // A version that's short always has an open batch, so an order with none is complete.

@@ -23,7 +23,8 @@ pub data Version is Row {
 // What one address needs of a version, and its share of the copies so far.
 pub data Delivery is Json, Row { id: Int, address: Text, need: Flat<Need>, allotted: Copies }
 
-pub type Stage = waiting | printed | bound
+// A reprint is withdrawn if a corrected count shows that it isn't needed.
+pub type Stage = waiting | printed | bound | withdrawn
 pub Stage is Json
 pub Stage is Row
 
