@@ -94,7 +94,7 @@ pub Migrations is db.Schema {
       "add_order_status",
       """
         alter table print_order add column status text not null default 'in_production'
-          check (status in ('in_production', 'complete', 'invoiced', 'canceled'));
+          check (status in ('in_production', 'complete', 'invoiced'));
         create index order_by_status on print_order (status, id)
         """,
     ),

@@ -1,6 +1,7 @@
 // These tests run the real server beside an empty database, on a simulated network and clock.
 import json
 import keys { FakeKeys }
+import sql
 import server/db { Schema }
 import server/scenarios { Reply, TestClient, anonymous, as_user }
 import server/test_db
@@ -139,6 +140,40 @@ test "a bad order is refused whole" {
     }
 
     expect ann.get("/orders").int_at("items.size") == 1
+  })
+}
+
+test "the office can cancel an order until some of it is printed" {
+  with_order((ann, otto) => {
+    expect ann.delete("/orders/1").status() == 403 and otto.delete("/orders/1").status() == 403
+    expect office().delete("/orders/1").status() == 204
+    expect office().delete("/orders/1").status() == 404
+    expect otto.get("/batches").int_at("items.size") == 0
+
+    expect ann.post("/orders", programs).int_at("id") == 2
+    expect report(otto, 4, "printed", 60).status() == 200
+    expect office().delete("/orders/2").text_at("code") == "already_printed"
+    expect otto.get("/batches").int_at("items.size") == 2
+  })
+}
+
+test "a customer can have 500 orders in production" {
+  inserts: List<Sql> = [
+    "insert into account (name, role) values ('ann', 'customer')",
+    """
+      insert into print_order (customer_id, title, over_percent, under_percent)
+      select 2, 'Thesis', 0, 0 from generate_series(1, 499)
+      """,
+  ]
+  test_db.run(main, database.Migrations.steps, inserts: inserts, () => {
+    ann = with_token("ann", office().post("/accounts/2/token", "").text_at("token"))
+    _ = office().post("/products", booklet)
+    expect ann.post("/orders", programs).status() == 201
+    expect ann.post("/orders", programs).text_at("code") == "too_many_orders"
+    expect add_person("bo", "customer").post("/orders", programs).status() == 201
+
+    for batch in [1, 2] { _ = finish(office(), batch, 200) }
+    expect ann.post("/orders", programs).status() == 201
   })
 }
 

@@ -1,4 +1,4 @@
-// A customer places an order.
+// A customer places an order, and the office can cancel one that was a mistake.
 import error
 import json { Json }
 import sql { Row }
@@ -7,7 +7,7 @@ import server/db { Tx }
 import server/http { Created }
 import server/row
 import server/verbs { Verbs }
-import ./access { Customer, Product, Scope }
+import ./access { Customer, Office, Product, Scope }
 import ./billing { Money, Prices }
 import ./names { Address, Name }
 import ./production { Needs }
@@ -16,6 +16,7 @@ import ./versions
 
 pub fn add_routes(edit router: http.Router<Text>) {
   router.with(http.Options { max_body: 4 << 20 }, large => large.change("POST /orders", place))
+  router.change("DELETE /orders/:id", cancel)
 }
 
 data NewDelivery is Json { address: Address, ordered: Quantity, is_exact: Bool }
@@ -30,6 +31,8 @@ data NewOrder is Json {
   versions: NewVersions,
 }
 
+const max_in_production = 500
+
 data Placed is Json { id: Int, quoted: Money }
 
 fn place(customer: Customer, edit tx: Tx, new: NewOrder) -> Created<Placed> {
@@ -39,6 +42,12 @@ fn place(customer: Customer, edit tx: Tx, new: NewOrder) -> Created<Placed> {
   }
 
   scope = customer.scope()
+  in_production =
+    tx.one<Int>("select count(*) from {scope.orders()} where status = 'in_production'")
+  if row.required(in_production) >= max_in_production {
+    fail error.conflict("You have too many orders in production.", code: "too_many_orders")
+  }
+
   added = tx.execute_one<Int>("""
     insert into {scope.orders()} (customer_id, title, over_percent, under_percent)
     values ({customer.id}, {new.title}, {new.over_percent}, {new.under_percent})
@@ -85,4 +94,19 @@ fn add_version(
   _ = versions.raise_batch(edit tx, scope, id, planned, is_reprint: false)
 
   billing.quote(Prices { setup_price: product.setup_price, copy_price: product.copy_price }, needs)
+}
+
+fn cancel(office: Office, edit tx: Tx, id: Int) {
+  scope = office.scope()
+  for version in versions.of_order(edit tx, scope, id) {
+    if version.batches(edit tx, scope).any(batch => batch.stage != :waiting) {
+      fail error.conflict("Some of that order has been printed.", code: "already_printed")
+    }
+
+    tx.execute("delete from {scope.batches()} where version_id = {version.id}")
+    tx.execute("delete from {scope.deliveries()} where version_id = {version.id}")
+    tx.execute("delete from {scope.versions()} where id = {version.id}")
+  }
+
+  tx.must_change("delete from {scope.orders()} where id = {id}")
 }
