@@ -2,6 +2,9 @@
 import json
 import keys { FakeKeys }
 import sql
+import sql
+import tasks
+import server/access_test { Customer }
 import server/db { Schema }
 import server/scenarios { Reply, TestClient, anonymous, as_user }
 import server/test_db
@@ -398,4 +401,145 @@ test "a lower count reopens a complete order, but not an invoiced one" {
     expect office().post("/orders/1/invoice", "").json_at("amount") == "335.00"
     expect correct(office(), 3, 0).text_at("code") == "already_invoiced"
   })
+}
+
+// ## Several people at once, and failures
+
+test "when two operators report one batch at once, one count stands and one reprint is raised" {
+  with_order((ann, otto) => {
+    operators = [otto, add_person("opal", "operator")]
+    _ = report(otto, 1, "printed", 100)
+    replies =
+      simulate(only: [], () => tasks.map_index(2, i => report(operators[i], 1, "bound", 60 + i)))
+    winner = replies.find_where(reply => reply.status() == 200) else panic("one is accepted")
+    expect replies[1 - winner].text_at("code") == "already_bound"
+
+    order = ann.get("/orders/1")
+    expect shares(order) == [40 + winner, 20, 0] and order.int_at("versions.0.batches.size") == 2
+  })
+}
+
+test "an order is complete when its last two batches finish at once" {
+  with_order((ann, otto) => {
+    for batch in [1, 2] { _ = report(otto, batch, "printed", 150) }
+    statuses =
+      simulate(only: [], () => tasks.map_index(2, i => report(otto, i + 1, "bound", 150).status()))
+    expect statuses == [200, 200]
+    expect ann.get("/orders/1").text_at("status") == "complete"
+  })
+}
+
+test "of an invoice and a correction that reopens the order, just one goes through" {
+  with_order((ann, otto) => {
+    _ = finish(otto, 1, 120)
+    _ = finish(otto, 2, 50)
+    statuses = simulate(only: [], () => tasks.map_index(2, i => {
+      if i == 0 { office().post("/orders/1/invoice", "") } else { correct(office(), 2, 40) }
+    })).map(reply => reply.status())
+
+    outcome = (
+      statuses,
+      ann.get("/orders/1").text_at("status"),
+      ann.get("/orders/1/invoice").json_at("amount"),
+    )
+    expect outcome == ([201, 409], "invoiced", "335.00")
+      or outcome == ([409, 200], "in_production", "320.00")
+  })
+}
+
+test "whatever fails, a report that's sent again is counted once" {
+  set_time_limit(5m)
+  with_order((ann, otto) => {
+    _ = report(otto, 1, "printed", 100)
+    first = simulate(() => report(otto, 1, "bound", 60))
+    if first.end is :status(200) { expect shares(ann.get("/orders/1")) == [40, 20, 0] }
+
+    expect report(otto, 1, "bound", 60).int_at("next_batch.planned") == 75
+    order = ann.get("/orders/1")
+    expect shares(order) == [40, 20, 0] and order.int_at("versions.0.batches.size") == 2
+  })
+}
+
+test "an order that's sent again under its key is placed once, even if a reply is lost" {
+  with_order((ann, _) => {
+    keyed = ann.with_header("idempotency-key", "second order")
+    _ = simulate(only: [:lost_reply], () => keyed.post("/orders", programs))
+    expect keyed.post("/orders", programs).status() == 201
+    expect ann.get("/orders").int_at("items.size") == 2
+  })
+}
+
+// ## What no route may do
+
+fn refusal_of(statement: sql.Statement) -> Text {
+  with db.Pool = db.new_pool(), db.Db = test_db.of_scene() {
+    db.transaction(tx => tx.execute(statement)) catch e { return "{e.detail()}" }
+  }
+
+  "accepted"
+}
+
+test "the database refuses a write that breaks a rule" {
+  with_order((ann, otto) => {
+    _ = finish(otto, 1, 115)
+    _ = finish(otto, 2, 500)
+    expect refusal_of("update delivery set allotted = 56 where id = 3").contains("within_tolerance")
+    expect refusal_of("update delivery set allotted = 96 where id = 1")
+      .contains("shares_come_from_own_batches")
+    expect refusal_of("update delivery set allotted = 19 where id = 2")
+      .contains("shortage_has_a_batch")
+    expect refusal_of(
+      "insert into batch (version_id, is_reprint, planned) values (1, true, 5), (1, true, 5)"
+    ).contains("one_open_batch")
+
+    expect office().post("/orders/1/invoice", "").status() == 201
+    expect refusal_of("update invoice_line set amount = amount + setup_price").contains("one_setup")
+    expect refusal_of("update delivery set allotted = 50 where id = 3")
+      .contains("billed_as_delivered")
+    expect refusal_of("delete from invoice_line where version_id = 1").contains("invoice_adds_up")
+    expect refusal_of("update invoice set quoted = 0").contains("invoice_is_final")
+    expect refusal_of("update invoice_line set spare = 1").contains("invoice_line_is_final")
+  })
+}
+
+// Each customer has one order that's been invoiced, and one that's short.
+fn set_up_customer(name: Str) -> Customer {
+  (customer, operator) = (add_person(name, "customer"), add_person("operator", "operator"))
+  product = office().post("/products", booklet).int_at("id")
+  order = programs
+    .replace(`"product_id":1`, "\"product_id\":{product}")
+    .replace("Commencement", "{name}'s ceremony")
+    .replace("Chapel", "{name}'s chapel")
+  for good in [200, 30] {
+    id = customer.post("/orders", order).int_at("id")
+    placed = customer.get("/orders/{id}")
+    for at in 0..2 {
+      _ = finish(operator, placed.int_at("versions.{at}.batches.0.id"), good)
+    }
+
+    _ = office().post("/orders/{id}/invoice", "")
+  }
+
+  Customer {
+    people: [customer],
+    staff: [office(), operator],
+    staff_only: [
+      "/accounts/*",
+      "/batches/*",
+      "/shortages",
+      "POST /products",
+      "DELETE /products/:id",
+      "DELETE /orders/:id",
+      "POST /orders/:id/invoice",
+    ],
+  }
+}
+
+// This finds each route by itself, and fails if one customer can see or change another's data.
+test "each route keeps customers apart" {
+  set_time_limit(5m)
+  access_test.run(with_server, set_up_customer, [
+    :shared("GET /products"),
+    :shared_input("POST /orders", "product_id"),
+  ])
 }
