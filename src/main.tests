@@ -543,3 +543,86 @@ test "each route keeps customers apart" {
     :shared_input("POST /orders", "product_id"),
   ])
 }
+
+// ## The whole service against a model
+// The model is of the order `programs`, and calls none of the service's code.
+
+table Edition | ordered: Int | least: Int | most: Int {
+  english     | 120          | 110        | 130
+  spanish     | 50           | 45         | 55
+}
+
+type Count = Int where 0 <= it <= 140
+type Action = finish_batch(Edition, Count) | correct_first(Edition, Count) | issue
+type Actions = List<Action> where it.size <= 10
+
+// The bound count of each of an edition's batches.
+data Model { counts: List<List<Int>> = [[], []], is_invoiced: Bool = false }
+
+fn Model.good(self, edition: Edition) -> Int { @counts[Int(edition)].sum() }
+fn Model.is_short(self, edition: Edition) -> Bool { @good(edition) < edition.least }
+fn Model.delivered(self, edition: Edition) -> Int { min(@good(edition), edition.most) }
+
+fn Model.status(self) -> Str {
+  if @is_invoiced { return "invoiced" }
+  if Edition.all.any(edition => @is_short(edition)) { "in_production" } else { "complete" }
+}
+
+data Queued is json.Json { id: Int, version_id: Int, planned: Int }
+
+fn queued(edition: Edition) -> List<Queued> {
+  queue = json.decode<List<Queued>>(office().get("/batches").json_at("items"))
+  queue.filter(batch => batch.version_id == Int(edition) + 1)
+}
+
+fn Model.act(edit self, action: Action, operator: TestClient) {
+  match action {
+    :finish_batch(edition, good) => if queued(edition).first() is some(batch) {
+      expect finish(operator, batch.id, good).status() == 200
+      @counts[Int(edition)].push(good)
+    }
+    :correct_first(edition, good) => {
+      is_allowed = not @is_invoiced and not @counts[Int(edition)].is_empty()
+      expect correct(office(), Int(edition) + 1, good).status()
+        == if is_allowed { 200 } else { 409 }
+      if is_allowed { @counts[Int(edition)][0] = good }
+    }
+    :issue => {
+      is_allowed = @status() == "complete"
+      expect office().post("/orders/1/invoice", "").status() == if is_allowed { 201 } else { 409 }
+      if is_allowed { @is_invoiced = true }
+    }
+  }
+}
+
+fn Model.compare(self, customer: TestClient) {
+  order = customer.get("/orders/1")
+  library = min(@good(:english), 20)
+  hall = @delivered(:english) - library
+  chapel = @delivered(:spanish)
+  expect shares(order) == [hall, library, chapel] and order.text_at("status") == @status()
+
+  short = [hall < 90, library < 20, chapel < 45].count(is_short => is_short)
+  expect office().get("/shortages").int_at("items.size") == short
+
+  for edition in Edition.all {
+    planned = ((edition.ordered - @good(edition)) * 5).ceil_div(4)
+    expected: List<Int> = if @is_short(edition) { [planned] } else { [] }
+    expect queued(edition).map(batch => batch.planned) == expected
+  }
+
+  cents = 2 * 4000 + 150 * (hall + library + chapel)
+  expect customer.get("/orders/1/invoice").json_at("amount")
+    == "{cents / 100}.{(cents % 100).zero_pad(2)}"
+}
+
+test "shares, reprints, shortages and the invoice agree with a model" (actions: Actions) {
+  set_time_limit(5m)
+  with_order((ann, otto) => {
+    var model = Model {}
+    for action in actions {
+      model.act(action, otto)
+      model.compare(ann)
+    }
+  })
+}
