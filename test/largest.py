@@ -1,0 +1,110 @@
+#!/usr/bin/env python3
+"""Takes the largest order through the built program, with operators who report at the same time."""
+import json
+import os
+import subprocess
+import time
+import urllib.error
+import urllib.request
+from concurrent.futures import ThreadPoolExecutor
+from decimal import Decimal
+
+URL = os.environ["URL"]
+OFFICE = "the office's token for this script"
+VERSIONS, ADDRESSES, ORDERED = 20, 500, 100_000
+
+
+def call(token, method, path, body=None):
+    data = None if body is None else json.dumps(body, ensure_ascii=False).encode()
+    headers = {"authorization": f"Bearer {token}", "content-type": "application/json"}
+    request = urllib.request.Request(URL + path, data, headers, method=method)
+    began = time.monotonic()
+    try:
+        with urllib.request.urlopen(request, timeout=60) as reply:
+            text = reply.read()
+    except urllib.error.HTTPError as error:
+        raise SystemExit(f"{method} {path}: {error.code} {error.read()[:300]}")
+    if (seconds := time.monotonic() - began) > 0.5:
+        print(f"{method} {path} took {seconds:.1f} s")
+    return json.loads(text, parse_float=Decimal) if text else None
+
+
+def wait_until_up():
+    for _ in range(600):
+        try:
+            return urllib.request.urlopen(URL + "/healthz", timeout=5).close()
+        except OSError:
+            time.sleep(0.1)
+    raise SystemExit("the server didn't start")
+
+
+def add_person(role):
+    account = call(OFFICE, "POST", "/accounts", {"name": role, "role": role})
+    return call(OFFICE, "POST", f"/accounts/{account['id']}/token")["token"]
+
+
+def finish_queue(operator, good):
+    def finish(batch):
+        for stage in ["printed", "bound"]:
+            call(operator, "PUT", f"/batches/{batch['id']}/{stage}", {"good": good})
+
+    queue = call(operator, "GET", "/batches?limit=100")["items"]
+    assert len(queue) == VERSIONS
+    with ThreadPoolExecutor(4) as pool:
+        list(pool.map(finish, queue))
+
+
+def shortages():
+    page = call(OFFICE, "GET", "/shortages?limit=100")
+    yield from page["items"]
+    while page.get("next"):
+        page = call(OFFICE, "GET", f"/shortages?limit=100&after={page['next']}")
+        yield from page["items"]
+
+
+def check():
+    customer, operator = add_person("customer"), add_person("operator")
+    terms = {"name": "Thesis", "setup_price": 10_000, "copy_price": 10_000, "waste_percent": 90}
+    product = call(OFFICE, "POST", "/products", terms)["id"]
+
+    # Every second address is exact.
+    deliveries = [
+        {"address": str(n).ljust(300, "x"), "ordered": ORDERED, "is_exact": n % 2 == 1}
+        for n in range(ADDRESSES)
+    ]
+    versions = [
+        {"name": str(n).ljust(200, "x"), "product_id": product, "deliveries": deliveries}
+        for n in range(VERSIONS)
+    ]
+    order = {"title": "x" * 200, "over_percent": 100, "under_percent": 10, "versions": versions}
+    call(OFFICE, "DELETE", f"/orders/{call(customer, 'POST', '/orders', order)['id']}")
+    path = f"/orders/{call(customer, 'POST', '/orders', order)['id']}"
+
+    # The first batches have just enough for the exact addresses.
+    half = ADDRESSES // 2
+    finish_queue(operator, half * ORDERED)
+    short = list(shortages())
+    assert len(short) == VERSIONS * half
+    assert all(not each["is_exact"] and each["short"] == 90_000 for each in short)
+
+    # The reprints run far over.
+    finish_queue(operator, 900_000_000)
+    shown = call(customer, "GET", path)
+    assert shown["status"] == "complete" and not list(shortages())
+    for version in shown["versions"]:
+        assert [each["allotted"] for each in version["deliveries"]] == [2 * ORDERED, ORDERED] * half
+
+    first = shown["versions"][0]["batches"][0]["id"]
+    call(OFFICE, "PUT", f"/batches/{first}/correction", {"printed": 0, "bound": 0})
+    amount = VERSIONS * (10_000 + 10_000 * half * 3 * ORDERED)
+    assert call(customer, "GET", path + "/invoice")["amount"] == amount
+    assert call(OFFICE, "POST", path + "/invoice")["amount"] == amount
+
+
+server = subprocess.Popen([os.environ["PROGRAM"]], env={**os.environ, "ADMIN_TOKEN": OFFICE})
+try:
+    wait_until_up()
+    check()
+finally:
+    server.terminate()
+    server.wait()
