@@ -25,3 +25,27 @@
    way for it. A run that's within the tolerance isn't reprinted.
 6. No copy is counted twice, or promised before it's bound.
 7. A customer sees nobody else's orders or invoices.
+
+## Other rules
+
+- Where addresses are equally in need, the one that's listed first is served first.
+- Every address has to say whether it's exact. The same address may be exact for one version and
+  flexible for another.
+- An order's versions need different names, ignoring case.
+- A first batch has the same allowance for waste as a reprint.
+- An order keeps the prices and the allowance that it was placed with. A product can't be edited,
+  only removed and added again.
+- A printed count may be above the plan, and can be replaced until the batch is bound. A bound count
+  can't be above the printed one.
+- Sending a finished batch's counts again changes nothing. Only the office can change them, and only
+  until the invoice is issued.
+- A correction shares the copies out again, and may reopen a complete order. It resizes or withdraws
+  a reprint that's still waiting. One that's been printed has to be bound before the order is complete.
+- An address is short when it has less than the least it accepts. That includes one whose first batch
+  isn't finished, which the list shows with `awaits_reprint` false.
+- A draft invoice charges the setups and the copies so far. There's one currency, and no tax or postage.
+- A canceled order is deleted. Numbers of orders and batches may have gaps.
+- An order has at most 20 versions, 500 addresses for each, and 100,000 copies for each of those, in a
+  body of up to 4 MiB. A name or a title has up to 200 characters, and an address 300.
+- The tolerance is 0 to 100% over and 0 to 99% under, waste is 0 to 90%, and a price is 0 to 10,000.00.
+- A customer has at most 500 orders in production, and a version at most a billion good copies.
