@@ -329,6 +329,32 @@ test "an invoice credits unders, charges overs within the tolerance, and no repr
   })
 }
 
+test "each version is planned and charged by its own product" {
+  with_server(() => {
+    (ann, otto) = (add_person("ann", "customer"), add_person("otto", "operator"))
+    hardback = `{"name":"Hardback","setup_price":75,"copy_price":12.25,"waste_percent":50}`
+    for product in [hardback, booklet] { _ = office().post("/products", product) }
+
+    // English is version 1 and product 2, so one number can't stand in for the other.
+    mixed = programs.replace(`"English","product_id":1`, `"English","product_id":2`)
+    expect ann.post("/orders", mixed).json_at("quoted") == "907.50"
+    queue = otto.get("/batches")
+    expect queue.text_at("items.0.product") == "Booklet" and queue.int_at("items.0.planned") == 150
+    expect queue.text_at("items.1.product") == "Hardback" and queue.int_at("items.1.planned") == 100
+
+    // Each comes out 20 under its order.
+    expect finish(otto, 1, 100).int_at("next_batch.planned") == 25
+    expect finish(otto, 2, 30).int_at("next_batch.planned") == 40
+    _ = finish(otto, 3, 24)
+    _ = finish(otto, 4, 18)
+
+    expect office().post("/orders/1/invoice", "").json_at("amount") == "889.00"
+    invoice = ann.get("/orders/1/invoice")
+    expect invoice.json_at("lines.0.amount") == "226.00"
+    expect invoice.json_at("lines.1.amount") == "663.00"
+  })
+}
+
 test "an invoice is issued once, when the order is complete" {
   with_order((ann, otto) => {
     _ = finish(otto, 1, 120)
