@@ -13,6 +13,15 @@ table target(round: Round, need: Need) -> Copies {
   :overs   | _ => need.most
 }
 
+// The later address gets nothing toward its least, its order or its overs until the earlier one has
+// all of its own. The one exception is that an exact address goes ahead of a flexible one.
+spec fn is_served_first(earlier: Need, earlier_share: Int, later: Need, later_share: Int) -> Bool {
+  goes_ahead = later.is_exact and not earlier.is_exact
+  (earlier_share >= earlier.least or later_share == 0 or goes_ahead)
+    and (earlier_share >= earlier.ordered or later_share <= later.least)
+    and (earlier_share >= earlier.most or later_share <= later.ordered)
+}
+
 // Returns each address's share. Copies that nobody accepts are left over.
 pub fn distribute(good: Copies, needs: [Need]) -> List<Copies> {
   claim result.size == needs.size
@@ -39,6 +48,18 @@ pub fn distribute(good: Copies, needs: [Need]) -> List<Copies> {
     if result[i] < needs[i].ordered { result[j] <= needs[j].ordered }
   }
 
+  // Where two addresses are equally in need, the one that's listed first is served first.
+  claim every later in 0..needs.size, earlier in 0..later {
+    is_served_first(needs[earlier], result[earlier], needs[later], result[later])
+  }
+
+  // Flexible addresses never cost an exact one its count, however many there are.
+  claim if good >= needs.sum(need => if need.is_exact { need.ordered } else { 0 }) {
+    every i in 0..needs.size {
+      if needs[i].is_exact { result[i] == needs[i].ordered }
+    }
+  }
+
   // An address is only short if no way of sharing the copies could have avoided it.
   claim (every i in 0..needs.size { result[i] >= needs[i].least })
     == (good >= needs.sum(need => need.least))
@@ -51,6 +72,12 @@ pub fn distribute(good: Copies, needs: [Need]) -> List<Copies> {
   shares
 }
 
+// A later batch never takes a copy back from an address.
+pub proof fn more_copies_never_lower_a_share(fewer: Copies, more: Copies, needs: [Need]) {
+  require fewer <= more
+  claim every i in 0..needs.size { distribute(fewer, needs)[i] <= distribute(more, needs)[i] }
+}
+
 // Raises each share to its target while the copies last, and returns how many are left.
 fn top_up(edit shares: List<Copies>, needs: [Need], round: Round, available: Copies) -> Copies {
   require shares.size == needs.size
@@ -60,6 +87,10 @@ fn top_up(edit shares: List<Copies>, needs: [Need], round: Round, available: Cop
   claim every i in 0..needs.size { (old shares)[i] <= shares[i] <= target(round, needs[i]) }
   claim if result > 0 {
     every i in 0..needs.size { shares[i] == target(round, needs[i]) }
+  }
+
+  claim every later in 0..needs.size, earlier in 0..later {
+    if shares[earlier] < target(round, needs[earlier]) { shares[later] == (old shares)[later] }
   }
 
   claim if available == 0 { result == 0 and shares == old shares }
