@@ -148,6 +148,11 @@ Batches is tables.OfParent {
 pub type Scope { whose: Whose }
 type Whose = everyone | customer(Int)
 
+// The scope reaches this one account's orders, and no others.
+pub spec fn Scope.is_only(self, account: Str) -> Bool {
+  @whose is :customer(id) and account.to_int() == id
+}
+
 pub fn Customer.scope(self) -> Scope { Scope { whose: :customer(@id) } }
 
 pub fn Office.scope(self) -> Scope { staff_scope(@staff) }
@@ -159,11 +164,21 @@ pub fn scope_of(user: MaybeStaff<Text>) -> Scope {
 }
 
 pub fn Scope.orders(self) -> sql.Writable<Orders, sql.Everyone> {
+  // A customer's scope gives just the rows that `placed_by` picks for that customer.
+  claim if @whose is :customer(id) {
+    any sql.Writable<Orders, sql.Everyone>.restrict_to(_, condition, _) returned rows {
+      identical(rows, result)
+        and any placed_by(customer) returned own { customer == id and identical(own, condition) }
+    }
+  }
+
   match @whose {
     :everyone => Orders.rows()
-    :customer(id) => Orders.rows().restrict_to("customer_id = {id}")
+    :customer(id) => Orders.rows().restrict_to(placed_by(id))
   }
 }
+
+fn placed_by(customer: Int) -> sql.Where<Orders> { "customer_id = {customer}" }
 
 pub fn Scope.versions(self) -> sql.Writable<Versions, sql.Children> {
   Versions.under(@orders().as_parents()).writable()
@@ -202,6 +217,8 @@ pub check InvoiceReader { pub readonly scope: Scope }
 pub InvoiceReader is verbs.Caller<Text> {
   checks = ["customer or office"]
   fn admit(take by: MaybeStaff<Text>, _given: (), edit _tx: verbs.NoDatabase) -> InvoiceReader {
+    claim fails == (by.caller.role == Int(Role.operator))
+
     if by.caller.role == Int(Role.operator) {
       fail error.forbidden("Operators can't see invoices.")
     }

@@ -9,6 +9,7 @@ import system
 import server/config
 import server/db { Db }
 import server/http
+import server/tables
 import ./access { Role }
 import ./accounts
 import ./batches
@@ -18,6 +19,20 @@ import ./ordering
 import ./orders
 import ./products
 import ./shortages
+
+// Orders are only reached through a scope. So are their versions, deliveries, batches and invoices,
+// whose rows can only be had from their orders'.
+claim never uses tables.Shared.rows except [access.Scope.orders]
+claim never uses tables.Shared.whole
+
+// In every request, that scope is the caller's own, unless they're staff.
+claim before access.Scope.orders(scope) inside http.run_route {
+  http.Call<http.Staff<Text>>.verified returned _
+    or any http.Call<http.SignedIn<Text>>.verified(_) returned caller { scope.is_only(caller.id) }
+    or any http.Call<http.MaybeStaff<Text>>.verified(_) returned user {
+      user.staff is not none or scope.is_only(user.caller.id)
+    }
+}
 
 fn add_routes(edit router: http.Router<Text>) {
   accounts.add_routes(edit router)
