@@ -14,6 +14,9 @@
   or wants more places a new order, which has its own setup charge.
 - **Are overs charged if they came from a reprint?** Taken as yes, within the tolerance, like any
   other copy that's delivered.
+- **May a customer learn how busy the shop is?** Taken as yes. Orders, versions, deliveries and
+  batches are each numbered across the whole shop, so the gaps between a customer's own numbers show
+  roughly how many others were made. They don't show whose, or for what.
 
 ## Rules that must always hold
 

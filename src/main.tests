@@ -2,12 +2,12 @@
 import json
 import keys { FakeKeys }
 import sql
-import sql
 import tasks
 import server/access_test { Customer }
 import server/db { Schema }
 import server/scenarios { Reply, TestClient, anonymous, as_user }
 import server/test_db
+import server/two_worlds
 
 with scenarios
 
@@ -568,6 +568,60 @@ test "each route keeps customers apart" {
     :shared("GET /products"),
     :shared_input("POST /orders", "product_id"),
   ])
+}
+
+// Places an order, finishes its first batches, and issues its invoice if that completes it.
+fn produce(customer: TestClient, order: Str, good: Int) -> Reply {
+  placed = customer.post("/orders", order)
+  id = placed.int_at("id")
+  shown = customer.get("/orders/{id}")
+  for at in 0..shown.int_at("versions.size") {
+    expect finish(office(), shown.int_at("versions.{at}.batches.0.id"), good).status() == 200
+  }
+
+  _ = office().post("/orders/{id}/invoice", "")
+  placed
+}
+
+// Placing an order is left to the next test, because the new order's number counts everyone's.
+test "Bo can't tell that Ann has orders, from any list, page or refusal" {
+  set_time_limit(5m)
+  two_worlds.run(
+    with_server,
+    worlds => {
+      (ann, bo) = (add_person("ann", "customer"), add_person("bo", "customer"))
+      _ = office().post("/products", booklet)
+      _ = produce(bo, programs, 200)
+      _ = worlds.secretly(owner: ann, outsiders: [bo, anonymous()], () => {
+        _ = produce(ann, programs, 200)
+        produce(ann, programs, 30)
+      })
+
+      for id in [2, 3] { worlds.also_get(["/orders/{id}", "/orders/{id}/invoice"]) }
+      worlds.also_get(["/orders?limit=1", "/orders?status=in_production", "/invoices?limit=1"])
+    },
+    except: ["POST /orders"],
+  )
+}
+
+test "Bo can't tell what Ann ordered or how it went, even by ordering under her idempotency key" {
+  set_time_limit(5m)
+  two_worlds.run(with_server, worlds => {
+    (ann, bo) = (add_person("ann", "customer"), add_person("bo", "customer"))
+    _ = office().post("/products", booklet)
+    keyed = ann.with_header("idempotency-key", "first order")
+    other = programs.replace("Commencement", "Memorial").replace(`"ordered":50`, `"ordered":70`)
+    _ = worlds.secretly_either(
+      owner: ann,
+      outsiders: [bo],
+      () => produce(keyed, programs, 200),
+      () => keyed.post("/orders", other),
+    )
+
+    expect bo.with_header("idempotency-key", "first order").post("/orders", programs).status()
+      == 201
+    for id in [1, 2] { worlds.also_get(["/orders/{id}", "/orders/{id}/invoice"]) }
+  })
 }
 
 // ## The whole service against a model
