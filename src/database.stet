@@ -165,5 +165,45 @@ pub Migrations is db.Schema {
     ),
     db_rules.on_update("invoice_is_final", "invoice", "false"),
     db_rules.on_update("invoice_line_is_final", "invoice_line", "false"),
+
+    // The other rules trust each delivery's `least` and `most`, which access.stet keeps fixed.
+    db_rules.on_insert(
+      "limits_are_as_agreed",
+      "version",
+      """
+        not exists (
+          select 1 from delivery join print_order on print_order.id = new.order_id
+          where delivery.version_id = new.id and (
+            delivery.ordered - delivery.least <> case when delivery.is_exact then 0
+              else delivery.ordered * print_order.under_percent / 100 end
+            or delivery.most - delivery.ordered <> case when delivery.is_exact then 0
+              else delivery.ordered * print_order.over_percent / 100 end))
+        """,
+    ),
+
+    // In order, this says that:
+    // - a version's own bound copies are all shared out, up to the most that its addresses accept
+    // - no flexible address has a copy while an exact one is short
+    // - while an address is short, none has more than its least, and a batch is open
+    // - otherwise no batch is waiting, though one that was printed before a correction may be open
+    // It's one rule, in place of the two that it includes, because each rule slows every report.
+    db_rules.always(
+      "version_is_settled",
+      "version",
+      """
+        (select
+          sum(allotted) = least(
+            sum(most), (select coalesce(sum(bound), 0) from batch where version_id = version.id))
+          and not (bool_or(is_exact and allotted < ordered) and bool_or(not is_exact and allotted > 0))
+          and case when bool_or(allotted < delivery.least)
+            then bool_and(allotted <= delivery.least) and exists (
+              select 1 from batch where version_id = version.id and stage in ('waiting', 'printed'))
+            else not exists (select 1 from batch where version_id = version.id and stage = 'waiting')
+          end
+        from delivery where version_id = version.id)
+        """,
+    ),
+    db_rules.drop("shares_come_from_own_batches"),
+    db_rules.drop("shortage_has_a_batch"),
   ]
 }

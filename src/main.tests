@@ -511,20 +511,90 @@ test "the database refuses a write that breaks a rule" {
     _ = finish(otto, 2, 500)
     expect refusal_of("update delivery set allotted = 56 where id = 3").contains("within_tolerance")
     expect refusal_of("update delivery set allotted = 96 where id = 1")
-      .contains("shares_come_from_own_batches")
+      .contains("version_is_settled")
     expect refusal_of("update delivery set allotted = 19 where id = 2")
-      .contains("shortage_has_a_batch")
+      .contains("version_is_settled")
     expect refusal_of(
       "insert into batch (version_id, is_reprint, planned) values (1, true, 5), (1, true, 5)"
     ).contains("one_open_batch")
 
     expect office().post("/orders/1/invoice", "").status() == 201
     expect refusal_of("update invoice_line set amount = amount + setup_price").contains("one_setup")
-    expect refusal_of("update delivery set allotted = 50 where id = 3")
+    expect refusal_of("""
+      with recounted as (update batch set bound = 50 where id = 2)
+      update delivery set allotted = 50 where id = 3
+      """)
       .contains("billed_as_delivered")
     expect refusal_of("delete from invoice_line where version_id = 1").contains("invoice_adds_up")
     expect refusal_of("update invoice set quoted = 0").contains("invoice_is_final")
     expect refusal_of("update invoice_line set spare = 1").contains("invoice_line_is_final")
+  })
+}
+
+fn set_english_shares(hall: Int, library: Int) -> Text {
+  refusal_of(
+    "update delivery set allotted = ({[hall, library][..]}::int[])[id] where version_id = 1"
+  )
+}
+
+// Each of these writes breaks just one part of the rule.
+test "the database keeps a version's shares and reprint in line with its counts" {
+  with_order((_, otto) => {
+    rule = "version_is_settled"
+    _ = finish(otto, 1, 20)
+    expect set_english_shares(hall: 0, library: 20) == "accepted"
+    expect set_english_shares(hall: 1, library: 20).contains(rule)  // A copy is made up.
+    expect set_english_shares(hall: 0, library: 19).contains(rule)  // A copy is held back.
+
+    // The flexible address is first.
+    expect set_english_shares(hall: 1, library: 19).contains(rule)
+    expect refusal_of("update batch set stage = 'withdrawn' where id = 3").contains(rule)
+
+    _ = finish(otto, 2, 45)
+    expect refusal_of("insert into batch (version_id, is_reprint, planned) values (2, true, 7)")
+      .contains(rule)
+  })
+}
+
+test "the database refuses a shortage that comes from giving another address more than its least" {
+  with_server(() => {
+    _ = office().post("/products", booklet)
+    _ = add_person("ann", "customer").post("/orders", programs.replace("true", "false"))
+    _ = finish(office(), 1, 100)
+    expect set_english_shares(hall: 90, library: 10) == "accepted"
+    expect set_english_shares(hall: 91, library: 9).contains("version_is_settled")
+  })
+}
+
+// Adds a version to order 1, with one address that orders 50.
+fn add_version_with(is_exact: Bool, least: Int, most: Int) -> Text {
+  refusal_of("""
+    with added as (
+      insert into version (order_id, name, product, setup_price, copy_price, waste_percent)
+      values (1, 'French', 'Booklet', 0, 0, 0) returning id
+    ), queued as (
+      insert into batch (version_id, is_reprint, planned) select id, false, 50 from added
+    )
+    insert into delivery (version_id, position, address, is_exact, least, ordered, most)
+    select id, 0, 'Chapel', {is_exact}, {least}, 50, {most} from added
+    """)
+}
+
+test "the database refuses an address whose limits aren't the order's tolerance" {
+  with_server(() => {
+    _ = office().post("/products", booklet)
+    order = programs.replace(`"under_percent":10`, `"under_percent":5`)
+    _ = add_person("ann", "customer").post("/orders", order)
+    expect add_version_with(is_exact: false, least: 48, most: 55) == "accepted"
+    expect add_version_with(is_exact: true, least: 50, most: 50) == "accepted"
+    for (is_exact, least, most) in [
+      (false, 47, 55),
+      (false, 48, 56),
+      (true, 48, 50),
+      (true, 50, 55),
+    ] {
+      expect add_version_with(is_exact, least, most).contains("limits_are_as_agreed")
+    }
   })
 }
 
