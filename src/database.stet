@@ -205,5 +205,34 @@ pub Migrations is db.Schema {
     ),
     db_rules.drop("shares_come_from_own_batches"),
     db_rules.drop("shortage_has_a_batch"),
+
+    // A batch has its order's number just for the next rule. If that found an order's batches by a
+    // join, the writers of all orders would have to take turns. A trigger fills it in, so that no
+    // route can get it wrong, and the last build can serve during a deploy.
+    db.step(
+      "add_batch_order",
+      """
+        alter table batch add column print_order_id bigint;
+        update batch set print_order_id = (select order_id from version where id = batch.version_id);
+        alter table batch alter print_order_id set not null;
+        create function set_batch_order() returns trigger language plpgsql as $$
+          begin
+            new.print_order_id := (select order_id from version where id = new.version_id);
+            return new;
+          end $$;
+        create trigger set_batch_order before insert or update of version_id, print_order_id on batch
+          for each row execute function set_batch_order();
+        create index open_batches_by_order on batch (print_order_id)
+          where stage in ('waiting', 'printed')
+        """,
+    ),
+    db_rules.always(
+      "status_follows_batches",
+      "print_order",
+      """
+        (status = 'in_production') = exists (
+          select 1 from batch where print_order_id = print_order.id and stage in ('waiting', 'printed'))
+        """,
+    ),
   ]
 }

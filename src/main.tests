@@ -164,8 +164,17 @@ test "a customer can have 500 orders in production" {
   inserts: List<Sql> = [
     "insert into account (name, role) values ('ann', 'customer')",
     """
-      insert into print_order (customer_id, title, over_percent, under_percent)
-      select 2, 'Thesis', 0, 0 from generate_series(1, 499)
+      with orders as (
+        insert into print_order (customer_id, title, over_percent, under_percent)
+        select 2, 'Thesis', 0, 0 from generate_series(1, 499) returning id
+      ), versions as (
+        insert into version (order_id, name, product, setup_price, copy_price, waste_percent)
+        select id, 'Final', 'Thesis', 0, 0, 0 from orders returning id
+      ), deliveries as (
+        insert into delivery (version_id, position, address, is_exact, least, ordered, most)
+        select id, 0, 'Library', true, 1, 1, 1 from versions
+      )
+      insert into batch (version_id, is_reprint, planned) select id, false, 1 from versions
       """,
   ]
   test_db.run(main, database.Migrations.steps, inserts: inserts, () => {
@@ -175,7 +184,7 @@ test "a customer can have 500 orders in production" {
     expect ann.post("/orders", programs).text_at("code") == "too_many_orders"
     expect add_person("bo", "customer").post("/orders", programs).status() == 201
 
-    for batch in [1, 2] { _ = finish(office(), batch, 200) }
+    for batch in [500, 501] { _ = finish(office(), batch, 200) }
     expect ann.post("/orders", programs).status() == 201
   })
 }
@@ -595,6 +604,51 @@ test "the database refuses an address whose limits aren't the order's tolerance"
     ] {
       expect add_version_with(is_exact, least, most).contains("limits_are_as_agreed")
     }
+  })
+}
+
+test "the database keeps an order in production for just as long as it has an open batch" {
+  with_order((_, otto) => {
+    rule = "status_follows_batches"
+    _ = finish(otto, 1, 120)
+    expect refusal_of("update print_order set status = 'complete'").contains(rule)
+    _ = report(otto, 2, "printed", 50)
+    expect refusal_of("update print_order set status = 'complete'").contains(rule)
+    expect refusal_of("""
+      with finished as (update batch set stage = 'bound', bound = 50 where id = 2)
+      update delivery set allotted = 50 where id = 3
+      """)
+      .contains(rule)
+
+    _ = report(otto, 2, "bound", 50)
+    expect refusal_of("update print_order set status = 'in_production'").contains(rule)
+    expect refusal_of("""
+      insert into batch (version_id, is_reprint, planned, stage, printed)
+      values (2, true, 7, 'printed', 7)
+      """)
+      .contains(rule)
+  })
+}
+
+test "an order from the first release can be finished under the later rules" {
+  inserts: List<Sql> = [
+    "insert into print_order (customer_id, title, over_percent, under_percent) values (1, 'Thesis', 0, 0)",
+    """
+      with added as (
+        insert into version (order_id, name, product, setup_price, copy_price, waste_percent)
+        values (1, 'Final', 'Thesis', 30, 10, 0)
+      ), queued as (
+        insert into batch (version_id, is_reprint, planned) values (1, false, 3)
+      )
+      insert into delivery (version_id, position, address, is_exact, least, ordered, most)
+      values (1, 0, 'Library', true, 3, 3, 3)
+      """,
+  ]
+  first_release = database.Migrations.steps[..15]
+  test_db.run(main, first_release, inserts: inserts, () => {
+    expect finish(office(), 1, 2).int_at("next_batch.planned") == 1
+    _ = finish(office(), 2, 1)
+    expect office().post("/orders/1/invoice", "").json_at("amount") == "60.00"
   })
 }
 
