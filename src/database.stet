@@ -234,5 +234,25 @@ pub Migrations is db.Schema {
           select 1 from batch where print_order_id = print_order.id and stage in ('waiting', 'printed'))
         """,
     ),
+    db_rules.always(
+      "each_version_billed_at_its_prices",
+      "invoice",
+      """
+        not exists (
+          select 1 from version where version.order_id = invoice.order_id and not exists (
+            select 1 from invoice_line
+            where invoice_line.order_id = invoice.order_id
+              and invoice_line.version_id = version.id
+              and invoice_line.setup_price = version.setup_price
+              and invoice_line.copy_price = version.copy_price))
+        """,
+    ),
+    db_rules.always(
+      "status_follows_invoice",
+      "print_order",
+      "(status = 'invoiced') = exists (select 1 from invoice where order_id = print_order.id)",
+    ),
+    db_rules.on_delete("invoice_is_kept", "invoice", "false"),
+    db_rules.on_delete("invoice_line_is_kept", "invoice_line", "false"),
   ]
 }

@@ -630,6 +630,59 @@ test "the database keeps an order in production for just as long as it has an op
   })
 }
 
+// Invoices order 1 as a faulty route might, with lines that add up and bill what was delivered.
+fn issue_by_hand(
+  versions: [Int] = [1, 2],
+  setups: Int = 1,
+  markup: Int = 0,
+  status: Str = "invoiced",
+) -> Text {
+  refusal_of("""
+    with terms as (
+      select id, name, setup_price * {setups} as setup, copy_price + {markup} as price,
+        (select sum(allotted) from delivery where version_id = version.id) as copies
+      from version where id = any({versions})
+    ), lines as (
+      insert into invoice_line (order_id, version_id, version, setup_price, copy_price,
+        free_reprints, ordered, delivered, spare, quoted, adjustment, amount)
+      select 1, id, name, setup, price,
+        0, copies, copies, 0, setup + price * copies, 0, setup + price * copies
+      from terms returning amount
+    ), issued as (
+      insert into invoice (order_id, customer_id, quoted, adjustment, amount)
+      select 1, 2, sum(amount), 0, sum(amount) from lines
+    )
+    update print_order set status = {status}
+    """)
+}
+
+test "the database has an invoice bill every version at its own prices, and keeps it" {
+  with_order((ann, otto) => {
+    _ = finish(otto, 1, 120)
+    _ = finish(otto, 2, 50)
+    expect issue_by_hand(versions: [1]).contains("each_version_billed_at_its_prices")
+    expect issue_by_hand(setups: 2).contains("each_version_billed_at_its_prices")
+    expect issue_by_hand(markup: 1).contains("each_version_billed_at_its_prices")
+    expect issue_by_hand(status: "complete").contains("status_follows_invoice")
+    expect refusal_of("update print_order set status = 'invoiced'")
+      .contains("status_follows_invoice")
+
+    expect issue_by_hand() == "accepted"
+    expect ann.get("/orders/1/invoice").json_at("amount") == "335.00"
+    expect refusal_of("update version set copy_price = 1")
+      .contains("each_version_billed_at_its_prices")
+    expect refusal_of("""
+      with removed as (delete from invoice) update print_order set status = 'complete'
+      """)
+      .contains("invoice_is_kept")
+    expect refusal_of("""
+      with removed as (delete from invoice_line returning *)
+      insert into invoice_line select * from removed
+      """)
+      .contains("invoice_line_is_kept")
+  })
+}
+
 test "an order from the first release can be finished under the later rules" {
   inserts: List<Sql> = [
     "insert into print_order (customer_id, title, over_percent, under_percent) values (1, 'Thesis', 0, 0)",
