@@ -65,6 +65,10 @@ fn main() {
   var opened = db.open_from_settings(db.all_serializable())
   opened.migrate<database.Migrations>()
 
+  // Under heavy load, issuing an invoice can lose to other writes more often than the default
+  // allows.
+  opened.max_attempts = 40
+
   // Up to four cores serve requests. They share what's created above, and the database's
   // connections. Each has its own copy of anything that's created inside this call
   // (`stet doc SERVICE.cores`).
