@@ -8,6 +8,7 @@ import server/db { Schema }
 import server/scenarios { Reply, TestClient, anonymous, as_user }
 import server/test_db
 import server/two_worlds
+import ./model { Shop }
 
 with scenarios
 
@@ -801,85 +802,217 @@ test "Bo can't tell what Ann ordered or how it went, even by ordering under her 
   })
 }
 
-// ## The whole service against a model
-// The model is of the order `programs`, and calls none of the service's code.
+// ## The whole service against the model in model.tests
 
-table Edition | ordered: Int | least: Int | most: Int {
-  english     | 120          | 110        | 130
-  spanish     | 50           | 45         | 55
+type Few = Int where 1 <= it <= 40
+type Over = Int where 0 <= it <= 100
+type Under = Int where 0 <= it <= 99
+type ProductId = Int where 1 <= it <= 3
+data DrawnDelivery { ordered: Few, is_exact: Bool }
+type DrawnDeliveries = List<DrawnDelivery> where 1 <= it.size <= 4
+data DrawnVersion { product_id: ProductId, deliveries: DrawnDeliveries }
+type DrawnVersions = List<DrawnVersion> where 1 <= it.size <= 3
+data DrawnOrder { is_anns: Bool, over: Over, under: Under, versions: DrawnVersions }
+
+// Chooses one of the orders or batches that there are.
+type Pick = Int where 0 <= it <= 11
+
+fn pick_from(ids: [Int], pick: Pick) -> Int? { ids.get(pick % max(ids.size, 1)) }
+
+// A count that's `near` brings its version's total close to a point where the outcome changes.
+type Mark = exact | least | ordered | most
+type Offset = Int where -2 <= it <= 2
+type Count = just(Few) | near(Mark, Offset)
+
+type Action =
+  | place(DrawnOrder)
+  | print(Pick, Count)  // This and the next go to any batch, so many are refused.
+  | bind(Pick, Count)
+  | print_open(Count)  // This and the next go to every open batch, so that runs get somewhere.
+  | finish_open(Count)
+  | correct(Pick, Count)
+  | issue(Pick)
+  | cancel(Pick)
+
+type Actions = List<Action> where 16 <= it.size <= 24
+
+data SentDelivery is json.Json { address: Text, ordered: Int, is_exact: Bool }
+data SentVersion is json.Json { name: Text, product_id: Int, deliveries: List<SentDelivery> }
+
+// Does everything to both the service and the model. The customers are keyed by their accounts.
+data Trial { customers: Map<Int, TestClient>, operator: TestClient, shop: Shop = Shop {} }
+
+fn Trial.place(edit self, drawn: DrawnOrder) {
+  // The names run backward, so that sorting by them isn't the order listed.
+  sent = List.filled_by(drawn.versions.size, v => {
+    DrawnVersion { product_id, deliveries } = drawn.versions[v]
+    addressed = List.filled_by(deliveries.size, d => {
+      DrawnDelivery { ordered, is_exact } = deliveries[d]
+      SentDelivery { address: "Room {9 - d}", ordered, is_exact }
+    })
+
+    SentVersion { name: "Version {9 - v}", product_id, deliveries: addressed }
+  })
+
+  customer_id = if drawn.is_anns { 2 } else { 3 }
+  order = @shop.place(customer_id, sent.map(version => model.Version {
+    name: version.name,
+    product: model.products[version.product_id - 1].name,
+    deliveries: version.deliveries.map(
+      to => model.Delivery(to.address, to.ordered, to.is_exact, drawn.over, drawn.under)
+    ),
+    batches: [],
+  }))
+
+  body = json.object()
+    .put("title", "Drawn")
+    .put("over_percent", drawn.over)
+    .put("under_percent", drawn.under)
+    .put("versions", sent)
+    .finish()
+  placed = @customers[customer_id].post("/orders", body)
+  expect placed.int_at("id") == order.id and placed.json_at("quoted") == "{order.invoice().quoted}"
 }
 
-type Count = Int where 0 <= it <= 140
-type Action = finish_batch(Edition, Count) | correct_first(Edition, Count) | issue
-type Actions = List<Action> where it.size <= 10
+fn Trial.copies(self, id: Int, count: Count) -> Int {
+  version = @shop.orders
+      .flat_map(order => order.versions)
+      .first_where(each_version => each_version.batches.any(batch => batch.id == id))
+    else panic("the batch is one of the model's")
+  others = version.batches.filter(batch => batch.id != id).sum(batch => batch.bound else 0)
+  match count {
+    :just(copies) => copies
+    :near(mark, offset) => {
+      total = version.deliveries.sum(to => match mark {
+        :exact => if to.is_exact { to.ordered } else { 0 }
+        :least => to.least
+        :ordered => to.ordered
+        :most => to.most
+      })
 
-// The bound count of each of an edition's batches.
-data Model { counts: List<List<Int>> = [[], []], is_invoiced: Bool = false }
-
-fn Model.good(self, edition: Edition) -> Int { @counts[Int(edition)].sum() }
-fn Model.is_short(self, edition: Edition) -> Bool { @good(edition) < edition.least }
-fn Model.delivered(self, edition: Edition) -> Int { min(@good(edition), edition.most) }
-
-fn Model.status(self) -> Str {
-  if @is_invoiced { return "invoiced" }
-  if Edition.all.any(edition => @is_short(edition)) { "in_production" } else { "complete" }
+      max(total + offset - others, 0)
+    }
+  }
 }
 
-data Queued is json.Json { id: Int, version_id: Int, planned: Int }
+fn Trial.send(edit self, id: Int, sent: model.Report) {
+  reply = match sent {
+    :printed(good) => report(@operator, id, "printed", good)
+    :bound(good) => report(@operator, id, "bound", good)
+    :correction(printed, bound) => {
+      counts = json.object().put("printed", printed).put("bound", bound).finish()
+      office().put("/batches/{id}/correction", counts)
+    }
+  }
 
-fn queued(edition: Edition) -> List<Queued> {
-  queue = json.decode<List<Queued>>(office().get("/batches").json_at("items"))
-  queue.filter(batch => batch.version_id == Int(edition) + 1)
+  is_accepted = @shop.report(id, sent)
+  expect reply.status() == if is_accepted { 200 } else { 409 }
 }
 
-fn Model.act(edit self, action: Action, operator: TestClient) {
+fn Trial.act(edit self, action: Action) {
+  order_ids = @shop.orders.map(order => order.id)
+  batch_ids = @shop.batches().map(batch => batch.id)
+  open = @shop.batches().filter(batch => batch.is_open()).map(batch => batch.id)
+  closed = batch_ids.filter(id => not open.has(id))
   match action {
-    :finish_batch(edition, good) => if queued(edition).first() is some(batch) {
-      expect finish(operator, batch.id, good).status() == 200
-      @counts[Int(edition)].push(good)
+    :place(drawn) => @place(drawn)
+    :print(pick, count) => if pick_from(batch_ids, pick) is some(id) {
+      @send(id, :printed(@copies(id, count)))
     }
-    :correct_first(edition, good) => {
-      is_allowed = not @is_invoiced and not @counts[Int(edition)].is_empty()
-      expect correct(office(), Int(edition) + 1, good).status()
-        == if is_allowed { 200 } else { 409 }
-      if is_allowed { @counts[Int(edition)][0] = good }
+    :bind(pick, count) => if pick_from(batch_ids, pick) is some(id) {
+      @send(id, :bound(@copies(id, count)))
     }
-    :issue => {
-      is_allowed = @status() == "complete"
-      expect office().post("/orders/1/invoice", "").status() == if is_allowed { 201 } else { 409 }
-      if is_allowed { @is_invoiced = true }
+    :print_open(count) => for id in open { @send(id, :printed(@copies(id, count))) }
+    :finish_open(count) => for id in open {
+      @send(id, :printed(@copies(id, count) + 3))
+      @send(id, :bound(@copies(id, count)))
+    }
+    :correct(pick, count) => if pick_from(closed, pick) is some(id) {
+      @send(id, :correction(printed: @copies(id, count) + 1, bound: @copies(id, count)))
+    }
+    :issue(pick) => if pick_from(order_ids, pick) is some(id) {
+      status = if @shop.issue(id) { 201 } else { 409 }
+      expect office().post("/orders/{id}/invoice", "").status() == status
+    }
+    :cancel(pick) => if pick_from(order_ids, pick) is some(id) {
+      status = if @shop.cancel(id) { 204 } else { 409 }
+      expect office().delete("/orders/{id}").status() == status
     }
   }
 }
 
-fn Model.compare(self, customer: TestClient) {
-  order = customer.get("/orders/1")
-  library = min(@good(:english), 20)
-  hall = @delivered(:english) - library
-  chapel = @delivered(:spanish)
-  expect shares(order) == [hall, library, chapel] and order.text_at("status") == @status()
+data ListedOrder is json.Json { id: Int }
+data ListedInvoice is json.Json { order_id: Int, amount: model.Money }
 
-  short = [hall < 90, library < 20, chapel < 45].count(is_short => is_short)
-  expect office().get("/shortages").int_at("items.size") == short
+fn Trial.compare(self) {
+  for customer_id, customer in @customers {
+    own = @shop.orders.filter(order => order.customer_id == customer_id)
+    for order in own {
+      expect json.decode<model.Order>(customer.get("/orders/{order.id}").body) == order
+      expect json.decode<model.Invoice>(customer.get("/orders/{order.id}/invoice").body)
+        == order.invoice()
+    }
 
-  for edition in Edition.all {
-    planned = ((edition.ordered - @good(edition)) * 5).ceil_div(4)
-    expected: List<Int> = if @is_short(edition) { [planned] } else { [] }
-    expect queued(edition).map(batch => batch.planned) == expected
+    expect json.decode<List<ListedOrder>>(customer.get("/orders").json_at("items"))
+      == own.map(order => ListedOrder { id: order.id })
+    issued = json.decode<List<ListedInvoice>>(customer.get("/invoices").json_at("items"))
+    expect issued.sorted_by(invoice => invoice.order_id)
+      == own
+        .filter(order => order.status == :invoiced)
+        .map(order => ListedInvoice { order_id: order.id, amount: order.invoice().amount })
   }
 
-  cents = 2 * 4000 + 150 * (hall + library + chapel)
-  expect customer.get("/orders/1/invoice").json_at("amount")
-    == "{cents / 100}.{(cents % 100).zero_pad(2)}"
+  expect json.decode<List<model.Batch>>(@operator.get("/batches?limit=100").json_at("items"))
+    == @shop.batches().filter(batch => batch.is_open())
+  expect json.decode<List<model.Shortage>>(office().get("/shortages?limit=100").json_at("items"))
+    == @shop.shortages().first_items(100)
 }
 
-test "shares, reprints, shortages and the invoice agree with a model" (actions: Actions) {
-  set_time_limit(5m)
-  with_order((ann, otto) => {
-    var model = Model {}
+fn compare_with_model(first: DrawnOrder, actions: [Action]) {
+  with_server(() => {
+    customers =
+      Map.of_pairs([(2, add_person("ann", "customer")), (3, add_person("bo", "customer"))])
+    for product in model.products { _ = office().post("/products", json.encode(product)) }
+    var trial = Trial { customers, operator: add_person("otto", "operator") }
+    trial.place(first)
     for action in actions {
-      model.act(action, otto)
-      model.compare(ann)
+      trial.act(action)
+      trial.compare()
     }
   })
+}
+
+test "orders, batches, shortages and invoices agree with a model" (
+  first: DrawnOrder,
+  actions: Actions,
+) {
+  set_time_limit(5m)
+  compare_with_model(first, actions)
+}
+
+// Generated runs seldom go through all of this.
+test "a run that corrects first batches and reprints at every stage agrees with the model" {
+  deliveries: DrawnDeliveries = [(30, false), (7, true), (19, false), (4, true)].map(
+    ((ordered, is_exact)) => DrawnDelivery { ordered, is_exact }
+  )
+  drawn: DrawnVersions = [2, 1].map(product_id => DrawnVersion { product_id, deliveries })
+  first = DrawnOrder { is_anns: true, over: 40, under: 15, versions: drawn }
+  compare_with_model(first, [
+    :place(DrawnOrder { ..first, is_anns: false, over: 0, under: 60 }),
+    :finish_open(:near(:exact, -1)),
+    :finish_open(:near(:least, -1)),
+    :correct(4, :near(:exact, 2)),  // Correcting a reprint resizes the next one,
+    :correct(4, :near(:least, 0)),  // then withdraws it,
+    :correct(0, :just(1)),          // and correcting the first batch raises another.
+    :print_open(:just(40)),
+    :correct(5, :just(1)),            // Once a reprint is printed, it's too late to resize it
+    :correct(5, :near(:ordered, 2)),  // or to withdraw it.
+    :issue(0),
+    :finish_open(:near(:most, -2)),
+    :correct(6, :just(1)),  // This reopens Bo's order.
+    :issue(0),
+    :correct(4, :just(1)),
+    :finish_open(:near(:most, 2)),
+    :issue(1),
+  ])
 }

@@ -1,0 +1,245 @@
+// A plain model of the shop, written from README.md and NOTES.md. It calls none of the service's
+// code. Its records have the fields of the service's replies, which main.tests compares them with.
+import json { Json }
+
+pub type Money = Decimal(2)
+
+pub data Product is Json { name: Text, setup_price: Money, copy_price: Money, waste_percent: Int }
+
+pub const products: List<Product> = [
+  Product { name: "Booklet", setup_price: 40, copy_price: 1.50, waste_percent: 20 },
+  Product { name: "Hardback", setup_price: 75.10, copy_price: 12.25, waste_percent: 57 },
+  Product { name: "Flyer", setup_price: 0, copy_price: 0.07, waste_percent: 0 },
+]
+
+// ## A version
+
+pub data Delivery is Json {
+  address: Text,
+  is_exact: Bool,
+  least: Int,
+  ordered: Int,
+  most: Int,
+  allotted: Int,
+}
+
+pub fn Delivery.new(address: Str, ordered: Int, is_exact: Bool, over: Int, under: Int) -> Delivery {
+  var least = ordered, most = ordered
+  if not is_exact {
+    while (least - 1) * 100 >= ordered * (100 - under) { least -= 1 }
+    while (most + 1) * 100 <= ordered * (100 + over) { most += 1 }
+  }
+
+  Delivery { address, is_exact, least, ordered, most, allotted: 0 }
+}
+
+pub type Stage = waiting | printed | bound | withdrawn
+
+pub data Batch is Json {
+  id: Int,
+  is_reprint: Bool,
+  stage: Stage,
+  planned: Int,
+  printed: Int? = none,
+  bound: Int? = none,
+}
+
+pub fn Batch.is_open(self) -> Bool { @stage is :waiting | :printed }
+
+pub data Version is Json {
+  name: Text,
+  product: Text,
+  deliveries: List<Delivery>,
+  batches: List<Batch>,
+}
+
+fn Version.terms(self) -> Product {
+  products.first_where(product => product.name == @product) else panic("it's on the price list")
+}
+
+pub fn Version.good(self) -> Int { @batches.sum(batch => batch.bound else 0) }
+fn Version.ordered(self) -> Int { @deliveries.sum(to => to.ordered) }
+
+// Hands out one copy at a time, to whoever needs it most.
+fn Version.share_out(edit self) {
+  for edit to in @deliveries { to.allotted = 0 }
+  for _ in 0..@good() {
+    neediest = @deliveries.find_where(to => to.is_exact and to.allotted < to.ordered)
+      else @deliveries.find_where(to => to.allotted < to.least)
+      else @deliveries.find_where(to => to.allotted < to.ordered)
+      else @deliveries.find_where(to => to.allotted < to.most)
+    if neediest is some(at) { @deliveries[at].allotted += 1 }
+  }
+}
+
+fn Version.plan(edit self, edit last_batch: Int) {
+  is_short = @deliveries.any(to => to.allotted < to.least)
+  (missing, waste) = (@ordered() - @good(), @terms().waste_percent)
+  var planned = 0
+  while planned * (100 - waste) / 100 < missing { planned += 1 }
+
+  if edit @batches.first_where(batch => batch.stage == :waiting) is some(waiting) {
+    if is_short { waiting.planned = planned } else { waiting.stage = :withdrawn }
+  } else if is_short and not @batches.any(batch => batch.is_open()) {
+    last_batch += 1
+    is_reprint = not @batches.is_empty()
+    @batches.push(Batch { id: last_batch, is_reprint, stage: :waiting, planned })
+  }
+}
+
+// ## An order and its invoice
+
+pub type Status = in_production | complete | invoiced
+pub data Order is Json { id: Int, customer_id: Int, status: Status, versions: List<Version> }
+
+pub data Line is Json {
+  version: Text,
+  setup_price: Money,
+  copy_price: Money,
+  free_reprints: Int,
+  ordered: Int,
+  delivered: Int,
+  spare: Int,
+  quoted: Money,
+  adjustment: Money,
+  amount: Money,
+}
+
+fn Version.line(self) -> Line {
+  Product { setup_price, copy_price, .. } = @terms()
+  delivered = @deliveries.sum(to => to.allotted)
+  Line {
+    version: @name,
+    setup_price,
+    copy_price,
+    free_reprints: @batches[1..].count(batch => batch.stage is :printed | :bound),
+    ordered: @ordered(),
+    delivered,
+    spare: @good() - delivered,
+    quoted: setup_price + copy_price * @ordered(),
+    adjustment: copy_price * (delivered - @ordered()),
+    amount: setup_price + copy_price * delivered,
+  }
+}
+
+pub data Invoice is Json {
+  customer_id: Int,
+  quoted: Money,
+  adjustment: Money,
+  amount: Money,
+  lines: List<Line>,
+}
+
+pub fn Order.invoice(self) -> Invoice {
+  lines = @versions.map(version => version.line())
+  (quoted, amount) = (lines.sum(line => line.quoted), lines.sum(line => line.amount))
+  Invoice { customer_id: @customer_id, quoted, adjustment: amount - quoted, amount, lines }
+}
+
+pub fn Order.batches(self) -> List<Batch> { @versions.flat_map(version => version.batches) }
+
+// ## The shop
+// A change that may be refused returns whether it was accepted.
+
+pub data Shop { orders: List<Order> = [], last_order: Int = 0, last_batch: Int = 0 }
+
+fn Shop.settle(edit self) {
+  for edit order in @orders {
+    for edit version in order.versions {
+      version.share_out()
+      version.plan(edit @last_batch)
+    }
+
+    if order.status != :invoiced {
+      is_busy = order.batches().any(batch => batch.is_open())
+      order.status = if is_busy { :in_production } else { :complete }
+    }
+  }
+}
+
+pub fn Shop.place(edit self, customer_id: Int, take versions: List<Version>) -> Order {
+  @last_order += 1
+  @orders.push(Order { id: @last_order, customer_id, status: :in_production, versions })
+  @settle()
+  @orders[@orders.size - 1]
+}
+
+pub fn Shop.cancel(edit self, id: Int) -> Bool {
+  at = @orders.find_where(order => order.id == id) else return false
+  if @orders[at].batches().any(batch => batch.printed is not none) { return false }
+  _ = @orders.remove(at)
+  true
+}
+
+pub fn Shop.issue(edit self, id: Int) -> Bool {
+  at = @orders.find_where(order => order.id == id and order.status == :complete) else return false
+  @orders[at].status = :invoiced
+  true
+}
+
+pub type Report = printed(Int) | bound(Int) | correction(printed: Int, bound: Int)
+
+fn Batch.after(self, report: Report, status: Status) -> Batch? {
+  match (report, @stage) {
+    (:printed(good), :waiting | :printed) => Batch { ..self, stage: :printed, printed: good }
+    (:bound(good), :printed) if good <= (@printed else 0) => Batch {
+      ..self,
+      stage: :bound,
+      bound: good,
+    }
+    (:printed(good), :bound) if @printed == good => self
+    (:bound(good), :bound) if @bound == good => self
+    (:correction(printed, bound), :bound) if bound <= printed and status != :invoiced => {
+      Batch { ..self, printed, bound }
+    }
+    else => none
+  }
+}
+
+pub fn Shop.report(edit self, id: Int, report: Report) -> Bool {
+  for edit order in @orders {
+    for edit version in order.versions {
+      for edit batch in version.batches {
+        if batch.id == id { batch = batch.after(report, order.status) else return false }
+      }
+    }
+  }
+
+  @settle()
+  true
+}
+
+pub fn Shop.batches(self) -> List<Batch> {
+  @orders.flat_map(order => order.batches()).sorted_by(batch => batch.id)
+}
+
+pub data Shortage is Json {
+  order_id: Int,
+  version: Text,
+  address: Text,
+  allotted: Int,
+  short: Int,
+  batch_id: Int,
+  awaits_reprint: Bool,
+}
+
+pub fn Shop.shortages(self) -> List<Shortage> {
+  var found = List<Shortage>()
+  for order in @orders {
+    for version in order.versions {
+      for to in version.deliveries.filter(to => to.allotted < to.least) {
+        found.push(Shortage {
+          order_id: order.id,
+          version: version.name,
+          address: to.address,
+          allotted: to.allotted,
+          short: to.least - to.allotted,
+          batch_id: version.batches[version.batches.size - 1].id,
+          awaits_reprint: version.batches.size > 1,
+        })
+      }
+    }
+  }
+
+  found
+}
