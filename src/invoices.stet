@@ -72,7 +72,28 @@ fn issue(office: Office, edit tx: Tx, id: Int) -> Created<Summary> {
 }
 
 fn draft(edit tx: Tx, scope: Scope, order: Order) -> Invoice {
-  lines = versions.of_order(edit tx, scope, order.id).map(version => line(edit tx, scope, version))
+  // The database's rules never see a draft, so these claims stand in for them. It has a line for
+  // each of the order's versions, and nothing else is added to the total.
+  claim if succeeds {
+    any versions.of_order(_, _, order_id) returned found {
+      order_id == order.id
+        and result.lines.size == found.size
+        and every i in 0..found.size { result.lines[i].is_priced_by(found[i]) }
+    }
+  }
+
+  claim if succeeds {
+    result.summary.value.amount == result.lines.sum(each_line => each_line.charge.value.amount)
+  }
+
+  billed = versions.of_order(edit tx, scope, order.id)
+  var lines = List<Line>()
+  for at, version in billed {
+    invariant lines.size == at and every i in 0..at { lines[i].is_priced_by(billed[i]) }
+
+    lines.push(line(edit tx, scope, version))
+  }
+
   charges = lines.map(each_line => each_line.charge.value)
   summary = Summary {
     order_id: order.id,
@@ -86,7 +107,29 @@ fn draft(edit tx: Tx, scope: Scope, order: Order) -> Invoice {
   Invoice { summary: Flat(summary), lines }
 }
 
+// The line charges for one setup and its delivered copies, at that version's own prices.
+spec fn Line.is_priced_by(self, version: Version) -> Bool {
+  Prices { setup_price, copy_price } = version.prices
+  @version_id == version.id
+    and @prices.value == version.prices
+    and @charge.value.amount == setup_price + copy_price * @charge.value.delivered
+}
+
 fn line(edit tx: Tx, scope: Scope, version: Version) -> Line {
+  claim if succeeds { result.is_priced_by(version) }
+
+  // It bills this version's own bound copies, up to the most that its own addresses accept.
+  claim if succeeds {
+    any Version.batches(made_for, _, _) returned made {
+      any Version.deliveries(sent_for, _, _) returned sent {
+        made_for.id == version.id
+          and sent_for.id == version.id
+          and result.charge.value.delivered
+            == min(made.sum(batch => batch.bound else 0), sent.sum(to => to.need.value.most))
+      }
+    }
+  }
+
   needs = versions.needs_of(version.deliveries(edit tx, scope))
   batches = version.batches(edit tx, scope)
   Line {

@@ -13,6 +13,21 @@ pub data Standing is Json { good: Copies, short: Int, next_batch: Batch? }
 
 // It works everything out afresh from the batches, so calling it again changes nothing.
 pub fn settle(edit tx: Tx, scope: Scope, version: Version) -> Standing {
+  // The database checks whether a reprint is due, but not its size.
+  claim before versions.raise_batch(_, _, version_id, planned, is_reprint) {
+    any Version.batches(made_for, _, _) returned made {
+      any Version.deliveries(sent_for, _, _) returned sent {
+        missing = sent.sum(to => to.need.value.ordered) - made.sum(batch => batch.bound else 0)
+        yield_percent = 100 - version.waste_percent
+        version_id == version.id
+          and made_for.id == version.id
+          and sent_for.id == version.id
+          and is_reprint
+          and (planned - 1) * yield_percent < missing * 100 <= planned * yield_percent
+      }
+    }
+  }
+
   needs = versions.needs_of(version.deliveries(edit tx, scope))
   batches = version.batches(edit tx, scope)
   good = versions.good_copies(batches)
