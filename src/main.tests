@@ -5,6 +5,7 @@ import sql
 import tasks
 import server/access_test { Customer }
 import server/db { Schema }
+import server/request_search
 import server/scenarios { Reply, TestClient, anonymous, as_user }
 import server/test_db
 import server/two_worlds
@@ -483,6 +484,48 @@ test "of an invoice and a correction that reopens the order, just one goes throu
   })
 }
 
+test "of a cancellation and a report of printing, just one goes through" {
+  with_order((_, otto) => {
+    statuses = simulate(only: [], () => tasks.map_index(2, i => {
+      if i == 0 { office().delete("/orders/1") } else { report(otto, 2, "printed", 60) }
+    })).map(reply => reply.status())
+
+    outcome = (statuses, otto.get("/batches").int_at("items.size"))
+    expect outcome == ([204, 404], 0) or outcome == ([409, 200], 2)
+  })
+}
+
+test "a reprint that's printed just as a correction makes it needless is either kept or refused" {
+  with_order((ann, otto) => {
+    _ = finish(otto, 2, 50)
+    _ = finish(otto, 1, 12)
+    statuses = simulate(only: [], () => tasks.map_index(2, i => {
+      if i == 0 { correct(office(), 1, 120) } else { report(otto, 3, "printed", 135) }
+    })).map(reply => reply.status())
+
+    order = ann.get("/orders/1")
+    outcome = (statuses, order.text_at("versions.0.batches.1.stage"), order.text_at("status"))
+    expect outcome == ([200, 409], "withdrawn", "complete")
+      or outcome == ([200, 200], "printed", "in_production")
+  })
+}
+
+test "whatever fails, an invoice is issued whole or not at all, and only once" {
+  set_time_limit(5m)
+  with_order((ann, otto) => {
+    _ = finish(otto, 1, 120)
+    _ = finish(otto, 2, 55)
+    draft = ann.get("/orders/1/invoice")
+    first = simulate(() => office().post("/orders/1/invoice", ""))
+    is_issued = ann.get("/invoices").int_at("items.size") == 1
+    if first.end is :status(201) { expect is_issued }
+
+    expect office().post("/orders/1/invoice", "").status() == if is_issued { 409 } else { 201 }
+    expect ann.get("/orders/1/invoice").json_at("lines") == draft.json_at("lines")
+    expect ann.get("/invoices").json_at("items.0.amount") == "342.50"
+  })
+}
+
 test "whatever fails, a report that's sent again is counted once" {
   set_time_limit(5m)
   with_order((ann, otto) => {
@@ -746,6 +789,25 @@ test "each route keeps customers apart" {
     :shared("GET /products"),
     :shared_input("POST /orders", "product_id"),
   ])
+}
+
+// The database's rules turn a faulty route into a 500, which this looks for. Only `people` send its
+// requests, so here they include the staff.
+test "no run of requests breaks a rule" (seed: request_search.Seed) {
+  set_time_limit(5m)
+  request_search.run(with_server, seed, set_up_everyone, requests: 250)
+}
+
+fn set_up_everyone(name: Str) -> Customer {
+  customer = set_up_customer(name)
+
+  // This completes the order that's short, so that there's an invoice to issue.
+  queue = office().get("/batches")
+  for at in 0..queue.int_at("items.size") {
+    _ = finish(office(), queue.int_at("items.{at}.id"), 90)
+  }
+
+  Customer { people: customer.staff + customer.people }
 }
 
 // Places an order, finishes its first batches, and issues its invoice if that completes it.
@@ -1014,5 +1076,8 @@ test "a run that corrects first batches and reprints at every stage agrees with 
     :correct(4, :just(1)),
     :finish_open(:near(:most, 2)),
     :issue(1),
+    :place(DrawnOrder { ..first, over: 5 }),  // Ann's two invoices mustn't be mixed up.
+    :finish_open(:near(:most, 1)),
+    :issue(2),
   ])
 }
