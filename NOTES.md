@@ -28,6 +28,8 @@
    way for it. A run that's within the tolerance isn't reprinted.
 6. No copy is counted twice, or promised before it's bound.
 7. A customer sees nobody else's orders or invoices.
+8. An order is in production exactly while one of its batches is open.
+9. An issued invoice bills every version at the prices that it was ordered at, and is final.
 
 ## Other rules
 
