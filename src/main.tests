@@ -6,7 +6,7 @@ import tasks
 import server/access_test { Customer }
 import server/db { Schema }
 import server/request_search
-import server/scenarios { Reply, TestClient, anonymous, as_user }
+import server/scenarios { Reply, TestClient, anonymous, as_user, wait }
 import server/test_db
 import server/two_worlds
 import ./model { Shop }
@@ -517,6 +517,7 @@ test "whatever fails, an invoice is issued whole or not at all, and only once" {
     _ = finish(otto, 2, 55)
     draft = ann.get("/orders/1/invoice")
     first = simulate(() => office().post("/orders/1/invoice", ""))
+    wait(1m)  // A write goes on after its connection is lost, so this lets it end.
     is_issued = ann.get("/invoices").int_at("items.size") == 1
     if first.end is :status(201) { expect is_issued }
 
