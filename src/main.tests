@@ -58,6 +58,15 @@ test "only the office hands out tokens, and a new token ends the last one" {
   })
 }
 
+test "the first account's token is a setting, so the office can't give it another" {
+  with_server(() => {
+    for person in [office(), add_person("olga", "office")] {
+      reply = person.post("/accounts/1/token", "")
+      expect reply.status() == 409 and reply.text_at("code") == "token_is_a_setting"
+    }
+  })
+}
+
 // ## The price list
 
 const booklet: Str = `{"name":"Booklet","setup_price":40,"copy_price":1.50,"waste_percent":20}`
