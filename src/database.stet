@@ -254,5 +254,14 @@ pub Migrations is db.Schema {
     ),
     db_rules.on_delete("invoice_is_kept", "invoice", "false"),
     db_rules.on_delete("invoice_line_is_kept", "invoice_line", "false"),
+
+    // The first account's token is a setting, so a stored one would be its second.
+    db.step(
+      "store_no_admin_token",
+      """
+        update account set token_hash = null where id = 1;
+        alter table account add constraint one_token_each check (id <> 1 or token_hash is null)
+        """,
+    ),
   ]
 }

@@ -67,6 +67,19 @@ test "the first account's token is a setting, so the office can't give it anothe
   })
 }
 
+test "a token that an earlier release stored for the first account stops working" {
+  inserts: List<Sql> = [
+    "insert into account (name, role) values ('olga', 'office')",
+    "update account set token_hash = sha256(convert_to('the stored token of ' || name, 'utf8'))",
+  ]
+  second_release = database.Migrations.steps[..25]
+  test_db.run(main, second_release, inserts: inserts, () => {
+    expect with_token("admin", "the stored token of admin").get("/orders").status() == 401
+    expect with_token("olga", "the stored token of olga").get("/orders").status() == 200
+    expect refusal_of("update account set token_hash = 'x' where id = 1").contains("one_token_each")
+  })
+}
+
 // ## The price list
 
 const booklet: Str = `{"name":"Booklet","setup_price":40,"copy_price":1.50,"waste_percent":20}`
