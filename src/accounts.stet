@@ -1,4 +1,5 @@
 // The office adds accounts, and hands out their tokens.
+import error
 import json { Json }
 import sql { Row }
 import server/auth
@@ -28,6 +29,10 @@ fn add_account(office: Office, edit tx: Tx, new: NewAccount) -> Created<Added> {
 
 // The account's last token stops working.
 fn replace_token(office: Office, edit tx: Tx, id: Int) -> http.Response {
+  if id == access.admin_id {
+    fail error.conflict("Change ADMIN_TOKEN to replace that token.", code: "token_is_a_setting")
+  }
+
   token = auth.new_token()
   tx.must_change("update {office.accounts()} set token_hash = {token.hash} where id = {id}")
   http.json_with_token(201, "token", token)
