@@ -202,7 +202,7 @@ test "a customer can have 500 orders in production" {
       """,
   ]
   test_db.run(main, database.Migrations.steps, inserts: inserts, () => {
-    ann = with_token("ann", office().post("/accounts/2/token", "").text_at("token"))
+    ann = new_token(2)
     _ = office().post("/products", booklet)
     expect ann.post("/orders", programs).status() == 201
     expect ann.post("/orders", programs).text_at("code") == "too_many_orders"
@@ -463,6 +463,31 @@ test "a lower count reopens a complete order, but not an invoiced one" {
 }
 
 // ## Several people at once, and failures
+
+fn new_token(account: Int) -> TestClient {
+  with_token("account {account}", office().post("/accounts/{account}/token", "").text_at("token"))
+}
+
+// The account begins a request, and only ends its body once the office has replaced its token.
+fn send_as_token_is_replaced(account: Int, method: Str, path: Str, body: Str) -> Reply {
+  slow = new_token(account).with_slow_body(2s)
+  (reply, _) = tasks.all(
+    () => slow.call(method, path, body),
+    () => {
+      _ = tasks.sleep(1s)
+      new_token(account)
+    },
+  )
+
+  reply
+}
+
+test "a stolen token can't get itself a new one by holding a request open while it's replaced" {
+  with_server(() => {
+    _ = add_person("olga", "office")
+    expect send_as_token_is_replaced(2, "POST", "/accounts/2/token", `{}`).status() == 401
+  })
+}
 
 test "when two operators report one batch at once, one count stands and one reprint is raised" {
   with_order((ann, otto) => {
