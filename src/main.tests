@@ -489,6 +489,30 @@ test "a stolen token can't get itself a new one by holding a request open while 
   })
 }
 
+test "no route saves anything for a token that was replaced while its request was on the way" {
+  with_order((ann, otto) => {
+    _ = add_person("olga", "office")
+    for batch in [1, 2] { _ = finish(otto, batch, 200) }
+    (customer, operator, clerk) = (2, 3, 4)
+    for (account, method, path, body, status) in [
+      (customer, "POST", "/orders", programs, 201),
+      (clerk, "DELETE", "/orders/2", `{}`, 204),
+      (customer, "POST", "/orders", programs, 201),
+      (operator, "PUT", "/batches/5/printed", `{"good":9}`, 200),
+      (operator, "PUT", "/batches/5/bound", `{"good":9}`, 200),
+      (clerk, "PUT", "/batches/5/correction", `{"printed":8,"bound":8}`, 200),
+      (clerk, "POST", "/orders/1/invoice", `{}`, 201),
+      (clerk, "POST", "/products", booklet, 201),
+      (clerk, "DELETE", "/products/1", `{}`, 204),
+      (clerk, "POST", "/accounts", `{"name":"x","role":"office"}`, 201),
+      (clerk, "POST", "/accounts/5/token", `{}`, 201),
+    ] {
+      expect send_as_token_is_replaced(account, method, path, body).status() == 401
+      expect new_token(account).call(method, path, body).status() == status
+    }
+  })
+}
+
 test "when two operators report one batch at once, one count stands and one reprint is raised" {
   with_order((ann, otto) => {
     operators = [otto, add_person("opal", "operator")]
