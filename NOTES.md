@@ -30,6 +30,7 @@
 7. A customer sees nobody else's orders or invoices.
 8. An order is in production exactly while one of its batches is open.
 9. An issued invoice bills every version at the prices that it was ordered at, and is final.
+10. An account has at most one token, and one that's been replaced can't change anything.
 
 ## Other rules
 
@@ -49,6 +50,7 @@
 - An address is short when it has less than the least it accepts. That includes one whose first batch
   isn't finished, which the list shows with `awaits_reprint` false.
 - A draft invoice charges the setups and the copies so far. There's one currency, and no tax or postage.
+- A read that was on its way when its token was replaced may still be answered, for a few seconds.
 - A canceled order is deleted. Numbers of orders and batches may have gaps.
 - An order has at most 20 versions, 500 addresses for each, and 100,000 copies for each of those, in a
   body of up to 4 MiB. A name or a title has up to 200 characters, and an address 300.

@@ -6,6 +6,7 @@ import json { Json }
 import keys
 import sql { Row }
 import server/auth
+import server/db { Tx }
 import server/http { MaybeStaff, SignedIn, Staff }
 import server/row_ids { Id }
 import server/tables
@@ -24,46 +25,71 @@ pub Role is Row
 // The first migration adds this account, which is in the office.
 pub const admin_id = 1
 
+// Who sent a request, and which stored token they sent. The admin's isn't stored.
+pub type Bearer { pub readonly account: Int, token_hash: [u8; 32]? }
+
+fn account_of(bearer: Bearer) -> Text { "{bearer.account}" }
+
 data TokenOwner is Row { id: Int, role: Role }
 
 // The admin's token is a setting. Every other is stored, as its hash.
-pub fn sign_in(request: http.SignInRequest, admin_token: keys.Key) -> auth.SignIn<Text> {
+pub fn sign_in(request: http.SignInRequest, admin_token: keys.Key) -> auth.SignIn<Bearer> {
   proof = auth.verify_key("ADMIN_TOKEN", request.bearer(), admin_token) catch e {
     return auth.key_unavailable(e)
   }
 
   if proof is not none {
-    return auth.by_proof_lookup(proof, _ => :found("{admin_id}", Int(Role.office)))
+    admin = Bearer { account: admin_id, token_hash: none }
+    return auth.by_proof_lookup_with_id(proof, _ => :found(admin, Int(Role.office)), account_of)
   }
 
-  auth.by_hash(request.bearer(), hash => {
+  auth.by_hash_with_id(request.bearer(), hash => {
     owner = Accounts.whole().find_by_token<TokenOwner>("token_hash", hash) else return :unknown
-    :found("{owner.id}", Int(owner.role))
-  })
+    :found(Bearer { account: owner.id, token_hash: hash }, Int(owner.role))
+  }, account_of)
 }
 
-pub check Office { staff: Staff<Text> }
+// A token may be replaced after `sign_in`, while its request is still arriving or waiting. So every
+// change calls this in its own transaction.
+pub fn confirm_token(edit tx: Tx, caller: SignedIn<Bearer>) {
+  hash = caller.id.token_hash else return
+  own = Accounts.readable(caller.owner())
+  if tx.one<Int>("select id from {own} where token_hash = {hash}") is none {
+    fail error.new(401, "That token has been replaced.", code: "token_replaced")
+  }
+}
 
-pub Office is verbs.Caller<Text> {
+pub check Office { staff: Staff<Bearer> }
+
+pub Office is verbs.Caller<Bearer> {
   checks = ["office"]
   role = Int(Role.office)
-  fn admit(take by: Staff<Text>, _given: (), edit _tx: verbs.NoDatabase) -> Office {
+  fn admit(take by: Staff<Bearer>, _given: (), edit tx: Tx) -> Office {
+    confirm_token(edit tx, http.caller_of_staff(by))
     Office { staff: by }
+  }
+}
+
+// The office may do all that an operator can.
+pub check Operator { staff: Staff<Bearer> }
+
+pub Operator is verbs.Caller<Bearer> {
+  checks = ["operator or office"]
+  fn admit(take by: Staff<Bearer>, _given: (), edit tx: Tx) -> Operator {
+    confirm_token(edit tx, http.caller_of_staff(by))
+    Operator { staff: by }
   }
 }
 
 pub check Customer { pub readonly id: Int }
 
-pub Customer is verbs.Caller<Text> {
+pub Customer is verbs.Caller<Bearer> {
   checks = ["customer"]
-  fn admit(take by: SignedIn<Text>, _given: (), edit _tx: verbs.NoDatabase) -> Customer {
+  fn admit(take by: SignedIn<Bearer>, _given: (), edit tx: Tx) -> Customer {
     if by.role != Int(Role.customer) { fail error.forbidden("Only a customer can do that.") }
-    Customer { id: account_id(by) }
+    confirm_token(edit tx, by)
+    Customer { id: by.id.account }
   }
-}
-
-fn account_id(caller: SignedIn<Text>) -> Int {
-  caller.id.to_int() else panic("sign_in gives an account's number")
 }
 
 // ## Accounts
@@ -149,18 +175,18 @@ pub type Scope { whose: Whose }
 type Whose = everyone | customer(Int)
 
 // The scope reaches this one account's orders, and no others.
-pub spec fn Scope.is_only(self, account: Str) -> Bool {
-  @whose is :customer(id) and account.to_int() == id
-}
+pub spec fn Scope.is_only(self, account: Int) -> Bool { @whose is :customer(id) and id == account }
 
 pub fn Customer.scope(self) -> Scope { Scope { whose: :customer(@id) } }
 
 pub fn Office.scope(self) -> Scope { staff_scope(@staff) }
 
-pub fn staff_scope(_: Staff<Text>) -> Scope { Scope { whose: :everyone } }
+pub fn Operator.scope(self) -> Scope { staff_scope(@staff) }
 
-pub fn scope_of(user: MaybeStaff<Text>) -> Scope {
-  Scope { whose: if user.staff is none { :customer(account_id(user.caller)) } else { :everyone } }
+fn staff_scope(_: Staff<Bearer>) -> Scope { Scope { whose: :everyone } }
+
+pub fn scope_of(user: MaybeStaff<Bearer>) -> Scope {
+  Scope { whose: if user.staff is none { :customer(user.caller.id.account) } else { :everyone } }
 }
 
 pub fn Scope.orders(self) -> sql.Writable<Orders, sql.Everyone> {
@@ -214,9 +240,9 @@ Lines is tables.OfParent {
 
 pub check InvoiceReader { pub readonly scope: Scope }
 
-pub InvoiceReader is verbs.Caller<Text> {
+pub InvoiceReader is verbs.Caller<Bearer> {
   checks = ["customer or office"]
-  fn admit(take by: MaybeStaff<Text>, _given: (), edit _tx: verbs.NoDatabase) -> InvoiceReader {
+  fn admit(take by: MaybeStaff<Bearer>, _given: (), edit _tx: verbs.NoDatabase) -> InvoiceReader {
     claim fails == (by.caller.role == Int(Role.operator))
 
     if by.caller.role == Int(Role.operator) {

@@ -4,17 +4,17 @@ import format { Flat }
 import json { Json }
 import sql { Row }
 import server/db { Page, Tx }
-import server/http { Staff }
+import server/http
 import server/owned
 import server/row
 import server/verbs { Verbs }
-import ./access { Office, Scope }
+import ./access { Bearer, Office, Operator, Scope }
 import ./orders { Order }
 import ./settlement { Standing }
 import ./tolerance { Copies }
 import ./versions { Batch }
 
-pub fn add_routes(edit router: http.Router<Text>) {
+pub fn add_routes(edit router: http.Router<Bearer>) {
   router.read("GET /batches", list_open)
   router.change("PUT /batches/:id/printed", report_printed)
   router.change("PUT /batches/:id/bound", report_bound)
@@ -29,8 +29,8 @@ data Job is Json, Row {
   product: Text,
 }
 
-fn list_open(staff: Staff<Text>, paging: owned.Wanted<100>) -> Page<Job> {
-  scope = access.staff_scope(staff)
+fn list_open(operator: Operator, paging: owned.Wanted<100>) -> Page<Job> {
+  scope = operator.scope()
   jobs: sql.Rows<Job> = """
     select batch.*, version.order_id, print_order.title, version.name as version, version.product
     from {scope.batches()}
@@ -44,8 +44,8 @@ fn list_open(staff: Staff<Text>, paging: owned.Wanted<100>) -> Page<Job> {
 data Report is Json { good: Copies }
 
 // A press may run over, so the count can be more than was planned.
-fn report_printed(staff: Staff<Text>, edit tx: Tx, id: Int, report: Report) -> Batch {
-  scope = access.staff_scope(staff)
+fn report_printed(operator: Operator, edit tx: Tx, id: Int, report: Report) -> Batch {
+  scope = operator.scope()
   batch = find_batch(edit tx, scope, id)
   if batch.stage == :bound {
     if batch.printed == report.good { return batch }
@@ -58,8 +58,8 @@ fn report_printed(staff: Staff<Text>, edit tx: Tx, id: Int, report: Report) -> B
 }
 
 // The same count can be sent again, so a retry is safe without an idempotency key.
-fn report_bound(staff: Staff<Text>, edit tx: Tx, id: Int, report: Report) -> Standing {
-  scope = access.staff_scope(staff)
+fn report_bound(operator: Operator, edit tx: Tx, id: Int, report: Report) -> Standing {
+  scope = operator.scope()
   batch = find_batch(edit tx, scope, id)
   printed =
     batch.printed else fail error.conflict("Report the printed copies first.", code: "not_printed")

@@ -8,12 +8,12 @@ import server/http { Created }
 import server/owned
 import server/row
 import server/verbs { Verbs }
-import ./access { InvoiceReader, Office, Scope }
+import ./access { Bearer, InvoiceReader, Office, Scope }
 import ./billing { Charge, Money, Prices }
 import ./orders { Order }
 import ./versions { Version }
 
-pub fn add_routes(edit router: http.Router<Text>) {
+pub fn add_routes(edit router: http.Router<Bearer>) {
   router.read("GET /invoices", list_issued)
   router.query("GET /orders/:id/invoice", show_invoice)
   router.change("POST /orders/:id/invoice", issue)

@@ -10,7 +10,7 @@ import server/config
 import server/db { Db }
 import server/http
 import server/tables
-import ./access { Role }
+import ./access { Bearer, Role }
 import ./accounts
 import ./batches
 import ./database
@@ -27,14 +27,24 @@ claim never uses tables.Shared.whole
 
 // In every request, that scope is the caller's own, unless they're staff.
 claim before access.Scope.orders(scope) inside http.run_route {
-  http.Call<http.Staff<Text>>.verified returned _
-    or any http.Call<http.SignedIn<Text>>.verified(_) returned caller { scope.is_only(caller.id) }
-    or any http.Call<http.MaybeStaff<Text>>.verified(_) returned user {
-      user.staff is not none or scope.is_only(user.caller.id)
+  http.Call<http.Staff<Bearer>>.verified returned _
+    or any http.Call<http.SignedIn<Bearer>>.verified(_) returned caller {
+      scope.is_only(caller.id.account)
+    }
+    or any http.Call<http.MaybeStaff<Bearer>>.verified(_) returned user {
+      user.staff is not none or scope.is_only(user.caller.id.account)
     }
 }
 
-fn add_routes(edit router: http.Router<Text>) {
+// Each way that a route writes comes after its caller's token was confirmed, in the same
+// transaction.
+claim before db.Tx.execute inside db.change { access.confirm_token returned _ }
+claim before db.Tx.execute_one inside db.change { access.confirm_token returned _ }
+claim before db.Tx.insert_all inside db.change { access.confirm_token returned _ }
+claim before db.Tx.must_change inside db.change { access.confirm_token returned _ }
+claim before db.Tx.save inside db.change { access.confirm_token returned _ }
+
+fn add_routes(edit router: http.Router<Bearer>) {
   accounts.add_routes(edit router)
   products.add_routes(edit router)
   ordering.add_routes(edit router)

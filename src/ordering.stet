@@ -7,14 +7,14 @@ import server/db { Tx }
 import server/http { Created }
 import server/row
 import server/verbs { Verbs }
-import ./access { Customer, Office, Product, Scope }
+import ./access { Bearer, Customer, Office, Product, Scope }
 import ./billing { Money, Prices }
 import ./names { Address, Name }
 import ./production { Needs }
 import ./tolerance { Need, OverPercent, Quantity, Tolerance, UnderPercent }
 import ./versions
 
-pub fn add_routes(edit router: http.Router<Text>) {
+pub fn add_routes(edit router: http.Router<Bearer>) {
   router.with(http.Options { max_body: 4 << 20 }, large => large.change("POST /orders", place))
   router.change("DELETE /orders/:id", cancel)
 }

@@ -7,11 +7,11 @@ import server/db { Page, Tx }
 import server/http { MaybeStaff }
 import server/owned
 import server/verbs { Verbs }
-import ./access { Scope }
+import ./access { Bearer, Scope }
 import ./billing { Prices }
 import ./versions { Batch, Delivery, Version }
 
-pub fn add_routes(edit router: http.Router<Text>) {
+pub fn add_routes(edit router: http.Router<Bearer>) {
   router.read("GET /orders", list_orders)
   router.query("GET /orders/:id", show_order)
 }
@@ -36,7 +36,7 @@ pub fn already_invoiced() -> error.Error {
 
 data Filter is http.Query { status: Status? = none }
 
-fn list_orders(user: MaybeStaff<Text>, filter: Filter, paging: owned.Wanted<100>) -> Page<Order> {
+fn list_orders(user: MaybeStaff<Bearer>, filter: Filter, paging: owned.Wanted<100>) -> Page<Order> {
   var rows = access.scope_of(user).orders()
   if filter.status is some(status) { rows = rows.where("status = {status}") }
   db.page<Order>(rows, "id", paging.page())
@@ -52,7 +52,7 @@ data VersionView is Json {
   batches: List<Batch>,
 }
 
-fn show_order(user: MaybeStaff<Text>, edit tx: Tx, id: Int) -> OrderView {
+fn show_order(user: MaybeStaff<Bearer>, edit tx: Tx, id: Int) -> OrderView {
   scope = access.scope_of(user)
   order = error.found(tx.find<Order>(scope.orders(), id))
   views = versions.of_order(edit tx, scope, id).map(version => view(edit tx, scope, version))

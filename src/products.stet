@@ -6,18 +6,18 @@ import server/http { Created, SignedIn }
 import server/owned
 import server/row
 import server/verbs { Verbs }
-import ./access { Office, Product }
+import ./access { Bearer, Office, Product }
 import ./billing { Price }
 import ./names { Name }
 import ./production { WastePercent }
 
-pub fn add_routes(edit router: http.Router<Text>) {
+pub fn add_routes(edit router: http.Router<Bearer>) {
   router.read("GET /products", list_products)
   router.change("POST /products", add_product)
   router.change("DELETE /products/:id", remove_product)
 }
 
-fn list_products(_: SignedIn<Text>, paging: owned.Wanted<100>) -> Page<Product> {
+fn list_products(_: SignedIn<Bearer>, paging: owned.Wanted<100>) -> Page<Product> {
   db.page<Product>(access.products(), "id", paging.page())
 }
 

@@ -5,9 +5,11 @@ import server/db { Page }
 import server/http
 import server/owned
 import server/verbs { Verbs }
-import ./access { Office }
+import ./access { Bearer, Office }
 
-pub fn add_routes(edit router: http.Router<Text>) { router.read("GET /shortages", list_shortages) }
+pub fn add_routes(edit router: http.Router<Bearer>) {
+  router.read("GET /shortages", list_shortages)
+}
 
 data Shortage is Json, Row {
   delivery_id: Int,
