@@ -1,5 +1,5 @@
 #!/usr/bin/env python3
-"""Takes the largest order through the built program, with operators who report at the same time."""
+"""Takes the largest order through the built program, with people who order and report at once."""
 import json
 import os
 import subprocess
@@ -43,6 +43,16 @@ def add_person(role):
     return call(OFFICE, "POST", f"/accounts/{account['id']}/token")["token"]
 
 
+def place_at_once(customer, order, count):
+    with ThreadPoolExecutor(count) as pool:
+        placed = pool.map(lambda _: call(customer, "POST", "/orders", order), range(count))
+        numbers = sorted(each["id"] for each in placed)
+
+    # Each try uses up a number, so a gap means that an order was written and then thrown away.
+    assert numbers == list(range(1, count + 1)), numbers
+    return numbers
+
+
 def finish_queue(operator, good):
     def finish(batch):
         for stage in ["printed", "bound"]:
@@ -77,8 +87,10 @@ def check():
         for n in range(VERSIONS)
     ]
     order = {"title": "x" * 200, "over_percent": 100, "under_percent": 10, "versions": versions}
-    call(OFFICE, "DELETE", f"/orders/{call(customer, 'POST', '/orders', order)['id']}")
-    path = f"/orders/{call(customer, 'POST', '/orders', order)['id']}"
+    kept, *others = place_at_once(customer, order, 4)
+    for number in others:
+        call(OFFICE, "DELETE", f"/orders/{number}")
+    path = f"/orders/{kept}"
 
     # The first batches have just enough for the exact addresses.
     half = ADDRESSES // 2
