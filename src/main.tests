@@ -513,6 +513,16 @@ test "no route saves anything for a token that was replaced while its request wa
   })
 }
 
+// Each try uses up a number, so a gap means that an order was written and then thrown away.
+test "orders that arrive together are each written once, whoever they're from" {
+  with_order((ann, _) => {
+    customers = [ann, add_person("bo", "customer"), ann]
+    replies =
+      simulate(only: [], () => tasks.map_index(3, i => customers[i].post("/orders", programs)))
+    expect replies.map(reply => reply.int_at("id")).sorted() == [2, 3, 4]
+  })
+}
+
 test "when two operators report one batch at once, one count stands and one reprint is raised" {
   with_order((ann, otto) => {
     operators = [otto, add_person("opal", "operator")]
