@@ -51,6 +51,8 @@
   isn't finished, which the list shows with `awaits_reprint` false.
 - A draft invoice charges the setups and the copies so far. There's one currency, and no tax or postage.
 - A read that was on its way when its token was replaced may still be answered, for a few seconds.
+- Each server saves one new order at a time, and customers take turns. An order that has waited 20 s
+  gets a 503, and can be sent again.
 - A canceled order is deleted. Numbers of orders and batches may have gaps.
 - An order has at most 20 versions, 500 addresses for each, and 100,000 copies for each of those, in a
   body of up to 4 MiB. A name or a title has up to 200 characters, and an address 300.

@@ -81,14 +81,13 @@ pub Operator is verbs.Caller<Bearer> {
   }
 }
 
-pub check Customer { pub readonly id: Int }
+pub check Customer { pub readonly id: Int, pub readonly caller: SignedIn<Bearer> }
 
 pub Customer is verbs.Caller<Bearer> {
   checks = ["customer"]
-  fn admit(take by: SignedIn<Bearer>, _given: (), edit tx: Tx) -> Customer {
+  fn admit(take by: SignedIn<Bearer>, _given: (), edit _tx: verbs.NoDatabase) -> Customer {
     if by.role != Int(Role.customer) { fail error.forbidden("Only a customer can do that.") }
-    confirm_token(edit tx, by)
-    Customer { id: by.id.account }
+    Customer { id: by.id.account, caller: by }
   }
 }
 

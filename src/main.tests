@@ -630,6 +630,15 @@ test "an order that's sent again under its key is placed once, even if a reply i
   })
 }
 
+test "two copies of an order under one key get one reply, and another order can't use that key" {
+  with_order((ann, _) => {
+    keyed = ann.with_header("idempotency-key", "second order")
+    replies = simulate(only: [], () => tasks.map_index(2, _ => keyed.post("/orders", programs)))
+    for reply in replies { expect reply.body == `{"id":2,"quoted":335.00}` }
+    expect keyed.post("/orders", programs.replace("Chapel", "Gym")).text_at("code") == "key_reused"
+  })
+}
+
 // ## What no route may do
 
 fn refusal_of(statement: sql.Statement) -> Text {

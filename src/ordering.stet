@@ -4,8 +4,10 @@ import json { Json }
 import sql { Row }
 import unicode
 import server/db { Tx }
-import server/http { Created }
+import server/http
+import server/idempotency_sql
 import server/row
+import server/slots
 import server/verbs { Verbs }
 import ./access { Bearer, Customer, Office, Product, Scope }
 import ./billing { Money, Prices }
@@ -15,7 +17,7 @@ import ./tolerance { Need, OverPercent, Quantity, Tolerance, UnderPercent }
 import ./versions
 
 pub fn add_routes(edit router: http.Router<Bearer>) {
-  router.with(http.Options { max_body: 4 << 20 }, large => large.change("POST /orders", place))
+  router.with(http.Options { max_body: 4 << 20 }, large => large.write("POST /orders", place))
   router.change("DELETE /orders/:id", cancel)
 }
 
@@ -35,13 +37,26 @@ const max_in_production = 500
 
 data Placed is Json { id: Int, quoted: Money }
 
-fn place(customer: Customer, edit tx: Tx, new: NewOrder) -> Created<Placed> {
+// Any two new orders conflict, since both add to the end of each index and read it back. So they
+// take turns, and wait outside the transaction, where they don't hold a connection.
+fn place(customer: Customer, request: http.Request, new: NewOrder) -> http.Response {
+  scope = customer.scope()
+  reply = slots.run_when_free("new orders", () => 1, 20s, () => {
+    idempotency_sql.write(request, customer.caller, tx => {
+      access.confirm_token(edit tx, customer.caller)
+      http.json(201, json.encode(add_order(edit tx, scope, customer.id, new))).any_repeat()
+    })
+  })
+
+  reply else fail error.with_retry_after(error.unavailable(code: "busy"), 5s)
+}
+
+fn add_order(edit tx: Tx, scope: Scope, customer_id: Int, new: NewOrder) -> Placed {
   // Operators tell an order's versions apart by name.
   if Set.of(new.versions.map(version => unicode.name_key(version.name))).size < new.versions.size {
     fail error.bad_request("Two versions have the same name.", code: "duplicate_version")
   }
 
-  scope = customer.scope()
   in_production =
     tx.one<Int>("select count(*) from {scope.orders()} where status = 'in_production'")
   if row.required(in_production) >= max_in_production {
@@ -50,7 +65,7 @@ fn place(customer: Customer, edit tx: Tx, new: NewOrder) -> Created<Placed> {
 
   added = tx.execute_one<Int>("""
     insert into {scope.orders()} (customer_id, title, over_percent, under_percent)
-    values ({customer.id}, {new.title}, {new.over_percent}, {new.under_percent})
+    values ({customer_id}, {new.title}, {new.over_percent}, {new.under_percent})
     returning id
     """)
   id = row.required(added)
@@ -58,7 +73,7 @@ fn place(customer: Customer, edit tx: Tx, new: NewOrder) -> Created<Placed> {
   terms = Tolerance { over_percent: new.over_percent, under_percent: new.under_percent }
   var quoted: Money = 0
   for version in new.versions { quoted += add_version(edit tx, scope, id, terms, version) }
-  Created(Placed { id, quoted })
+  Placed { id, quoted }
 }
 
 data DeliveryRow is Row { position: Int, address: Text, need: Need }
