@@ -393,7 +393,7 @@ test "an invoice is issued once, when the order is complete" {
     _ = finish(otto, 1, 120)
     expect office().post("/orders/1/invoice", "").text_at("code") == "not_complete"
     _ = finish(otto, 2, 50)
-    expect ann.post("/orders/1/invoice", "").status() == 403
+    for person in [ann, otto] { expect person.post("/orders/1/invoice", "").status() == 403 }
     expect office().post("/orders/1/invoice", "").status() == 201
 
     // A late retry of a report doesn't reopen the order.
@@ -458,7 +458,9 @@ test "a lower count reopens a complete order, but not an invoiced one" {
 
     _ = finish(otto, 3, 10)
     expect office().post("/orders/1/invoice", "").json_at("amount") == "335.00"
-    expect correct(office(), 3, 0).text_at("code") == "already_invoiced"
+    for good in [0, 10, 500] {
+      expect correct(office(), 3, good).text_at("code") == "already_invoiced"
+    }
   })
 }
 
@@ -870,10 +872,15 @@ fn set_up_customer(name: Str) -> Customer {
       "DELETE /orders/:id",
       "POST /orders/:id/invoice",
     ],
+    refused: [
+      (operator, "GET /* except /products /orders /orders/:id /batches /healthz"),
+      (operator, "POST PUT PATCH DELETE /* except /batches/:id/printed /batches/:id/bound"),
+    ],
   }
 }
 
-// This finds each route by itself, and fails if one customer can see or change another's data.
+// This finds each route by itself, and fails if one customer can see or change another's data,
+// or if an operator can use a route that isn't listed as theirs.
 test "each route keeps customers apart" {
   set_time_limit(5m)
   access_test.run(with_server, set_up_customer, [
