@@ -148,7 +148,7 @@ Versions is tables.OfParent {
   Parent = Orders
   name = "version"
   parent_column = "order_id"
-  fixed = ["order_id", "setup_price", "copy_price"]
+  fixed = ["order_id", "setup_price", "copy_price", "waste_percent"]
 }
 
 pub type Deliveries {}
@@ -157,7 +157,7 @@ Deliveries is tables.OfParent {
   Parent = Versions
   name = "delivery"
   parent_column = "version_id"
-  fixed = ["version_id", "is_exact", "least", "ordered", "most"]
+  fixed = ["version_id", "position", "is_exact", "least", "ordered", "most"]
 }
 
 pub type Batches {}
