@@ -83,7 +83,10 @@ fn draft(edit tx: Tx, scope: Scope, order: Order) -> Invoice {
   }
 
   claim if succeeds {
-    result.summary.value.amount == result.lines.sum(each_line => each_line.charge.value.amount)
+    total = result.summary.value
+    total.amount == result.lines.sum(each_line => each_line.charge.value.amount)
+      and total.quoted == result.lines.sum(each_line => each_line.charge.value.quoted)
+      and total.adjustment == result.lines.sum(each_line => each_line.charge.value.adjustment)
   }
 
   billed = versions.of_order(edit tx, scope, order.id)

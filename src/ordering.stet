@@ -86,8 +86,17 @@ fn add_version(
   terms: Tolerance,
   new: NewVersion,
 ) -> Money {
-  product = tx.find<Product>(access.products(), new.product_id)
-    else fail error.bad_request("That product isn't on the price list.", code: "unknown_product")
+  // The first batch is the smallest that makes what was ordered, after its own product's waste.
+  claim before versions.raise_batch(_, _, _, planned, is_reprint) {
+    any find_product(_, product_id) returned found {
+      ordered = new.deliveries.sum(delivery => delivery.ordered)
+      product_id == new.product_id
+        and not is_reprint
+        and production.just_covers(planned, ordered, found.waste_percent)
+    }
+  }
+
+  product = find_product(edit tx, new.product_id)
   added = tx.execute_one<Int>("""
     insert into {scope.versions().under_parent(order_id)}
       (name, product, setup_price, copy_price, waste_percent)
@@ -109,6 +118,11 @@ fn add_version(
   _ = versions.raise_batch(edit tx, scope, id, planned, is_reprint: false)
 
   billing.quote(Prices { setup_price: product.setup_price, copy_price: product.copy_price }, needs)
+}
+
+fn find_product(edit tx: Tx, id: Int) -> Product {
+  tx.find<Product>(access.products(), id)
+    else fail error.bad_request("That product isn't on the price list.", code: "unknown_product")
 }
 
 fn cancel(office: Office, edit tx: Tx, id: Int) {

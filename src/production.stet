@@ -7,6 +7,11 @@ pub type WastePercent = Int where 0 <= it <= 90
 
 pub type Needs = List<Need> where 1 <= it.size <= 500
 
+// After the expected waste, `planned` copies make up the `missing` ones, and one fewer wouldn't.
+pub spec fn just_covers(planned: Int, missing: Int, waste: WastePercent) -> Bool {
+  (planned - 1) * (100 - waste) < missing * 100 <= planned * (100 - waste)
+}
+
 // Returns the size of the next batch, or none if `good` copies are enough for every address. Once
 // the press has to be set up, it aims for what was ordered, and not just for the least that would
 // do.

@@ -18,12 +18,25 @@ pub fn settle(edit tx: Tx, scope: Scope, version: Version) -> Standing {
     any Version.batches(made_for, _, _) returned made {
       any Version.deliveries(sent_for, _, _) returned sent {
         missing = sent.sum(to => to.need.value.ordered) - made.sum(batch => batch.bound else 0)
-        yield_percent = 100 - version.waste_percent
         version_id == version.id
           and made_for.id == version.id
           and sent_for.id == version.id
           and is_reprint
-          and (planned - 1) * yield_percent < missing * 100 <= planned * yield_percent
+          and production.just_covers(planned, missing, version.waste_percent)
+      }
+    }
+  }
+
+  // A reprint that's resized gets the size that a new one would.
+  claim before replan(_, _, _, wanted) {
+    any Version.batches(made_for, _, _) returned made {
+      any Version.deliveries(sent_for, _, _) returned sent {
+        missing = sent.sum(to => to.need.value.ordered) - made.sum(batch => batch.bound else 0)
+        made_for.id == version.id
+          and sent_for.id == version.id
+          and if wanted is some(planned) {
+            production.just_covers(planned, missing, version.waste_percent)
+          }
       }
     }
   }
@@ -52,6 +65,8 @@ pub fn settle(edit tx: Tx, scope: Scope, version: Version) -> Standing {
 
 // Resizes or withdraws a batch that hasn't been printed yet. Returns it if it's still open.
 fn replan(edit tx: Tx, scope: Scope, open: Batch, wanted: Copies?) -> Batch? {
+  claim if result is some(kept) and kept.stage == :waiting { wanted == kept.planned }
+
   if open.stage != :waiting { return open }
   replanned = match wanted {
     some(planned) => Batch { ..open, planned }
