@@ -44,7 +44,8 @@ fn place(customer: Customer, request: http.Request, new: NewOrder) -> http.Respo
   reply = slots.run_when_free("new orders", () => 1, 20s, () => {
     idempotency_sql.write(request, customer.caller, tx => {
       access.confirm_token(edit tx, customer.caller)
-      http.json(201, json.encode(add_order(edit tx, scope, customer.id, new))).any_repeat()
+      placed = add_order(edit tx, scope, customer.caller.id.account, new)
+      http.json(201, json.encode(placed)).any_repeat()
     })
   })
 
