@@ -16,7 +16,20 @@
   other copy that's delivered.
 - **May a customer learn how busy the shop is?** Taken as yes. Orders, versions, deliveries and
   batches are each numbered across the whole shop, so the gaps between a customer's own numbers show
-  roughly how many others were made. They don't show whose, or for what.
+  how many others were made. If just one order came between, that's its count of versions and
+  addresses. They don't show whose, or for what. Random ids would hide it, but are harder to quote.
+- **How much may one customer store?** Taken as 500 orders in production, of any size. The largest come
+  to about 4 GB, slow `/shortages?awaits_reprint=true` to a few seconds, and have to be canceled one by
+  one. The alternative is a limit on a customer's addresses in production.
+- **Can an order be given up once printing has begun?** Taken as no, even if the printed count was sent
+  for the wrong batch and then set to 0. It stays in production until it's finished. The alternative is
+  to let the office take a report back or close the order, which needs a rule for what's charged.
+- **May operators see prices?** Taken as yes. They can't read invoices, but an order shows them its
+  prices and shares, which give the amount. The alternative is to leave prices out for them.
+- **Does the office need to list or close accounts?** Taken as no. It shuts someone out by replacing
+  their token, and can't see which accounts a person who has left the office had added.
+- **Should names and addresses with invisible or control characters be refused?** Taken as no, except
+  for NUL. So an address can look empty, and two versions' names can look the same to an operator.
 
 ## Rules that must always hold
 
@@ -36,7 +49,7 @@
 
 - Where addresses are equally in need, the one that's listed first is served first.
 - Every address has to say whether it's exact. The same address may be exact for one version and
-  flexible for another.
+  flexible for another. One that's listed twice for a version counts as two deliveries.
 - An order's versions need different names, ignoring case.
 - A first batch has the same allowance for waste as a reprint.
 - An order keeps the prices and the allowance that it was placed with. A product can't be edited,
