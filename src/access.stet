@@ -82,13 +82,13 @@ pub Operator is verbs.Caller<Bearer> {
 }
 
 // An order waits for its turn after this is admitted, so its route confirms the token itself.
-pub check Customer { pub readonly caller: SignedIn<Bearer> }
+pub check Customer { pub readonly caller: SignedIn<Bearer>, pub readonly scope: Scope }
 
 pub Customer is verbs.Caller<Bearer> {
   checks = ["customer"]
   fn admit(take by: SignedIn<Bearer>, _given: (), edit _tx: verbs.NoDatabase) -> Customer {
     if by.role != Int(Role.customer) { fail error.forbidden("Only a customer can do that.") }
-    Customer { caller: by }
+    Customer { caller: by, scope: Scope { whose: :customer(by.id.account) } }
   }
 }
 
@@ -176,8 +176,6 @@ type Whose = everyone | customer(Int)
 
 // The scope reaches this one account's orders, and no others.
 pub spec fn Scope.is_only(self, account: Int) -> Bool { @whose is :customer(id) and id == account }
-
-pub fn Customer.scope(self) -> Scope { Scope { whose: :customer(@caller.id.account) } }
 
 pub fn Office.scope(self) -> Scope { staff_scope(@staff) }
 

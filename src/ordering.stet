@@ -40,24 +40,23 @@ data Placed is Json { id: Int, quoted: Money }
 // Any two new orders conflict, since both add to the end of each index and read it back. So they
 // take turns, and wait outside the transaction, where they don't hold a connection.
 fn place(customer: Customer, request: http.Request, new: NewOrder) -> http.Response {
-  scope = customer.scope()
   reply = slots.run_when_free("new orders", () => 1, 20s, () => {
     idempotency_sql.write(request, customer.caller, tx => {
       access.confirm_token(edit tx, customer.caller)
-      placed = add_order(edit tx, scope, customer.caller.id.account, new)
-      http.json(201, json.encode(placed)).any_repeat()
+      http.json(201, json.encode(add_order(edit tx, customer, new))).any_repeat()
     })
   })
 
   reply else fail error.with_retry_after(error.unavailable(code: "busy"), 5s)
 }
 
-fn add_order(edit tx: Tx, scope: Scope, customer_id: Int, new: NewOrder) -> Placed {
+fn add_order(edit tx: Tx, customer: Customer, new: NewOrder) -> Placed {
   // Operators tell an order's versions apart by name.
   if Set.of(new.versions.map(version => unicode.name_key(version.name))).size < new.versions.size {
     fail error.bad_request("Two versions have the same name.", code: "duplicate_version")
   }
 
+  (scope, customer_id) = (customer.scope, customer.caller.id.account)
   in_production =
     tx.one<Int>("select count(*) from {scope.orders()} where status = 'in_production'")
   if row.required(in_production) >= max_in_production {
