@@ -17,6 +17,7 @@ import ./versions { Batch }
 pub fn add_routes(edit router: http.Router<Bearer>) {
   router.read("GET /batches", list_open)
   router.change("PUT /batches/:id/printed", report_printed)
+  router.change("DELETE /batches/:id/printed", take_back_printed)
   router.change("PUT /batches/:id/bound", report_bound)
   router.change("PUT /batches/:id/correction", correct)
 }
@@ -55,6 +56,22 @@ fn report_printed(operator: Operator, edit tx: Tx, id: Int, report: Report) -> B
   reported = Batch { ..batch, stage: :printed, printed: report.good }
   tx.save(scope.batches(), batch, reported)
   reported
+}
+
+// For a count that was sent for the wrong batch.
+fn take_back_printed(operator: Operator, edit tx: Tx, id: Int) -> Batch {
+  scope = operator.scope()
+  batch = find_batch(edit tx, scope, id)
+  if batch.stage == :waiting { return batch }
+  if batch.stage == :bound {
+    fail error.conflict("That batch has been bound.", code: "already_bound")
+  }
+
+  tx.save(scope.batches(), batch, Batch { ..batch, stage: :waiting, printed: none })
+
+  // A correction leaves a printed batch alone, so this one may now be resized or withdrawn.
+  _ = settlement.settle(edit tx, scope, versions.of_batch(edit tx, scope, batch))
+  row.required(tx.find<Batch>(scope.batches(), id))
 }
 
 // The same count can be sent again, so a retry is safe without an idempotency key.

@@ -464,6 +464,100 @@ test "a lower count reopens a complete order, but not an invoiced one" {
   })
 }
 
+// ## Mistaken counts
+
+fn take_back(client: TestClient, batch: Int) -> Reply { client.delete("/batches/{batch}/printed") }
+
+// The code of a reply that has to be a 409.
+fn conflict(reply: Reply) -> Text {
+  expect reply.status() == 409
+  reply.text_at("code")
+}
+
+fn correct_to(batch: Int, printed: Int, bound: Int) -> Reply {
+  counts = json.object().put("printed", printed).put("bound", bound).finish()
+  office().put("/batches/{batch}/correction", counts)
+}
+
+// README.md's order, whose first batch is planned at 150.
+const english: Str = `{"title":"Commencement","over_percent":10,"under_percent":10,"versions":[`
+  + `{"name":"English","product_id":1,"deliveries":[`
+  + `{"address":"Great Hall","ordered":100,"is_exact":false},`
+  + `{"address":"Library","ordered":20,"is_exact":true}]}]}`
+
+// Runs a scene in which `english` is order 1, and its batch has been printed at 140.
+fn with_printed_batch(scene: fn(TestClient, TestClient)) {
+  with_server(() => {
+    (customer, operator) = (add_person("ann", "customer"), add_person("otto", "operator"))
+    expect office().post("/products", booklet).status() == 201
+    expect customer.post("/orders", english).json_at("quoted") == "220.00"
+    expect report(operator, 1, "printed", 140).status() == 200
+    scene(customer, operator)
+  })
+}
+
+// The same, once that's been bound at 100 and its reprint, batch 2, has been printed at 25.
+fn with_printed_reprint(scene: fn(TestClient, TestClient)) {
+  with_printed_batch((customer, operator) => {
+    expect report(operator, 1, "bound", 100).int_at("next_batch.planned") == 25
+    expect report(operator, 2, "printed", 25).status() == 200
+    scene(customer, operator)
+  })
+}
+
+test "a batch whose count is taken back is waiting again, so its order can be canceled" {
+  with_printed_batch((ann, otto) => {
+    expect conflict(office().delete("/orders/1")) == "already_printed"
+    expect take_back(ann, 1).status() == 403 and take_back(otto, 99).status() == 404
+    for person in [otto, otto, office()] {
+      reply = take_back(person, 1)
+      expect reply.status() == 200
+      expect reply.body
+        == `{"id":1,"version_id":1,"is_reprint":false,"stage":"waiting","planned":150}`
+    }
+
+    expect conflict(report(otto, 1, "bound", 100)) == "not_printed"
+    expect office().delete("/orders/1").status() == 204
+  })
+}
+
+fn expect_hall_30_short(customer: TestClient) {
+  order = customer.get("/orders/1")
+  expect [0, 1].map(at => order.int_at("versions.0.deliveries.{at}.allotted")) == [60, 20]
+  expect order.text_at("status") == "in_production"
+  expect customer.get("/orders/1/invoice").json_at("amount") == "160.00"
+
+  short = office().get("/shortages")
+  expect short.int_at("items.size") == 1 and short.text_at("items.0.address") == "Great Hall"
+  expect short.int_at("items.0.short") == 30 and short.int_at("items.0.batch_id") == 2
+}
+
+test "a reprint that's taken back after a correction is resized, and no share or charge changes" {
+  with_printed_reprint((ann, otto) => {
+    expect correct_to(1, printed: 140, bound: 80).int_at("next_batch.planned") == 25
+    expect_hall_30_short(ann)
+    expect take_back(otto, 2).body
+      == `{"id":2,"version_id":1,"is_reprint":true,"stage":"waiting","planned":50}`
+    expect_hall_30_short(ann)
+  })
+}
+
+test "a reprint that's taken back is withdrawn if a correction has made it needless" {
+  with_printed_reprint((ann, otto) => {
+    expect correct_to(1, printed: 140, bound: 115).status() == 200
+    reply = take_back(otto, 2)
+    expect reply.status() == 200
+    expect reply.body
+      == `{"id":2,"version_id":1,"is_reprint":true,"stage":"withdrawn","planned":25}`
+    expect ann.get("/orders/1").text_at("status") == "complete"
+    expect conflict(take_back(otto, 2)) == "withdrawn"
+    expect conflict(take_back(otto, 1)) == "already_bound"
+
+    expect office().post("/orders/1/invoice", "").json_at("amount") == "212.50"
+    expect ann.get("/orders/1/invoice").int_at("lines.0.free_reprints") == 0
+  })
+}
+
 // ## Several people at once, and failures
 
 fn new_token(account: Int) -> TestClient {
@@ -500,6 +594,8 @@ test "no route saves anything for a token that was replaced while its request wa
       (customer, "POST", "/orders", programs, 201),
       (clerk, "DELETE", "/orders/2", `{}`, 204),
       (customer, "POST", "/orders", programs, 201),
+      (operator, "PUT", "/batches/5/printed", `{"good":9}`, 200),
+      (operator, "DELETE", "/batches/5/printed", `{}`, 200),
       (operator, "PUT", "/batches/5/printed", `{"good":9}`, 200),
       (operator, "PUT", "/batches/5/bound", `{"good":9}`, 200),
       (clerk, "PUT", "/batches/5/correction", `{"printed":8,"bound":8}`, 200),
@@ -590,6 +686,31 @@ test "a reprint that's printed just as a correction makes it needless is either 
     outcome = (statuses, order.text_at("versions.0.batches.1.stage"), order.text_at("status"))
     expect outcome == ([200, 409], "withdrawn", "complete")
       or outcome == ([200, 200], "printed", "in_production")
+  })
+}
+
+test "of binding a batch and taking back its count, just one goes through" {
+  with_printed_batch((ann, otto) => {
+    statuses = simulate(only: [], () => tasks.map_index(2, i => {
+      if i == 0 { take_back(office(), 1) } else { report(otto, 1, "bound", 120) }
+    })).map(reply => reply.status())
+
+    order = ann.get("/orders/1")
+    outcome = (statuses, order.text_at("versions.0.batches.0.stage"), order.text_at("status"))
+    expect outcome == ([200, 409], "waiting", "in_production")
+      or outcome == ([409, 200], "bound", "complete")
+  })
+}
+
+test "a reprint that's taken back just as a correction makes it needless is withdrawn" {
+  with_printed_reprint((ann, otto) => {
+    statuses = simulate(only: [], () => tasks.map_index(2, i => {
+      if i == 0 { take_back(otto, 2) } else { correct(office(), 1, 115) }
+    })).map(reply => reply.status())
+
+    order = ann.get("/orders/1")
+    expect statuses == [200, 200] and order.text_at("status") == "complete"
+    expect order.text_at("versions.0.batches.1.stage") == "withdrawn"
   })
 }
 
@@ -986,8 +1107,9 @@ type Count = just(Few) | near(Mark, Offset)
 
 type Action =
   | place(DrawnOrder)
-  | print(Pick, Count)  // This and the next go to any batch, so many are refused.
+  | print(Pick, Count)  // This and the next two go to any batch, so many are refused.
   | bind(Pick, Count)
+  | take_back(Pick)
   | print_open(Count)  // This and the next go to every open batch, so that runs get somewhere.
   | finish_open(Count)
   | correct(Pick, Count)
@@ -1059,14 +1181,21 @@ fn Trial.send(edit self, id: Int, sent: model.Report) {
   reply = match sent {
     :printed(good) => report(@operator, id, "printed", good)
     :bound(good) => report(@operator, id, "bound", good)
-    :correction(printed, bound) => {
-      counts = json.object().put("printed", printed).put("bound", bound).finish()
-      office().put("/batches/{id}/correction", counts)
-    }
+    :correction(printed, bound) => correct_to(id, printed, bound)
+    :taken_back => take_back(@operator, id)
   }
 
   is_accepted = @shop.report(id, sent)
   expect reply.status() == if is_accepted { 200 } else { 409 }
+}
+
+// This asks the service, so that the rule is tested even if the model has the same mistake.
+fn Trial.shares_and_charges(self) -> List<(List<model.Delivery>, Text)> {
+  @shop.orders.map(order => {
+    shown = json.decode<model.Order>(office().get("/orders/{order.id}").body)
+    amount = office().get("/orders/{order.id}/invoice").json_at("amount")
+    (shown.versions.flat_map(version => version.deliveries), amount)
+  })
 }
 
 fn Trial.act(edit self, action: Action) {
@@ -1081,6 +1210,11 @@ fn Trial.act(edit self, action: Action) {
     }
     :bind(pick, count) => if pick_from(batch_ids, pick) is some(id) {
       @send(id, :bound(@copies(id, count)))
+    }
+    :take_back(pick) => if pick_from(batch_ids, pick) is some(id) {
+      before = @shares_and_charges()
+      @send(id, :taken_back)
+      expect @shares_and_charges() == before
     }
     :print_open(count) => for id in open { @send(id, :printed(@copies(id, count))) }
     :finish_open(count) => for id in open {
@@ -1177,5 +1311,33 @@ test "a run that corrects first batches and reprints at every stage agrees with 
     :place(DrawnOrder { ..first, over: 5 }),  // Ann's two invoices mustn't be mixed up.
     :finish_open(:near(:most, 1)),
     :issue(2),
+  ])
+}
+
+test "a run that takes back counts at every stage agrees with the model" {
+  deliveries: DrawnDeliveries =
+    [(30, false), (7, true)].map(((ordered, is_exact)) => DrawnDelivery { ordered, is_exact })
+  drawn: DrawnVersions = [2, 1].map(product_id => DrawnVersion { product_id, deliveries })
+  compare_with_model(DrawnOrder { is_anns: true, over: 40, under: 15, versions: drawn }, [
+    :take_back(0),
+    :print_open(:just(40)),
+    :take_back(1),
+    :finish_open(:near(:least, -1)),
+    :take_back(0),
+    :print_open(:just(9)),
+    :correct(0, :near(:least, 0)),
+    :correct(1, :just(1)),
+    :take_back(2),  // This is withdrawn, but the other version keeps the order in production.
+    :take_back(2),
+    :take_back(3),  // This is resized.
+    :print_open(:just(40)),
+    :correct(1, :near(:most, 0)),
+    :correct(1, :just(20)),
+    :take_back(3),  // Only the last correction counts.
+    :print_open(:just(40)),
+    :correct(1, :near(:most, 0)),
+    :take_back(3),
+    :issue(0),
+    :take_back(1),
   ])
 }

@@ -177,7 +177,7 @@ pub fn Shop.issue(edit self, id: Int) -> Bool {
   true
 }
 
-pub type Report = printed(Int) | bound(Int) | correction(printed: Int, bound: Int)
+pub type Report = printed(Int) | bound(Int) | correction(printed: Int, bound: Int) | taken_back
 
 fn Batch.after(self, report: Report, status: Status) -> Batch? {
   match (report, @stage) {
@@ -192,6 +192,7 @@ fn Batch.after(self, report: Report, status: Status) -> Batch? {
     (:correction(printed, bound), :bound) if bound <= printed and status != :invoiced => {
       Batch { ..self, printed, bound }
     }
+    (:taken_back, :waiting | :printed) => Batch { ..self, stage: :waiting, printed: none }
     else => none
   }
 }
