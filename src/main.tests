@@ -558,6 +558,37 @@ test "a reprint that's taken back is withdrawn if a correction has made it needl
   })
 }
 
+test "an order whose batch was bound by mistake can be canceled once that's corrected to nothing" {
+  with_printed_batch((ann, otto) => {
+    expect report(otto, 1, "bound", 100).status() == 200
+    expect correct_to(1, printed: 1, bound: 0).status() == 200
+    expect conflict(office().delete("/orders/1")) == "already_printed"
+    expect correct_to(1, printed: 0, bound: 0).status() == 200
+    expect office().delete("/orders/1").status() == 204
+
+    expect ann.get("/orders/1").status() == 404
+    for list in ["/batches", "/shortages"] { expect office().get(list).int_at("items.size") == 0 }
+  })
+}
+
+test "a reprint's printed count stops a cancellation too, unless it's 0" {
+  with_printed_reprint((_, otto) => {
+    expect correct_to(1, printed: 0, bound: 0).status() == 200
+    expect conflict(office().delete("/orders/1")) == "already_printed"
+    expect report(otto, 2, "printed", 0).text_at("stage") == "printed"
+    expect office().delete("/orders/1").status() == 204
+  })
+}
+
+test "a withdrawn reprint doesn't stop a cancellation" {
+  with_printed_reprint((_, otto) => {
+    expect correct_to(1, printed: 140, bound: 115).status() == 200
+    expect take_back(otto, 2).text_at("stage") == "withdrawn"
+    expect correct_to(1, printed: 0, bound: 0).status() == 200
+    expect office().delete("/orders/1").status() == 204
+  })
+}
+
 // ## Several people at once, and failures
 
 fn new_token(account: Int) -> TestClient {

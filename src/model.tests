@@ -166,7 +166,7 @@ pub fn Shop.place(edit self, customer_id: Int, take versions: List<Version>) -> 
 
 pub fn Shop.cancel(edit self, id: Int) -> Bool {
   at = @orders.find_where(order => order.id == id) else return false
-  if @orders[at].batches().any(batch => batch.printed is not none) { return false }
+  if @orders[at].batches().sum(batch => batch.printed else 0) > 0 { return false }
   _ = @orders.remove(at)
   true
 }

@@ -128,7 +128,7 @@ fn find_product(edit tx: Tx, id: Int) -> Product {
 fn cancel(office: Office, edit tx: Tx, id: Int) {
   scope = office.scope()
   for version in versions.of_order(edit tx, scope, id) {
-    if version.batches(edit tx, scope).any(batch => batch.stage != :waiting) {
+    if version.batches(edit tx, scope).any(batch => batch.printed is some(good) and good > 0) {
       fail error.conflict("Some of that order has been printed.", code: "already_printed")
     }
 
