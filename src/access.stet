@@ -70,6 +70,8 @@ pub Office is verbs.Caller<Bearer> {
   }
 }
 
+pub fn Office.own_id(self) -> Int { http.caller_of_staff(@staff).id.account }
+
 // The office may do all that an operator can.
 pub check Operator { staff: Staff<Bearer> }
 

@@ -3,18 +3,37 @@ import error
 import json { Json }
 import sql { Row }
 import server/auth
-import server/db { Tx }
+import server/db { Page, Tx }
 import server/http { Created }
+import server/owned
 import server/row
 import server/verbs { Verbs }
 import ./access { Bearer, Office, Role }
 import ./names { Name }
 
 pub fn add_routes(edit router: http.Router<Bearer>) {
+  router.read("GET /accounts", list_accounts)
   router.change("POST /accounts", add_account)
 
   // A token is never stored, so a retry can't be sent the same one. It gets a new one.
   router.change("POST /accounts/:id/token", replace_token, key: :ignored)
+}
+
+data Account is Json, Row {
+  id: Int,
+  name: Text,
+  role: Role,
+  has_token: Bool,
+  token_issued_by: Int?,
+}
+
+fn list_accounts(office: Office, paging: owned.Wanted<100>) -> Page<Account> {
+  rows: sql.Rows<Account> = """
+    select id, name, role, token_issued_by,
+      token_hash is not null or id = {access.admin_id} as has_token
+    from {office.accounts()}
+    """
+  db.page<Account>(rows, "id", paging.page())
 }
 
 data NewAccount is Json { name: Name, role: Role }
@@ -34,6 +53,9 @@ fn replace_token(office: Office, edit tx: Tx, id: Int) -> http.Response {
   }
 
   token = auth.new_token()
-  tx.must_change("update {office.accounts()} set token_hash = {token.hash} where id = {id}")
+  tx.must_change("""
+    update {office.accounts()} set token_hash = {token.hash}, token_issued_by = {office.own_id()}
+    where id = {id}
+    """)
   http.json_with_token(201, "token", token)
 }

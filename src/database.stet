@@ -263,5 +263,15 @@ pub Migrations is db.Schema {
         alter table account add constraint one_token_each check (id <> 1 or token_hash is null)
         """,
     ),
+
+    // Nobody recorded who asked for the tokens that were already in use, so theirs stays null.
+    db.step(
+      "add_token_issuer",
+      """
+        alter table account
+          add column token_issued_by bigint,
+          add constraint issuer_needs_a_token check (token_issued_by is null or token_hash is not null)
+        """,
+    ),
   ]
 }

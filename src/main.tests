@@ -80,6 +80,42 @@ test "a token that an earlier release stored for the first account stops working
   })
 }
 
+// Runs a scene in which Desk (account 2) has added Registrar (3) and Press (4), and has given
+// Registrar a token.
+fn with_desk_and_registrar(scene: fn(TestClient, TestClient)) {
+  with_server(() => {
+    desk = add_person("Desk", "office")
+    expect desk.post("/accounts", `{"name":"Registrar","role":"customer"}`).int_at("id") == 3
+    expect desk.post("/accounts", `{"name":"Press","role":"operator"}`).int_at("id") == 4
+    scene(desk, with_token("Registrar", desk.post("/accounts/3/token", "").text_at("token")))
+  })
+}
+
+test "the office sees who can sign in, and who asked for each current token" {
+  with_desk_and_registrar((desk, registrar) => {
+    expect desk.get("/accounts").json_at("items")
+      == `[{"id":1,"name":"admin","role":"office","has_token":true},`
+        + `{"id":2,"name":"Desk","role":"office","has_token":true,"token_issued_by":1},`
+        + `{"id":3,"name":"Registrar","role":"customer","has_token":true,"token_issued_by":2},`
+        + `{"id":4,"name":"Press","role":"operator","has_token":false}]`
+    for person in [registrar, new_token(4)] { expect person.get("/accounts").status() == 403 }
+
+    _ = new_token(3)
+    expect desk.get("/accounts").int_at("items.2.token_issued_by") == 1
+  })
+}
+
+test "a token from before issuers were recorded still works, and is listed without one" {
+  inserts: List<Sql> = [
+    "insert into account (name, role, token_hash) values ('olga', 'office', sha256('her old stored token'))",
+  ]
+  third_release = database.Migrations.steps[..26]
+  test_db.run(main, third_release, inserts: inserts, () => {
+    expect with_token("olga", "her old stored token").get("/accounts").json_at("items.1")
+      == `{"id":2,"name":"olga","role":"office","has_token":true}`
+  })
+}
+
 // ## The price list
 
 const booklet: Str = `{"name":"Booklet","setup_price":40,"copy_price":1.50,"waste_percent":20}`
