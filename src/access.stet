@@ -49,8 +49,8 @@ pub fn sign_in(request: http.SignInRequest, admin_token: keys.Key) -> auth.SignI
   }, account_of)
 }
 
-// A token may be replaced after `sign_in`, while its request is still arriving or waiting. So every
-// change calls this in its own transaction.
+// A token may be replaced or ended after `sign_in`, while its request is still arriving or waiting.
+// So every change calls this in its own transaction.
 pub fn confirm_token(edit tx: Tx, caller: SignedIn<Bearer>) {
   hash = caller.id.token_hash else return
   own = Accounts.readable(caller.owner())

@@ -1,4 +1,4 @@
-// The office adds accounts, and hands out their tokens.
+// The office adds accounts, and hands out and ends their tokens.
 import error
 import json { Json }
 import sql { Row }
@@ -14,6 +14,7 @@ import ./names { Name }
 pub fn add_routes(edit router: http.Router<Bearer>) {
   router.read("GET /accounts", list_accounts)
   router.change("POST /accounts", add_account)
+  router.change("DELETE /accounts/:id/token", end_token)
 
   // A token is never stored, so a retry can't be sent the same one. It gets a new one.
   router.change("POST /accounts/:id/token", replace_token, key: :ignored)
@@ -48,14 +49,24 @@ fn add_account(office: Office, edit tx: Tx, new: NewAccount) -> Created<Added> {
 
 // The account's last token stops working.
 fn replace_token(office: Office, edit tx: Tx, id: Int) -> http.Response {
-  if id == access.admin_id {
-    fail error.conflict("Change ADMIN_TOKEN to replace that token.", code: "token_is_a_setting")
-  }
-
+  refuse_admin(id)
   token = auth.new_token()
   tx.must_change("""
     update {office.accounts()} set token_hash = {token.hash}, token_issued_by = {office.own_id()}
     where id = {id}
     """)
   http.json_with_token(201, "token", token)
+}
+
+fn end_token(office: Office, edit tx: Tx, id: Int) {
+  refuse_admin(id)
+  tx.must_change(
+    "update {office.accounts()} set token_hash = null, token_issued_by = null where id = {id}"
+  )
+}
+
+fn refuse_admin(id: Int) {
+  if id == access.admin_id {
+    fail error.conflict("Change ADMIN_TOKEN to replace that token.", code: "token_is_a_setting")
+  }
 }

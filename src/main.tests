@@ -105,6 +105,36 @@ test "the office sees who can sign in, and who asked for each current token" {
   })
 }
 
+test "an ended token is shut out, its orders go on, and a new one lets the account back in" {
+  with_desk_and_registrar((desk, registrar) => {
+    for person in [registrar, new_token(4)] {
+      expect person.delete("/accounts/3/token").status() == 403
+    }
+
+    _ = office().post("/products", booklet)
+    expect registrar.post("/orders", english).status() == 201
+    for _ in 0..2 { expect office().delete("/accounts/3/token").status() == 204 }
+    expect registrar.get("/orders/1").status() == 401
+    expect desk.get("/accounts").json_at("items.2")
+      == `{"id":3,"name":"Registrar","role":"customer","has_token":false}`
+    expect office().get("/batches").int_at("items.0.order_id") == 1
+
+    expect new_token(3).get("/orders/1").status() == 200
+    expect desk.get("/accounts").int_at("items.2.token_issued_by") == 1
+    expect registrar.get("/orders/1").status() == 401
+    expect conflict(office().delete("/accounts/1/token")) == "token_is_a_setting"
+    expect office().delete("/accounts/99/token").status() == 404
+  })
+}
+
+test "the tokens that someone handed out can still be found once their own has ended" {
+  with_desk_and_registrar((desk, registrar) => {
+    expect desk.delete("/accounts/2/token").status() == 204
+    expect desk.get("/accounts").status() == 401 and registrar.get("/orders").status() == 200
+    expect office().get("/accounts").int_at("items.2.token_issued_by") == 2
+  })
+}
+
 test "a token from before issuers were recorded still works, and is listed without one" {
   inserts: List<Sql> = [
     "insert into account (name, role, token_hash) values ('olga', 'office', sha256('her old stored token'))",
@@ -631,28 +661,39 @@ fn new_token(account: Int) -> TestClient {
   with_token("account {account}", office().post("/accounts/{account}/token", "").text_at("token"))
 }
 
-// The account begins a request, and only ends its body once the office has replaced its token.
-fn send_as_token_is_replaced(account: Int, method: Str, path: Str, body: Str) -> Reply {
+type TokenLoss = replaced | ended
+
+fn lose_token(loss: TokenLoss, account: Int) {
+  match loss {
+    :replaced => expect office().post("/accounts/{account}/token", "").status() == 201
+    :ended => expect office().delete("/accounts/{account}/token").status() == 204
+  }
+}
+
+// The account begins a request, and only ends its body once it has lost its token.
+fn send_as_token_is(loss: TokenLoss, account: Int, method: Str, path: Str, body: Str) -> Reply {
   slow = new_token(account).with_slow_body(2s)
   (reply, _) = tasks.all(
     () => slow.call(method, path, body),
     () => {
       _ = tasks.sleep(1s)
-      new_token(account)
+      lose_token(loss, account)
     },
   )
 
   reply
 }
 
-test "a stolen token can't get itself a new one by holding a request open while it's replaced" {
+test "a stolen token can't get itself a new one by holding a request open while it's replaced or ended" {
+  loss = each(TokenLoss.all)
   with_server(() => {
     _ = add_person("olga", "office")
-    expect send_as_token_is_replaced(2, "POST", "/accounts/2/token", `{}`).status() == 401
+    expect send_as_token_is(loss, 2, "POST", "/accounts/2/token", `{}`).status() == 401
   })
 }
 
-test "no route saves anything for a token that was replaced while its request was on the way" {
+test "no route saves anything for a token that was replaced or ended while its request was on the way" {
+  loss = each(TokenLoss.all)
   with_order((ann, otto) => {
     _ = add_person("olga", "office")
     for batch in [1, 2] { _ = finish(otto, batch, 200) }
@@ -671,10 +712,23 @@ test "no route saves anything for a token that was replaced while its request wa
       (clerk, "DELETE", "/products/1", `{}`, 204),
       (clerk, "POST", "/accounts", `{"name":"x","role":"office"}`, 201),
       (clerk, "POST", "/accounts/5/token", `{}`, 201),
+      (clerk, "DELETE", "/accounts/5/token", `{}`, 204),
     ] {
-      expect send_as_token_is_replaced(account, method, path, body).status() == 401
+      expect send_as_token_is(loss, account, method, path, body).status() == 401
       expect new_token(account).call(method, path, body).status() == status
     }
+  })
+}
+
+test "when two in the office end each other's tokens at once, just one of them keeps theirs" {
+  with_server(() => {
+    clerks = [add_person("olga", "office"), add_person("omar", "office")]
+    statuses = simulate(only: [], () => tasks.map_index(2, i => {
+      clerks[i].delete("/accounts/{3 - i}/token").status()
+    }))
+
+    outcome = (statuses, clerks.map(clerk => clerk.get("/accounts").status()))
+    expect outcome == ([204, 401], [200, 401]) or outcome == ([401, 204], [401, 200])
   })
 }
 
