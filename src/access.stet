@@ -54,7 +54,12 @@ pub fn sign_in(request: http.SignInRequest, admin_token: keys.Key) -> auth.SignI
 pub fn confirm_token(edit tx: Tx, caller: SignedIn<Bearer>) {
   hash = caller.id.token_hash else return
   own = Accounts.readable(caller.owner())
-  if tx.one<Int>("select id from {own} where token_hash = {hash}") is none {
+
+  // This also names the account for `lock_caller` in database.stet, which runs at the commit.
+  confirmed = tx.one<Text>(
+    "select set_config('shop.caller', id::text, true) from {own} where token_hash = {hash}"
+  )
+  if confirmed is none {
     fail error.new(401, "That token has been replaced.", code: "token_replaced")
   }
 }

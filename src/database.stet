@@ -273,5 +273,50 @@ pub Migrations is db.Schema {
           add constraint issuer_needs_a_token check (token_issued_by is null or token_hash is not null)
         """,
     ),
+
+    // A transaction doesn't see that its token was replaced or ended after it began. But it then
+    // can't lock that account, so it's run again, and `access.confirm_token` refuses it. The lock
+    // is only taken at the commit, so that a slow change can't keep the office from ending a token.
+    db.step(
+      "create_lock_caller",
+      """
+        create function lock_caller() returns trigger language plpgsql as $$
+          begin
+            perform from account
+              where id = nullif(current_setting('shop.caller', true), '')::bigint for share;
+            return null;
+          end $$
+        """,
+    ),
+
+    // The other tables only change along with an order or a batch.
+    db.step(
+      "lock_caller_of_account",
+      """
+        create constraint trigger lock_caller after insert or update or delete on account
+          initially deferred for each row execute function lock_caller()
+        """,
+    ),
+    db.step(
+      "lock_caller_of_product",
+      """
+        create constraint trigger lock_caller after insert or update or delete on product
+          initially deferred for each row execute function lock_caller()
+        """,
+    ),
+    db.step(
+      "lock_caller_of_order",
+      """
+        create constraint trigger lock_caller after insert or update or delete on print_order
+          initially deferred for each row execute function lock_caller()
+        """,
+    ),
+    db.step(
+      "lock_caller_of_batch",
+      """
+        create constraint trigger lock_caller after insert or update or delete on batch
+          initially deferred for each row execute function lock_caller()
+        """,
+    ),
   ]
 }

@@ -720,6 +720,49 @@ test "no route saves anything for a token that was replaced or ended while its r
   })
 }
 
+// Keeps products, orders, batches and the customer's account from being written, for a while.
+fn hold_up_writes(time: Duration) {
+  with db.Pool = db.new_pool(), db.Db = test_db.of_scene() {
+    db.transaction_no_retry(tx => {
+      tx.execute("lock table product, print_order, batch in share mode")
+      _ = tx.one<Int>("select id from account where id = 2 for share")
+      _ = tasks.sleep(time)
+    })
+  }
+}
+
+test "a change isn't saved if its token is replaced or ended in the middle of its transaction" {
+  loss = each(TokenLoss.all)
+  with_order((_, otto) => {
+    _ = add_person("olga", "office")
+    for batch in [1, 2] { _ = finish(otto, batch, 200) }
+
+    // Each writes just one of the tables that `lock_caller` watches.
+    for (method, path, body, status) in [
+      ("POST", "/accounts/2/token", "", 201),
+      ("POST", "/products", booklet, 201),
+      ("PUT", "/batches/1/correction", `{"printed":125,"bound":125}`, 200),
+      ("POST", "/orders/1/invoice", "", 201),
+    ] {
+      olga = new_token(4)
+      (_, reply, _) = tasks.all(
+        () => hold_up_writes(1500ms),
+        () => {
+          _ = tasks.sleep(500ms)
+          olga.call(method, path, body)
+        },
+        () => {
+          _ = tasks.sleep(1s)
+          lose_token(loss, account: 4)
+        },
+      )
+
+      expect reply.status() == 401
+      expect new_token(4).call(method, path, body).status() == status
+    }
+  })
+}
+
 test "when two in the office end each other's tokens at once, just one of them keeps theirs" {
   with_server(() => {
     clerks = [add_person("olga", "office"), add_person("omar", "office")]
