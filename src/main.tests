@@ -250,32 +250,99 @@ test "the office can cancel an order until some of it is printed" {
   })
 }
 
-test "a customer can have 500 orders in production" {
-  inserts: List<Sql> = [
-    "insert into account (name, role) values ('ann', 'customer')",
-    """
+// Runs a scene in which the customer already has this many orders in production, with one version
+// each.
+fn with_stored_orders(count: Int, addresses: Int, scene: fn(TestClient)) {
+  with_server(() => {
+    customer = add_person("ann", "customer")
+    _ = office().post("/products", booklet)
+    outcome = refusal_of("""
       with orders as (
         insert into print_order (customer_id, title, over_percent, under_percent)
-        select 2, 'Thesis', 0, 0 from generate_series(1, 499) returning id
+        select 2, 'Thesis', 0, 0 from generate_series(1, {count}) returning id
       ), versions as (
         insert into version (order_id, name, product, setup_price, copy_price, waste_percent)
         select id, 'Final', 'Thesis', 0, 0, 0 from orders returning id
       ), deliveries as (
         insert into delivery (version_id, position, address, is_exact, least, ordered, most)
-        select id, 0, 'Library', true, 1, 1, 1 from versions
+        select id, generate_series(0, {addresses - 1}), 'Library', true, 1, 1, 1 from versions
       )
-      insert into batch (version_id, is_reprint, planned) select id, false, 1 from versions
-      """,
-  ]
-  test_db.run(main, database.Migrations.steps, inserts: inserts, () => {
-    ann = new_token(2)
-    _ = office().post("/products", booklet)
+      insert into batch (version_id, is_reprint, planned) select id, false, {addresses} from versions
+      """)
+    expect outcome == "accepted"
+    scene(customer)
+  })
+}
+
+test "a customer can have 500 orders in production" {
+  with_stored_orders(499, addresses: 1, ann => {
     expect ann.post("/orders", programs).status() == 201
     expect ann.post("/orders", programs).text_at("code") == "too_many_orders"
     expect add_person("bo", "customer").post("/orders", programs).status() == 201
 
     for batch in [500, 501] { _ = finish(office(), batch, 200) }
     expect ann.post("/orders", programs).status() == 201
+  })
+}
+
+fn order_of_size(versions: Int, addresses: Int) -> Text {
+  deliveries = List.filled(addresses, SentDelivery { address: "Hall", ordered: 1, is_exact: true })
+  sent = List.filled_by(versions, at => SentVersion { name: "{at}", product_id: 1, deliveries })
+  json.object()
+    .put("title", "Mailing")
+    .put("over_percent", 0)
+    .put("under_percent", 0)
+    .put("versions", sent)
+    .finish()
+}
+
+test "a customer can have 20,000 deliveries in production, and only new orders are refused" {
+  set_time_limit(5m)
+  with_server(() => {
+    (ann, bo) = (add_person("ann", "customer"), add_person("bo", "customer"))
+    _ = office().post("/products", booklet)
+    (small, large) = (order_of_size(1, 1), order_of_size(versions: 20, addresses: 500))
+    expect ann.post("/orders", small).status() == 201
+    _ = finish(office(), 1, 1)
+
+    keyed = ann.with_header("idempotency-key", "the last that fits")
+    expect ann.post("/orders", large).status() == 201
+    first = keyed.post("/orders", large)
+    expect first.status() == 201
+    expect conflict(ann.post("/orders", small)) == "too_many_deliveries"
+    expect ann.get("/orders").int_at("items.size") == 3
+    expect bo.post("/orders", small).status() == 201
+
+    retried = keyed.post("/orders", large)
+    expect retried.status() == 201 and retried.body == first.body
+    expect correct(office(), 1, 0).status() == 200
+    expect ann.get("/orders?status=in_production").int_at("items.size") == 3
+
+    expect office().delete("/orders/2").status() == 204
+    expect ann.post("/orders", small).status() == 201
+  })
+}
+
+test "orders that arrive together can't get past the limit on deliveries" {
+  set_time_limit(5m)
+  with_stored_orders(40, addresses: 499, ann => {
+    // There's room for 40 more.
+    expect conflict(ann.post("/orders", order_of_size(versions: 2, addresses: 21)))
+      == "too_many_deliveries"
+    replies =
+      simulate(only: [], () => tasks.map_index(2, _ => ann.post("/orders", order_of_size(1, 21))))
+    winner = replies.find_where(reply => reply.status() == 201) else panic("one is accepted")
+    expect conflict(replies[1 - winner]) == "too_many_deliveries"
+    expect test_db.rows("select count(*) from delivery") == [["19981"]]
+  })
+}
+
+test "a customer who's already above the limit keeps their orders, and the limit of 500 comes first" {
+  with_stored_orders(500, addresses: 41, ann => {
+    expect conflict(ann.post("/orders", programs)) == "too_many_orders"
+    expect finish(office(), 1, 41).int_at("short") == 0
+    expect conflict(ann.post("/orders", programs)) == "too_many_deliveries"
+    expect ann.get("/orders/500").int_at("versions.0.deliveries.size") == 41
   })
 }
 

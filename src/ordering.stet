@@ -34,6 +34,7 @@ data NewOrder is Json {
 }
 
 const max_in_production = 500
+const max_deliveries = 20_000
 
 data Placed is Json { id: Int, quoted: Money }
 
@@ -63,6 +64,14 @@ fn add_order(edit tx: Tx, customer: Customer, new: NewOrder) -> Placed {
     fail error.conflict("You have too many orders in production.", code: "too_many_orders")
   }
 
+  adding = new.versions.sum(version => version.deliveries.size)
+  if deliveries_in_production(edit tx, scope) + adding > max_deliveries {
+    fail error.conflict(
+      "You would have too many deliveries in production.",
+      code: "too_many_deliveries",
+    )
+  }
+
   added = tx.execute_one<Int>("""
     insert into {scope.orders()} (customer_id, title, over_percent, under_percent)
     values ({customer_id}, {new.title}, {new.over_percent}, {new.under_percent})
@@ -74,6 +83,19 @@ fn add_order(edit tx: Tx, customer: Customer, new: NewOrder) -> Placed {
   var quoted: Money = 0
   for version in new.versions { quoted += add_version(edit tx, scope, id, terms, version) }
   Placed { id, quoted }
+}
+
+// A version's positions run from 0, so the last one gives its size. Counting the rows would hold up
+// everyone else's orders, and a customer may have millions from before there was a limit.
+fn deliveries_in_production(edit tx: Tx, scope: Scope) -> Int {
+  count = tx.one<Int>("""
+    select coalesce(sum((
+      select position + 1 from {scope.deliveries()} where delivery.version_id = version.id
+      order by position desc limit 1)), 0)
+    from {scope.versions()} join {scope.orders()} on print_order.id = version.order_id
+    where print_order.status = 'in_production'
+    """)
+  row.required(count)
 }
 
 data DeliveryRow is Row { position: Int, address: Text, need: Need }

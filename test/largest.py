@@ -14,7 +14,7 @@ OFFICE = "the office's token for this script"
 VERSIONS, ADDRESSES, ORDERED = 20, 500, 100_000
 
 
-def call(token, method, path, body=None):
+def call(token, method, path, body=None, refusal=None):
     data = None if body is None else json.dumps(body, ensure_ascii=False).encode()
     headers = {"authorization": f"Bearer {token}", "content-type": "application/json"}
     request = urllib.request.Request(URL + path, data, headers, method=method)
@@ -23,7 +23,11 @@ def call(token, method, path, body=None):
         with urllib.request.urlopen(request, timeout=60) as reply:
             text = reply.read()
     except urllib.error.HTTPError as error:
-        raise SystemExit(f"{method} {path}: {error.code} {error.read()[:300]}")
+        text = error.read()
+        if error.code == 409 and refusal and json.loads(text)["code"] == refusal:
+            return None
+        raise SystemExit(f"{method} {path}: {error.code} {text[:300]}")
+    assert not refusal, f"{method} {path} wasn't refused"
     if (seconds := time.monotonic() - began) > 0.5:
         print(f"{method} {path} took {seconds:.1f} s")
     return json.loads(text, parse_float=Decimal) if text else None
@@ -43,9 +47,10 @@ def add_person(role):
     return call(OFFICE, "POST", f"/accounts/{account['id']}/token")["token"]
 
 
-def place_at_once(customer, order, count):
+def place_at_once(customers, order):
+    count = len(customers)
     with ThreadPoolExecutor(count) as pool:
-        placed = pool.map(lambda _: call(customer, "POST", "/orders", order), range(count))
+        placed = pool.map(lambda customer: call(customer, "POST", "/orders", order), customers)
         numbers = sorted(each["id"] for each in placed)
 
     # Each try uses up a number, so a gap means that an order was written and then thrown away.
@@ -55,6 +60,9 @@ def place_at_once(customer, order, count):
 
 def finish_queue(operator, good):
     def finish(batch):
+        mistaken = f"/batches/{batch['id']}/printed"
+        call(operator, "PUT", mistaken, {"good": 1})
+        assert call(operator, "DELETE", mistaken)["planned"] == batch["planned"]
         for stage in ["printed", "bound"]:
             call(operator, "PUT", f"/batches/{batch['id']}/{stage}", {"good": good})
 
@@ -87,8 +95,12 @@ def check():
         for n in range(VERSIONS)
     ]
     order = {"title": "x" * 200, "over_percent": 100, "under_percent": 10, "versions": versions}
-    kept, *others = place_at_once(customer, order, 4)
-    for number in others:
+
+    # Two of these are all that a customer may have in production.
+    numbers = place_at_once([customer, add_person("customer")] * 2, order)
+    call(customer, "POST", "/orders", order, refusal="too_many_deliveries")
+    kept = call(customer, "GET", "/orders")["items"][0]["id"]
+    for number in set(numbers) - {kept}:
         call(OFFICE, "DELETE", f"/orders/{number}")
     path = f"/orders/{kept}"
 
