@@ -52,6 +52,14 @@ fn place(customer: Customer, request: http.Request, new: NewOrder) -> http.Respo
 }
 
 fn add_order(edit tx: Tx, customer: Customer, new: NewOrder) -> Placed {
+  // An order that's accepted leaves its customer within the limit.
+  claim if succeeds {
+    any deliveries_in_production(_, counted_for) returned stored {
+      identical(counted_for, customer.scope)
+        and stored + new.versions.sum(version => version.deliveries.size) <= 20_000
+    }
+  }
+
   // Operators tell an order's versions apart by name.
   if Set.of(new.versions.map(version => unicode.name_key(version.name))).size < new.versions.size {
     fail error.bad_request("Two versions have the same name.", code: "duplicate_version")
@@ -148,8 +156,26 @@ fn find_product(edit tx: Tx, id: Int) -> Product {
 }
 
 fn cancel(office: Office, edit tx: Tx, id: Int) {
+  // No good copy is thrown away with an order.
+  claim if succeeds {
+    any versions.of_order(_, _, order_id) returned found {
+      order_id == id and every version in found {
+        any versions.Version.batches(made_for, _, _) returned made {
+          made_for.id == version.id and every batch in made { (batch.printed else 0) == 0 }
+        }
+      }
+    }
+  }
+
   scope = office.scope()
-  for version in versions.of_order(edit tx, scope, id) {
+  canceled = versions.of_order(edit tx, scope, id)
+  for at, version in canceled {
+    invariant every done in canceled[..at] {
+      any versions.Version.batches(made_for, _, _) returned made {
+        made_for.id == done.id and every batch in made { (batch.printed else 0) == 0 }
+      }
+    }
+
     if version.batches(edit tx, scope).any(batch => batch.printed is some(good) and good > 0) {
       fail error.conflict("Some of that order has been printed.", code: "already_printed")
     }
