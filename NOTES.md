@@ -10,10 +10,10 @@ None.
 2. Extra copies of one version never cover a shortage of another.
 3. A customer never pays for copies above the agreed tolerance, or for copies that they don't get.
 4. A customer never pays for setting up a reprint.
-5. An address that's short is never forgotten: it's on the office's list, and one batch is on its
-   way for it. A run that's within the tolerance isn't reprinted.
+5. An address that's short is never forgotten: it's on the office's list, and exactly one batch is on
+   its way for it. Where no address of a version is short, no reprint is waiting.
 6. No copy is counted twice, or promised before it's bound.
-7. A customer sees nobody else's orders or invoices.
+7. A customer sees nobody else's orders, shipments or invoices.
 8. An order is in production exactly while one of its batches is open.
 9. An issued invoice bills every version at the prices that it was ordered at, and is final.
 10. An account has at most one token, and one that's been replaced or ended can't change anything.
@@ -22,6 +22,11 @@ None.
 12. No new order takes a customer above 20,000 deliveries in production, even if several arrive together.
 13. Following `next` through a list that isn't changing shows each entry that the caller may see,
     exactly once.
+14. Shipped copies stay where they went: an address's share is never less than what's been shipped to it,
+    even when requests arrive together. Nobody is shipped more than they accept.
+15. No flexible address has been shipped a copy unless every exact address of its version has been
+    shipped in full.
+16. Recording a shipment changes no share. Recording or removing one changes no amount charged.
 
 ## Other rules
 
@@ -52,6 +57,13 @@ None.
 - An order can be canceled while none of its batches has a printed count above 0, whatever their stages.
 - An address is short when it has less than the least it accepts. That includes one whose first batch
   isn't finished, which the list shows with `awaits_reprint` false.
+- A shipment may hold several versions of its order, and can't be edited, only removed and recorded again.
+  Its `shipped_at` is when it was recorded. Its 400s have the codes `duplicate_delivery` and
+  `unknown_delivery`.
+- A removed shipment is deleted. A retry under its idempotency key still gets the first reply, and doesn't
+  record it again.
+- Removing a shipment leaves a printed reprint open, as a correction does. After invoicing it may move
+  copies between addresses, but never leaves one short.
 - A draft invoice charges the setups and the copies so far. There's one currency, and no tax or postage.
 - Operators can't read invoices, but an order shows them its prices and shares, which give the amount.
 - An account's `token_issued_by` is the account that asked for its current token. It's left out if there's
@@ -61,9 +73,9 @@ None.
 - A read that was on its way when its token was replaced or ended may still be answered, for a few seconds.
 - Each server saves one new order at a time, and customers take turns. An order that has waited 20 s
   gets a 503, and can be sent again.
-- A canceled order is deleted. Numbers of orders and batches may have gaps.
-- Orders, versions, deliveries and batches are each numbered across the whole shop. So the gaps between a
-  customer's own numbers show how many others were made, though not whose, or for what.
+- A canceled order is deleted. Numbers of orders, batches and shipments may have gaps.
+- Orders, versions, deliveries, batches and shipments are each numbered across the whole shop. So the gaps
+  between a customer's own numbers show how many others were made, though not whose, or for what.
 - Names and addresses may have invisible or control characters, except for NUL.
 - An order has at most 20 versions, 500 addresses for each, and 100,000 copies for each of those, in a
   body of up to 4 MiB. A name or a title has up to 200 characters, and an address 300.
