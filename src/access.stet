@@ -165,7 +165,7 @@ Deliveries is tables.OfParent {
   Parent = Versions
   name = "delivery"
   parent_column = "version_id"
-  fixed = ["version_id", "position", "is_exact", "least", "ordered", "most"]
+  fixed = ["version_id", "position", "is_exact", "least", "ordered", "most", "shipped"]
 }
 
 pub type Batches {}

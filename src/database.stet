@@ -318,5 +318,25 @@ pub Migrations is db.Schema {
           initially deferred for each row execute function lock_caller()
         """,
     ),
+    db.step(
+      "add_shipped",
+      """
+        alter table delivery
+          add column shipped int not null default 0,
+          add constraint shipped_copies_stay check (shipped between 0 and allotted) not valid
+        """,
+    ),
+    db.step("validate_shipped", "alter table delivery validate constraint shipped_copies_stay"),
+
+    // The orders that were invoiced before shipments were recorded have already gone out.
+    db.step(
+      "ship_invoiced_orders",
+      """
+        update delivery set shipped = allotted
+        where version_id in (
+          select version.id from version join print_order on print_order.id = version.order_id
+          where print_order.status = 'invoiced')
+        """,
+    ),
   ]
 }

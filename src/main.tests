@@ -198,8 +198,8 @@ test "an order shows what each address accepts, and keeps its prices" {
     expect order.text_at("title") == "Commencement"
     expect order.json_at("versions.1.copy_price") == "1.50"
     expect order.json_at("versions.0.deliveries")
-      == `[{"id":1,"address":"Great Hall","is_exact":false,"least":90,"ordered":100,"most":110,"allotted":0},`
-        + `{"id":2,"address":"Library","is_exact":true,"least":20,"ordered":20,"most":20,"allotted":0}]`
+      == `[{"id":1,"address":"Great Hall","is_exact":false,"least":90,"ordered":100,"most":110,"shipped":0,"allotted":0},`
+        + `{"id":2,"address":"Library","is_exact":true,"least":20,"ordered":20,"most":20,"shipped":0,"allotted":0}]`
   })
 }
 
@@ -719,6 +719,60 @@ test "a withdrawn reprint doesn't stop a cancellation" {
     expect take_back(otto, 2).text_at("stage") == "withdrawn"
     expect correct_to(1, printed: 0, bound: 0).status() == 200
     expect office().delete("/orders/1").status() == 204
+  })
+}
+
+// ## Shipments
+
+// One field of each delivery of an order's first version.
+fn figures(field: Str, order: Int = 1) -> List<Int> {
+  shown = office().get("/orders/{order}")
+  List.filled_by(
+    shown.int_at("versions.0.deliveries.size"),
+    at => shown.int_at("versions.0.deliveries.{at}.{field}"),
+  )
+}
+
+// Runs a scene on a database from before shipments, whose two orders have shares of 110, 100
+// and 20. Order 1 is invoiced, and order 2 is complete.
+fn with_older_orders(scene: fn()) {
+  inserts: List<Sql> = [
+    """
+      with orders as (
+        insert into print_order (customer_id, title, over_percent, under_percent, status)
+        values (1, 'Commencement', 10, 10, 'invoiced'), (1, 'Commencement', 10, 10, 'complete')
+      ), versions as (
+        insert into version (order_id, name, product, setup_price, copy_price, waste_percent)
+        select generate_series(1, 2), 'English', 'Booklet', 40, 1.50, 20 returning id
+      ), batches as (
+        insert into batch (version_id, is_reprint, stage, planned, printed, bound)
+        select id, false, 'bound', 275, 250, 230 from versions
+      ), deliveries as (
+        insert into delivery (version_id, position, address, is_exact, least, ordered, most, allotted)
+        select id, sent.* from versions, (values
+          (0, 'Great Hall', false, 90, 100, 110, 110),
+          (1, 'Chapel', false, 90, 100, 110, 100),
+          (2, 'Library', true, 20, 20, 20, 20)) sent
+        order by 1, 2
+      ), lines as (
+        insert into invoice_line (order_id, version_id, version, setup_price, copy_price,
+          free_reprints, ordered, delivered, spare, quoted, adjustment, amount)
+        values (1, 1, 'English', 40, 1.50, 0, 220, 230, 0, 370, 15, 385)
+      )
+      insert into invoice (order_id, customer_id, quoted, adjustment, amount) values (1, 1, 370, 15, 385)
+      """,
+  ]
+  fourth_release = database.Migrations.steps[..32]
+  test_db.run(main, fourth_release, inserts: inserts, scene)
+}
+
+test "an order that was invoiced before shipments were recorded has gone out, and no other has" {
+  with_older_orders(() => {
+    expect figures("shipped", order: 1) == [110, 100, 20]
+    expect figures("shipped", order: 2) == [0, 0, 0]
+
+    expect office().post("/orders/2/invoice", "").json_at("amount") == "385.00"
+    expect figures("shipped", order: 2) == [0, 0, 0]
   })
 }
 

@@ -13,12 +13,20 @@ pub type UnderPercent = Int where 0 <= it <= 99
 pub data Tolerance { over_percent: OverPercent, under_percent: UnderPercent }
 
 // What one address needs of one version. It's short with fewer than `least` copies, and won't take
-// more than `most`.
-pub data Need is Json, Row { is_exact: Bool, least: Copies, ordered: Quantity, most: Copies }
-  where 1 <= least <= ordered <= most <= 2 * ordered and (not is_exact or least == most)
+// more than `most`. It keeps the copies that it's been `shipped`, whatever the others need.
+pub data Need is Json, Row {
+  is_exact: Bool,
+  least: Copies,
+  ordered: Quantity,
+  most: Copies,
+  shipped: Copies = 0,
+}
+  where 1 <= least <= ordered <= most <= 2 * ordered
+    and (not is_exact or least == most)
+    and shipped <= most
 
 pub fn Tolerance.need(self, ordered: Quantity, is_exact: Bool) -> Need {
-  claim result.ordered == ordered and result.is_exact == is_exact
+  claim result.ordered == ordered and result.is_exact == is_exact and result.shipped == 0
   claim if is_exact { result.least == ordered and result.most == ordered }
 
   // A flexible address accepts just the counts that are within the percentages.
