@@ -338,5 +338,27 @@ pub Migrations is db.Schema {
           where print_order.status = 'invoiced')
         """,
     ),
+
+    // This replaces `version_is_settled`, with two changes:
+    // - no flexible address has been shipped a copy until each exact one has been shipped in full
+    // - while an address is short, another may have more than its least if that's been shipped
+    db_rules.always(
+      "version_is_settled_as_shipped",
+      "version",
+      """
+        (select
+          sum(allotted) = least(
+            sum(most), (select coalesce(sum(bound), 0) from batch where version_id = version.id))
+          and not (bool_or(is_exact and allotted < ordered) and bool_or(not is_exact and allotted > 0))
+          and not (bool_or(is_exact and shipped < ordered) and bool_or(not is_exact and shipped > 0))
+          and case when bool_or(allotted < delivery.least)
+            then bool_and(allotted <= delivery.least or allotted = shipped) and exists (
+              select 1 from batch where version_id = version.id and stage in ('waiting', 'printed'))
+            else not exists (select 1 from batch where version_id = version.id and stage = 'waiting')
+          end
+        from delivery where version_id = version.id)
+        """,
+    ),
+    db_rules.drop("version_is_settled"),
   ]
 }

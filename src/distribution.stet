@@ -7,45 +7,52 @@ type Round = exact | least | ordered | overs
 
 // How many copies the address has when the round has been met.
 table target(round: Round, need: Need) -> Copies {
-  :exact   | _ => if need.is_exact { need.ordered } else { 0 }
-  :least   | _ => need.least
-  :ordered | _ => need.ordered
+  :exact   | _ => if need.is_exact { need.ordered } else { need.shipped }
+  :least   | _ => max(need.least, need.shipped)
+  :ordered | _ => max(need.ordered, need.shipped)
   :overs   | _ => need.most
 }
 
-// The later address gets nothing toward its least, its order or its overs until the earlier one has
-// all of its own. The one exception is that an exact address goes ahead of a flexible one.
+// Beyond what it's been shipped, the later address gets nothing toward its least, its order or its
+// overs until the earlier one has all of its own. The one exception is that an exact address goes
+// ahead of a flexible one.
 spec fn is_served_first(earlier: Need, earlier_share: Int, later: Need, later_share: Int) -> Bool {
   goes_ahead = later.is_exact and not earlier.is_exact
-  (earlier_share >= earlier.least or later_share == 0 or goes_ahead)
-    and (earlier_share >= earlier.ordered or later_share <= later.least)
-    and (earlier_share >= earlier.most or later_share <= later.ordered)
+  later_share == later.shipped
+    or ((earlier_share >= earlier.least or goes_ahead)
+      and (earlier_share >= earlier.ordered or later_share <= later.least)
+      and (earlier_share >= earlier.most or later_share <= later.ordered))
 }
 
-// Returns each address's share. Copies that nobody accepts are left over.
+// Returns each address's share, which starts at what it's been shipped. Copies that nobody accepts
+// are left over.
 pub fn distribute(good: Copies, needs: [Need]) -> List<Copies> {
+  require good >= needs.sum(need => need.shipped)
   claim result.size == needs.size
+
+  // Shipped copies stay where they went.
+  claim every i in 0..needs.size { result[i] >= needs[i].shipped }
 
   // Nobody gets more than they accept. No copy is made up, or held back while someone would take
   // it.
   claim every i in 0..needs.size { result[i] <= needs[i].most }
   claim result.sum() == min(good, needs.sum(need => need.most))
 
-  // While an exact address is short, no flexible one gets a copy.
+  // While an exact address is short, no flexible one gets a copy that's still in the shop.
   claim every i in 0..needs.size, j in 0..needs.size {
     if needs[i].is_exact and result[i] < needs[i].ordered and not needs[j].is_exact {
-      result[j] == 0
+      result[j] == needs[j].shipped
     }
   }
 
-  // While an address is short, none gets more than its least.
+  // While an address is short, none is topped up past its least.
   claim every i in 0..needs.size, j in 0..needs.size {
-    if result[i] < needs[i].least { result[j] <= needs[j].least }
+    if result[i] < needs[i].least { result[j] <= max(needs[j].least, needs[j].shipped) }
   }
 
-  // While an address has less than it ordered, none gets overs.
+  // While an address has less than it ordered, none is topped up with overs.
   claim every i in 0..needs.size, j in 0..needs.size {
-    if result[i] < needs[i].ordered { result[j] <= needs[j].ordered }
+    if result[i] < needs[i].ordered { result[j] <= max(needs[j].ordered, needs[j].shipped) }
   }
 
   // Where two addresses are equally in need, the one that's listed first is served first.
@@ -53,18 +60,20 @@ pub fn distribute(good: Copies, needs: [Need]) -> List<Copies> {
     is_served_first(needs[earlier], result[earlier], needs[later], result[later])
   }
 
-  // Flexible addresses never cost an exact one its count, however many there are.
-  claim if good >= needs.sum(need => if need.is_exact { need.ordered } else { 0 }) {
+  // Flexible addresses never cost an exact one a copy that's still in the shop, however many there
+  // are.
+  claim if good >= needs.sum(need => if need.is_exact { need.ordered } else { need.shipped }) {
     every i in 0..needs.size {
       if needs[i].is_exact { result[i] == needs[i].ordered }
     }
   }
 
-  // An address is only short if no way of sharing the copies could have avoided it.
+  // An address is only short if no way of sharing the copies in the shop could have avoided it.
   claim (every i in 0..needs.size { result[i] >= needs[i].least })
-    == (good >= needs.sum(need => need.least))
+    == (good >= needs.sum(need => max(need.least, need.shipped)))
 
-  var shares = List.filled(needs.size, Copies(0)), left = good
+  var shares = needs.map(need => need.shipped)
+  var left: Copies = good - needs.sum(need => need.shipped)
   left = top_up(edit shares, needs, :exact, left)
   left = top_up(edit shares, needs, :least, left)
   left = top_up(edit shares, needs, :ordered, left)
@@ -74,7 +83,7 @@ pub fn distribute(good: Copies, needs: [Need]) -> List<Copies> {
 
 // A later batch never takes a copy back from an address.
 pub proof fn more_copies_never_lower_a_share(fewer: Copies, more: Copies, needs: [Need]) {
-  require fewer <= more
+  require needs.sum(need => need.shipped) <= fewer <= more
   claim every i in 0..needs.size { distribute(fewer, needs)[i] <= distribute(more, needs)[i] }
 }
 

@@ -26,6 +26,20 @@ test "of two exact addresses, the first listed is filled first" {
   expect distribute(7, [ten_percent.need(5, true), ten_percent.need(5, true)]) == [5, 2]
 }
 
+// The same addresses, once they've been shipped these.
+fn shares_after(shipped: [Copies], good: Copies) -> List<Copies> {
+  distribute(good, [
+    Need { ..ten_percent.need(100, false), shipped: shipped[0] },
+    Need { ..ten_percent.need(20, true), shipped: shipped[1] },
+    Need { ..ten_percent.need(50, false), shipped: shipped[2] },
+  ])
+}
+
+expect shares_after([0, 20, 55], good: 75) == [0, 20, 55]
+expect shares_after([0, 20, 55], good: 170) == [95, 20, 55]
+expect shares_after([0, 20, 30], good: 145) == [90, 20, 35]
+expect shares_after([110, 20, 0], good: 170) == [110, 20, 40]
+
 type Few = Int where 1 <= it <= 30
 
 // A plain version, which hands out one copy at a time to whoever needs it most.
@@ -43,6 +57,24 @@ test "agrees with handing out one copy at a time" (terms: Tolerance, wanted: Lis
   needs = wanted.first_items(8).map(((ordered, is_exact)) => terms.need(ordered, is_exact))
   var shares = List.filled(needs.size, Copies(0))
   for good in 0..=needs.sum(need => need.most) + 1 {
+    expect distribute(good, needs) == shares
+    give_one_more(edit shares, needs)
+  }
+}
+
+type Percent = Int where 0 <= it <= 100
+
+test "agrees with handing out one copy at a time, on top of what's been shipped" (
+  terms: Tolerance,
+  wanted: List<(Few, Bool, Percent)>,
+) {
+  needs = wanted.first_items(8).map(((ordered, is_exact, gone)) => {
+    need = terms.need(ordered, is_exact)
+    Need { ..need, shipped: need.most * gone / 100 }
+  })
+
+  var shares = needs.map(need => need.shipped)
+  for good in needs.sum(need => need.shipped)..=needs.sum(need => need.most) + 1 {
     expect distribute(good, needs) == shares
     give_one_more(edit shares, needs)
   }

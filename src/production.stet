@@ -12,28 +12,37 @@ pub spec fn just_covers(planned: Int, missing: Int, waste: WastePercent) -> Bool
   (planned - 1) * (100 - waste) < missing * 100 <= planned * (100 - waste)
 }
 
+// How many copies the addresses lack of the least that they accept. One that's been shipped more
+// than its least keeps them, so they're no help to the others.
+pub fn shortfall(good: Copies, needs: Needs) -> Int {
+  max(needs.sum(need => max(need.least, need.shipped)) - good, 0)
+}
+
 // Returns the size of the next batch, or none if `good` copies are enough for every address. Once
 // the press has to be set up, it aims for what was ordered, and not just for the least that would
 // do.
 pub fn next_batch(good: Copies, needs: Needs, waste: WastePercent) -> Copies? {
   claim never panics
-  claim (result is none) == (good >= needs.sum(need => need.least))
+  claim (result is none) == (good >= needs.sum(need => max(need.least, need.shipped)))
 
   // It's the smallest batch that makes up the order after the expected waste.
   claim if result is some(planned) {
-    missing = needs.sum(need => need.ordered) - good
+    missing = needs.sum(need => max(need.ordered, need.shipped)) - good
     planned >= 1
       and planned * (100 - waste) >= missing * 100
       and (planned - 1) * (100 - waste) < missing * 100
   }
 
-  if good >= needs.sum(need => need.least) { return none }
-  missing = needs.sum(need => need.ordered) - good
+  if shortfall(good, needs) == 0 { return none }
+
+  // Overs that have been shipped to one address don't count toward another's order.
+  missing = needs.sum(need => max(need.ordered, need.shipped)) - good
   (missing * 100).ceil_div(100 - waste)
 }
 
 // A version is reprinted exactly when one of its addresses is short.
 pub proof fn reprints_only_for_a_shortage(good: Copies, needs: Needs, waste: WastePercent) {
+  require good >= needs.sum(need => need.shipped)
   claim (next_batch(good, needs, waste) is not none)
     == any i in 0..needs.size { distribution.distribute(good, needs)[i] < needs[i].least }
 }

@@ -16,6 +16,13 @@ expect after(500, waste: 20) is none
 expect after(108, waste: 20) == 15
 expect after(109, waste: 20) == 14
 
+test "overs that have been shipped to one address don't cover another" {
+  flexible = ten_percent.need(100, false)
+  needs: Needs = [Need { ..flexible, shipped: 110 }, flexible]
+  expect shortfall(195, needs) == 5 and next_batch(195, needs, 20) == 19
+  expect shortfall(200, needs) == 0 and next_batch(200, needs, 20) is none
+}
+
 test "one missing thesis is reprinted with a whole spare" {
   expect next_batch(2, [ten_percent.need(3, true)], 1) == 2
 }

@@ -1,4 +1,6 @@
-// Brings a version's shares, its reprint and its order's status into line with its bound copies.
+// Brings a version's shares, its reprint and its order's status into line with its bound copies
+// and what's been shipped.
+import error
 import json { Json }
 import server/db { Tx }
 import ./access { Scope }
@@ -11,13 +13,14 @@ import ./versions { Batch, Version }
 // Where a version stands. `short` is how many copies its addresses lack of the least they accept.
 pub data Standing is Json { good: Copies, short: Int, next_batch: Batch? }
 
-// It works everything out afresh from the batches, so calling it again changes nothing.
+// It works everything out afresh, so calling it again changes nothing.
 pub fn settle(edit tx: Tx, scope: Scope, version: Version) -> Standing {
   // The database checks whether a reprint is due, but not its size.
   claim before versions.raise_batch(_, _, version_id, planned, is_reprint) {
     any Version.batches(made_for, _, _) returned made {
       any Version.deliveries(sent_for, _, _) returned sent {
-        missing = sent.sum(to => to.need.value.ordered) - made.sum(batch => batch.bound else 0)
+        missing = sent.sum(to => max(to.need.value.ordered, to.need.value.shipped))
+          - made.sum(batch => batch.bound else 0)
         version_id == version.id
           and made_for.id == version.id
           and sent_for.id == version.id
@@ -31,7 +34,8 @@ pub fn settle(edit tx: Tx, scope: Scope, version: Version) -> Standing {
   claim before replan(_, _, _, wanted) {
     any Version.batches(made_for, _, _) returned made {
       any Version.deliveries(sent_for, _, _) returned sent {
-        missing = sent.sum(to => to.need.value.ordered) - made.sum(batch => batch.bound else 0)
+        missing = sent.sum(to => max(to.need.value.ordered, to.need.value.shipped))
+          - made.sum(batch => batch.bound else 0)
         made_for.id == version.id
           and sent_for.id == version.id
           and if wanted is some(planned) {
@@ -44,6 +48,9 @@ pub fn settle(edit tx: Tx, scope: Scope, version: Version) -> Standing {
   needs = versions.needs_of(version.deliveries(edit tx, scope))
   batches = version.batches(edit tx, scope)
   good = versions.good_copies(batches)
+  if good < needs.sum(need => need.shipped) {
+    fail error.conflict("More copies than that have been shipped.", code: "already_shipped")
+  }
 
   shares = distribution.distribute(good, needs)
   tx.execute("""
@@ -60,7 +67,7 @@ pub fn settle(edit tx: Tx, scope: Scope, version: Version) -> Standing {
   }
 
   update_status(edit tx, scope, version.order_id)
-  Standing { good, short: max(needs.sum(need => need.least) - good, 0), next_batch }
+  Standing { good, short: production.shortfall(good, needs), next_batch }
 }
 
 // Resizes or withdraws a batch that hasn't been printed yet. Returns it if it's still open.
