@@ -177,6 +177,23 @@ Batches is tables.OfParent {
   fixed = ["version_id", "is_reprint"]
 }
 
+pub type Shipments {}
+
+Shipments is tables.OfParent {
+  Parent = Orders
+  name = "shipment"
+  parent_column = "order_id"
+}
+
+pub type ShipmentLines {}
+
+ShipmentLines is tables.OfParent {
+  Parent = Orders
+  name = "shipment_line"
+  parent_column = "order_id"
+  mentions = ["shipment_id"]
+}
+
 // The orders that a caller reaches. Only this module can make one.
 pub type Scope { whose: Whose }
 type Whose = everyone | customer(Int)
@@ -221,6 +238,14 @@ pub fn Scope.deliveries(self) -> sql.Writable<Deliveries, sql.Children> {
 
 pub fn Scope.batches(self) -> sql.Writable<Batches, sql.Children> {
   Batches.under(@versions().as_parents()).writable()
+}
+
+pub fn Scope.shipments(self) -> sql.Writable<Shipments, sql.Children> {
+  Shipments.under(@orders().as_parents()).writable()
+}
+
+pub fn Scope.shipment_lines(self) -> sql.Writable<ShipmentLines, sql.Children> {
+  ShipmentLines.under(@orders().as_parents()).writable()
 }
 
 // ## Invoices

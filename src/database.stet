@@ -289,7 +289,7 @@ pub Migrations is db.Schema {
         """,
     ),
 
-    // The other tables only change along with an order or a batch.
+    // A table that has no such trigger only changes along with one that does.
     db.step(
       "lock_caller_of_account",
       """
@@ -360,5 +360,47 @@ pub Migrations is db.Schema {
         """,
     ),
     db_rules.drop("version_is_settled"),
+    db.step(
+      "create_shipment",
+      """
+        create table shipment (
+          id bigserial primary key,
+          order_id bigint not null references print_order,
+          shipped_at timestamptz not null,
+          unique (order_id, id));
+        create constraint trigger lock_caller after insert or update or delete on shipment
+          initially deferred for each row execute function lock_caller()
+        """,
+    ),
+
+    // A trigger keeps each delivery's total, so that no route can save a line without it. It
+    // also stands in for a foreign key, which couldn't say that the delivery is in the same order.
+    db.step(
+      "create_shipment_line",
+      """
+        create table shipment_line (
+          order_id bigint not null,
+          shipment_id bigint not null,
+          position int not null,
+          delivery_id bigint not null,
+          copies int not null check (copies > 0),
+          primary key (shipment_id, delivery_id),
+          foreign key (order_id, shipment_id) references shipment (order_id, id));
+        create function count_shipped() returns trigger language plpgsql as $$
+          begin
+            if tg_op <> 'INSERT' then
+              update delivery set shipped = shipped - old.copies where id = old.delivery_id;
+            end if;
+            if tg_op <> 'DELETE' then
+              update delivery set shipped = shipped + new.copies where id = new.delivery_id
+                and new.order_id = (select order_id from version where id = delivery.version_id);
+              if not found then raise 'that delivery is not in the order'; end if;
+            end if;
+            return null;
+          end $$;
+        create trigger count_shipped after insert or update or delete on shipment_line
+          for each row execute function count_shipped()
+        """,
+    ),
   ]
 }

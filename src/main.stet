@@ -18,10 +18,11 @@ import ./invoices
 import ./ordering
 import ./orders
 import ./products
+import ./shipments
 import ./shortages
 
-// Orders are only reached through a scope. So are their versions, deliveries, batches and invoices,
-// whose rows can only be had from their orders'.
+// Orders are only reached through a scope. So are their versions, deliveries, batches, shipments
+// and invoices, whose rows can only be had from their orders'.
 claim never uses tables.Shared.rows except [access.Scope.orders]
 claim never uses tables.Shared.whole
 
@@ -51,6 +52,7 @@ fn add_routes(edit router: http.Router<Bearer>) {
   orders.add_routes(edit router)
   batches.add_routes(edit router)
   shortages.add_routes(edit router)
+  shipments.add_routes(edit router)
   invoices.add_routes(edit router)
   router.health("/healthz", () => true)
 }

@@ -733,6 +733,157 @@ fn figures(field: Str, order: Int = 1) -> List<Int> {
   )
 }
 
+// Each line is a delivery's number and its copies.
+fn shipment_of(lines: [(Int, Int)]) -> Text {
+  sent = lines.map(((delivery_id, copies)) => model.ShipmentLine { delivery_id, copies })
+  json.object().put("lines", sent).finish()
+}
+
+fn ship(client: TestClient, lines: [(Int, Int)], order: Int = 1) -> Reply {
+  client.post("/orders/{order}/shipments", shipment_of(lines))
+}
+
+fn amount_charged() -> Text { office().get("/orders/1/invoice").json_at("amount") }
+
+// The numbers of the first version's deliveries. Each later version's are 3 higher.
+const to_hall = 1
+const to_chapel = 2
+const to_library = 3
+
+fn order_for_three(version_names: [Str]) -> Text {
+  deliveries = [("Great Hall", 100, false), ("Chapel", 100, false), ("Library", 20, true)].map(
+    ((address, ordered, is_exact)) => SentDelivery { address, ordered, is_exact }
+  )
+  json.object()
+    .put("title", "Commencement")
+    .put("over_percent", 10)
+    .put("under_percent", 10)
+    .put("versions", version_names.map(name => SentVersion { name, product_id: 1, deliveries }))
+    .finish()
+}
+
+// Runs a scene in which each version of order 1 has been printed at 250 and bound. With 230 copies,
+// its shares are 110, 100 and 20.
+fn with_bound_order(
+  bound: Int = 230,
+  version_names: [Str] = ["English"],
+  scene: fn(TestClient, TestClient),
+) {
+  with_server(() => {
+    (customer, operator) = (add_person("ann", "customer"), add_person("otto", "operator"))
+    expect office().post("/products", booklet).status() == 201
+    expect customer.post("/orders", order_for_three(version_names)).status() == 201
+    for batch in 1..=version_names.size {
+      expect report(operator, batch, "printed", 250).status() == 200
+      expect report(operator, batch, "bound", bound).status() == 200
+    }
+
+    scene(customer, operator)
+  })
+}
+
+test "a shipment stays within the shares, serves exact addresses first, and is recorded once" {
+  with_bound_order((ann, otto) => {
+    for copies in [111, Int.max_value()] {
+      expect conflict(ship(otto, [(to_hall, copies)])) == "not_allotted"
+    }
+
+    expect conflict(ship(otto, [(to_hall, 110)])) == "exact_first"
+    expect conflict(ship(otto, [(to_hall, 110), (to_library, 19)])) == "exact_first"
+
+    (keyed, lines) =
+      (otto.with_header("idempotency-key", "first van"), [(to_hall, 110), (to_library, 20)])
+    first = ship(keyed, lines)
+    expect first.status() == 201 and first.text_at("shipped_at").starts_with("2027-03-01")
+    expect first.body
+      == `{"id":1,"order_id":1,"shipped_at":`
+        + first.json_at("shipped_at")
+        + `,"lines":[{"delivery_id":1,"copies":110},{"delivery_id":3,"copies":20}]}`
+    again = ship(keyed, lines)
+    expect again.status() == 201 and again.body == first.body
+    expect conflict(ship(otto, lines)) == "not_allotted"
+    expect conflict(ship(otto, [(to_hall, Int.max_value())])) == "not_allotted"
+
+    expect ann.get("/orders/1/shipments").json_at("items") == "[{first.body}]"
+    expect figures("shipped") == [110, 0, 20] and figures("allotted") == [110, 100, 20]
+    expect amount_charged() == "385.00"
+  })
+}
+
+test "a correction leaves shipped copies where they went, and an address that's now short gets a reprint" {
+  with_bound_order((ann, otto) => {
+    expect ship(otto, [(to_hall, 110), (to_library, 20)]).status() == 201
+    expect conflict(correct_to(1, printed: 128, bound: 129)) == "more_than_printed"
+    expect conflict(correct_to(1, printed: 250, bound: 129)) == "already_shipped"
+    expect ann.get("/orders/1").int_at("versions.0.batches.0.bound") == 230
+
+    corrected = correct_to(1, printed: 250, bound: 215)
+    expect corrected.int_at("short") == 5 and corrected.int_at("next_batch.planned") == 19
+    expect figures("allotted") == [110, 85, 20] and amount_charged() == "362.50"
+    expect ann.get("/orders/1").text_at("status") == "in_production"
+    short = office().get("/shortages")
+    expect short.int_at("items.size") == 1 and short.text_at("items.0.address") == "Chapel"
+    expect short.int_at("items.0.short") == 5
+
+    expect report(otto, 2, "printed", 19).status() == 200
+    expect take_back(otto, 2).body == corrected.json_at("next_batch")
+    expect report(otto, 2, "printed", 19).status() == 200
+    expect report(otto, 2, "bound", 18).status() == 200
+    expect figures("allotted") == [110, 103, 20]
+    expect office().post("/orders/1/invoice", "").json_at("amount") == "389.50"
+    expect ann.get("/orders/1/invoice").int_at("lines.0.free_reprints") == 1
+    expect ship(otto, [(to_chapel, 103)]).status() == 201
+    expect conflict(correct_to(1, printed: 250, bound: 0)) == "already_invoiced"
+  })
+}
+
+test "an order can be shipped in part while it waits for its reprint" {
+  with_bound_order(bound: 120, (_, otto) => {
+    expect figures("allotted") == [90, 10, 20]
+    expect ship(otto, [(to_hall, 90), (to_chapel, 10), (to_library, 20)]).status() == 201
+    expect otto.get("/batches").int_at("items.0.planned") == 125
+    short = office().get("/shortages")
+    expect short.text_at("items.0.address") == "Chapel" and short.int_at("items.0.short") == 80
+
+    for stage in ["printed", "bound"] { expect report(otto, 2, stage, 125).status() == 200 }
+    expect figures("allotted") == [110, 110, 20] and amount_charged() == "400.00"
+    expect office().get("/orders/1/invoice").int_at("lines.0.spare") == 5
+    expect conflict(ship(otto, [(to_hall, 21)])) == "not_allotted"
+  })
+}
+
+test "each check covers all of a shipment's lines before the next, and a refusal saves none" {
+  with_bound_order(version_names: ["English", "French"], (ann, otto) => {
+    first = ship(otto, [(to_library, 20), (to_hall, 110)])
+    expect first.status() == 201 and first.int_at("lines.0.delivery_id") == to_library
+    expect conflict(ship(otto, [(to_chapel, 100), (to_chapel + 3, 100)])) == "exact_first"
+    expect conflict(ship(otto, [(to_chapel + 3, 100), (to_chapel, 101)])) == "not_allotted"
+
+    bo = add_person("bo", "customer")
+    expect bo.post("/orders", english).status() == 201
+    expect ship(otto, []).status() == 400 and ship(otto, [(to_chapel, 0)]).status() == 400
+    for (other, code) in [
+      (to_chapel, "duplicate_delivery"),
+      (7, "unknown_delivery"),
+      (-1, "unknown_delivery"),
+    ] {
+      refused = ship(otto, [(to_chapel, 101), (other, 1)])
+      expect refused.status() == 400 and refused.text_at("code") == code
+    }
+
+    expect ship(otto, [(to_chapel, 1)], order: 99).status() == 404
+    expect ship(ann, [(to_chapel, 1)]).status() == 403
+    expect figures("shipped") == [110, 0, 20]
+    expect ann.get("/orders/1").int_at("versions.1.deliveries.1.shipped") == 0
+    for person in [ann, otto, office()] {
+      expect person.get("/orders/1/shipments").json_at("items") == "[{first.body}]"
+    }
+
+    expect bo.get("/orders/1/shipments").status() == 404
+    expect bo.get("/orders/2/shipments").int_at("items.size") == 0
+  })
+}
+
 // Runs a scene on a database from before shipments, whose two orders have shares of 110, 100
 // and 20. Order 1 is invoiced, and order 2 is complete.
 fn with_older_orders(scene: fn()) {
@@ -769,8 +920,10 @@ fn with_older_orders(scene: fn()) {
 test "an order that was invoiced before shipments were recorded has gone out, and no other has" {
   with_older_orders(() => {
     expect figures("shipped", order: 1) == [110, 100, 20]
-    expect figures("shipped", order: 2) == [0, 0, 0]
+    expect office().get("/orders/1/shipments").int_at("items.size") == 0
+    expect conflict(ship(office(), [(to_chapel, 1)])) == "not_allotted"
 
+    expect figures("shipped", order: 2) == [0, 0, 0]
     expect office().post("/orders/2/invoice", "").json_at("amount") == "385.00"
     expect figures("shipped", order: 2) == [0, 0, 0]
   })
@@ -845,6 +998,19 @@ test "following `next` shows each shortage once" {
   })
 }
 
+test "following `next` shows each of an order's shipments once" {
+  with_long_lists((ann, _) => {
+    for _ in 0..5 {
+      for order in [1, 3] {
+        expect ship(office(), [(2 * order, 1)], order).status() == 201
+      }
+    }
+
+    expect follow(ann, "/orders/1/shipments") == [1, 3, 5, 7, 9]
+    expect follow(office(), "/orders/3/shipments") == [2, 4, 6, 8, 10]
+  })
+}
+
 test "following `next` shows each invoice that the caller may see once" {
   with_long_lists((ann, bo) => {
     expect follow(office(), "/invoices", key: "order_id") == [5, 2, 6, 1, 4, 3]
@@ -906,6 +1072,7 @@ test "no route saves anything for a token that was replaced or ended while its r
       (operator, "PUT", "/batches/5/bound", `{"good":9}`, 200),
       (clerk, "PUT", "/batches/5/correction", `{"printed":8,"bound":8}`, 200),
       (clerk, "POST", "/orders/1/invoice", `{}`, 201),
+      (operator, "POST", "/orders/1/shipments", `{"lines":[{"delivery_id":2,"copies":1}]}`, 201),
       (clerk, "POST", "/products", booklet, 201),
       (clerk, "DELETE", "/products/1", `{}`, 204),
       (clerk, "POST", "/accounts", `{"name":"x","role":"office"}`, 201),
@@ -918,11 +1085,12 @@ test "no route saves anything for a token that was replaced or ended while its r
   })
 }
 
-// Keeps products, orders, batches and the customer's account from being written, for a while.
+// Keeps products, orders, batches, shipments and the customer's account from being written, for a
+// while.
 fn hold_up_writes(time: Duration) {
   with db.Pool = db.new_pool(), db.Db = test_db.of_scene() {
     db.transaction_no_retry(tx => {
-      tx.execute("lock table product, print_order, batch in share mode")
+      tx.execute("lock table product, print_order, batch, shipment in share mode")
       _ = tx.one<Int>("select id from account where id = 2 for share")
       _ = tasks.sleep(time)
     })
@@ -941,6 +1109,7 @@ test "a change isn't saved if its token is replaced or ended in the middle of it
       ("POST", "/products", booklet, 201),
       ("PUT", "/batches/1/correction", `{"printed":125,"bound":125}`, 200),
       ("POST", "/orders/1/invoice", "", 201),
+      ("POST", "/orders/1/shipments", `{"lines":[{"delivery_id":2,"copies":1}]}`, 201),
     ] {
       olga = new_token(4)
       (_, reply, _) = tasks.all(
@@ -1325,7 +1494,7 @@ test "an order from the first release can be finished under the later rules" {
   })
 }
 
-// Each customer has one order that's been invoiced, and one that's short.
+// Each customer has one order that's been invoiced, and one that's short. Both have a shipment.
 fn set_up_customer(name: Str) -> Customer {
   (customer, operator) = (add_person(name, "customer"), add_person("operator", "operator"))
   product = office().post("/products", booklet).int_at("id")
@@ -1340,6 +1509,8 @@ fn set_up_customer(name: Str) -> Customer {
       _ = finish(operator, placed.int_at("versions.{at}.batches.0.id"), good)
     }
 
+    exact = placed.int_at("versions.0.deliveries.1.id")
+    expect ship(operator, [(exact, 1)], order: id).status() == 201
     _ = office().post("/orders/{id}/invoice", "")
   }
 
@@ -1354,10 +1525,17 @@ fn set_up_customer(name: Str) -> Customer {
       "DELETE /products/:id",
       "DELETE /orders/:id",
       "POST /orders/:id/invoice",
+      "POST /orders/:id/shipments",
     ],
     refused: [
-      (operator, "GET /* except /products /orders /orders/:id /batches /healthz"),
-      (operator, "POST PUT PATCH DELETE /* except /batches/:id/printed /batches/:id/bound"),
+      (
+        operator,
+        "GET /* except /products /orders /orders/:id /orders/:id/shipments /batches /healthz",
+      ),
+      (
+        operator,
+        "POST PUT PATCH DELETE /* except /batches/:id/printed /batches/:id/bound /orders/:id/shipments",
+      ),
     ],
   }
 }
@@ -1391,7 +1569,8 @@ fn set_up_everyone(name: Str) -> Customer {
   Customer { people: customer.staff + customer.people }
 }
 
-// Places an order, finishes its first batches, and issues its invoice if that completes it.
+// Places an order, finishes its first batches, ships to the Library, and issues its invoice if it's
+// complete.
 fn produce(customer: TestClient, order: Str, good: Int) -> Reply {
   placed = customer.post("/orders", order)
   id = placed.int_at("id")
@@ -1400,6 +1579,8 @@ fn produce(customer: TestClient, order: Str, good: Int) -> Reply {
     expect finish(office(), shown.int_at("versions.{at}.batches.0.id"), good).status() == 200
   }
 
+  exact = shown.int_at("versions.0.deliveries.1.id")
+  expect ship(office(), [(exact, 20)], order: id).status() == 201
   _ = office().post("/orders/{id}/invoice", "")
   placed
 }
@@ -1418,7 +1599,10 @@ test "Bo can't tell that Ann has orders, from any list, page or refusal" {
         produce(ann, programs, 30)
       })
 
-      for id in [2, 3] { worlds.also_get(["/orders/{id}", "/orders/{id}/invoice"]) }
+      for id in [2, 3] {
+        worlds.also_get(["/orders/{id}", "/orders/{id}/shipments", "/orders/{id}/invoice"])
+      }
+
       worlds.also_get(["/orders?limit=1", "/orders?status=in_production", "/invoices?limit=1"])
     },
     except: ["POST /orders"],
@@ -1441,7 +1625,9 @@ test "Bo can't tell what Ann ordered or how it went, even by ordering under her 
 
     expect bo.with_header("idempotency-key", "first order").post("/orders", programs).status()
       == 201
-    for id in [1, 2] { worlds.also_get(["/orders/{id}", "/orders/{id}/invoice"]) }
+    for id in [1, 2] {
+      worlds.also_get(["/orders/{id}", "/orders/{id}/shipments", "/orders/{id}/invoice"])
+    }
   })
 }
 

@@ -138,6 +138,8 @@ pub fn Order.invoice(self) -> Invoice {
 
 pub fn Order.batches(self) -> List<Batch> { @versions.flat_map(version => version.batches) }
 
+pub data ShipmentLine is Json { delivery_id: Int, copies: Int }
+
 // ## The shop
 // A change that may be refused returns whether it was accepted.
 

@@ -49,6 +49,16 @@ pub fn of_order(edit tx: Tx, scope: Scope, order_id: Int) -> List<Version> {
   tx.all<Version>("select * from {scope.versions()} where order_id = {order_id} order by id")
 }
 
+// The order's versions that have any of these deliveries.
+pub fn of_deliveries(edit tx: Tx, scope: Scope, order_id: Int, ids: [Int]) -> List<Version> {
+  tx.all<Version>("""
+    select * from {scope.versions()}
+    where order_id = {order_id}
+      and id in (select delivery.version_id from {scope.deliveries()} where delivery.id = any({ids}))
+    order by id
+    """)
+}
+
 // They're in the order that the customer listed them.
 pub fn Version.deliveries(self, edit tx: Tx, scope: Scope) -> List<Delivery> {
   tx.all<Delivery>("select * from {scope.deliveries()} where version_id = {@id} order by position")
