@@ -402,5 +402,9 @@ pub Migrations is db.Schema {
           for each row execute function count_shipped()
         """,
     ),
+    db.step(
+      "index_packing",
+      "create index concurrently if not exists unshipped on delivery (id) where shipped < allotted",
+    ),
   ]
 }

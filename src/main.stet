@@ -17,6 +17,7 @@ import ./database
 import ./invoices
 import ./ordering
 import ./orders
+import ./packing
 import ./products
 import ./shipments
 import ./shortages
@@ -52,6 +53,7 @@ fn add_routes(edit router: http.Router<Bearer>) {
   orders.add_routes(edit router)
   batches.add_routes(edit router)
   shortages.add_routes(edit router)
+  packing.add_routes(edit router)
   shipments.add_routes(edit router)
   invoices.add_routes(edit router)
   router.health("/healthz", () => true)

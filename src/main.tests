@@ -745,6 +745,12 @@ fn ship(client: TestClient, lines: [(Int, Int)], order: Int = 1) -> Reply {
 
 fn amount_charged() -> Text { office().get("/orders/1/invoice").json_at("amount") }
 
+// The number and `to_ship` of each delivery on an order's packing list.
+fn to_pack(order: Int = 1) -> List<(Int, Int)> {
+  listed = office().get("/packing?order_id={order}").json_at("items")
+  json.decode<List<model.Parcel>>(listed).map(parcel => (parcel.delivery_id, parcel.to_ship))
+}
+
 // The numbers of the first version's deliveries. Each later version's are 3 higher.
 const to_hall = 1
 const to_chapel = 2
@@ -782,6 +788,20 @@ fn with_bound_order(
   })
 }
 
+test "the packing list has what's allotted, even for a flexible address that has to wait" {
+  with_bound_order((ann, otto) => {
+    expect to_pack() == [(to_hall, 110), (to_chapel, 100), (to_library, 20)]
+    expect ann.get("/packing").status() == 403
+
+    expect ann.post("/orders", programs).status() == 201 and to_pack(order: 2) == []
+    _ = finish(otto, 2, 15)
+    expect otto.get("/packing").int_at("items.size") == 4
+    expect otto.get("/packing?order_id=2").json_at("items")
+      == `[{"delivery_id":5,"order_id":2,"title":"Commencement","version":"English",`
+        + `"address":"Library","is_exact":true,"to_ship":15}]`
+  })
+}
+
 test "a shipment stays within the shares, serves exact addresses first, and is recorded once" {
   with_bound_order((ann, otto) => {
     for copies in [111, Int.max_value()] {
@@ -806,7 +826,7 @@ test "a shipment stays within the shares, serves exact addresses first, and is r
 
     expect ann.get("/orders/1/shipments").json_at("items") == "[{first.body}]"
     expect figures("shipped") == [110, 0, 20] and figures("allotted") == [110, 100, 20]
-    expect amount_charged() == "385.00"
+    expect to_pack() == [(to_chapel, 100)] and amount_charged() == "385.00"
   })
 }
 
@@ -832,7 +852,7 @@ test "a correction leaves shipped copies where they went, and an address that's 
     expect figures("allotted") == [110, 103, 20]
     expect office().post("/orders/1/invoice", "").json_at("amount") == "389.50"
     expect ann.get("/orders/1/invoice").int_at("lines.0.free_reprints") == 1
-    expect ship(otto, [(to_chapel, 103)]).status() == 201
+    expect ship(otto, [(to_chapel, 103)]).status() == 201 and to_pack() == []
     expect conflict(correct_to(1, printed: 250, bound: 0)) == "already_invoiced"
   })
 }
@@ -848,6 +868,7 @@ test "an order can be shipped in part while it waits for its reprint" {
     for stage in ["printed", "bound"] { expect report(otto, 2, stage, 125).status() == 200 }
     expect figures("allotted") == [110, 110, 20] and amount_charged() == "400.00"
     expect office().get("/orders/1/invoice").int_at("lines.0.spare") == 5
+    expect to_pack() == [(to_hall, 20), (to_chapel, 100)]
     expect conflict(ship(otto, [(to_hall, 21)])) == "not_allotted"
   })
 }
@@ -919,13 +940,14 @@ fn with_older_orders(scene: fn()) {
 
 test "an order that was invoiced before shipments were recorded has gone out, and no other has" {
   with_older_orders(() => {
-    expect figures("shipped", order: 1) == [110, 100, 20]
+    expect figures("shipped", order: 1) == [110, 100, 20] and to_pack(order: 1) == []
     expect office().get("/orders/1/shipments").int_at("items.size") == 0
     expect conflict(ship(office(), [(to_chapel, 1)])) == "not_allotted"
 
-    expect figures("shipped", order: 2) == [0, 0, 0]
+    unshipped: List<(Int, Int)> = [(4, 110), (5, 100), (6, 20)]
+    expect figures("shipped", order: 2) == [0, 0, 0] and to_pack(order: 2) == unshipped
     expect office().post("/orders/2/invoice", "").json_at("amount") == "385.00"
-    expect figures("shipped", order: 2) == [0, 0, 0]
+    expect figures("shipped", order: 2) == [0, 0, 0] and to_pack(order: 2) == unshipped
   })
 }
 
@@ -995,6 +1017,12 @@ test "following `next` shows each open batch once" {
 test "following `next` shows each shortage once" {
   with_long_lists((_, _) => {
     expect follow(office(), "/shortages", key: "delivery_id") == List.filled_by(12, at => 13 + at)
+  })
+}
+
+test "following `next` shows each delivery to pack once" {
+  with_long_lists((_, _) => {
+    expect follow(office(), "/packing", key: "delivery_id") == List.filled_by(12, at => 1 + at)
   })
 }
 
@@ -1521,6 +1549,7 @@ fn set_up_customer(name: Str) -> Customer {
       "/accounts/*",
       "/batches/*",
       "/shortages",
+      "/packing",
       "POST /products",
       "DELETE /products/:id",
       "DELETE /orders/:id",
@@ -1530,7 +1559,7 @@ fn set_up_customer(name: Str) -> Customer {
     refused: [
       (
         operator,
-        "GET /* except /products /orders /orders/:id /orders/:id/shipments /batches /healthz",
+        "GET /* except /products /orders /orders/:id /orders/:id/shipments /batches /packing /healthz",
       ),
       (
         operator,

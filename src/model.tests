@@ -246,3 +246,12 @@ pub fn Shop.shortages(self) -> List<Shortage> {
 
   found
 }
+
+pub data Parcel is Json {
+  delivery_id: Int,
+  order_id: Int,
+  version: Text,
+  address: Text,
+  is_exact: Bool,
+  to_ship: Int,
+}
