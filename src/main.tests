@@ -905,6 +905,77 @@ test "each check covers all of a shipment's lines before the next, and a refusal
   })
 }
 
+test "removing a shipment shares its copies out again, and withdraws a reprint that isn't needed" {
+  with_bound_order((ann, otto) => {
+    (keyed, lines) =
+      (otto.with_header("idempotency-key", "first van"), [(to_hall, 110), (to_library, 20)])
+    first = ship(keyed, lines)
+    expect correct_to(1, printed: 250, bound: 215).int_at("short") == 5
+    for person in [ann, otto] { expect person.delete("/shipments/1").status() == 403 }
+    expect office().delete("/shipments/1").status() == 204
+    expect office().delete("/shipments/1").status() == 404
+
+    // A late retry doesn't bring it back.
+    expect ship(keyed, lines).body == first.body
+    expect ann.get("/orders/1/shipments").int_at("items.size") == 0
+
+    expect figures("allotted") == [100, 95, 20] and figures("shipped") == [0, 0, 0]
+    order = ann.get("/orders/1")
+    expect order.text_at("versions.0.batches.1.stage") == "withdrawn"
+    expect order.text_at("status") == "complete" and amount_charged() == "362.50"
+  })
+}
+
+test "an exact address's shipment is removed last, and the order can then be canceled" {
+  with_bound_order((_, otto) => {
+    expect ship(otto, [(to_library, 20)]).int_at("id") == 1
+    expect ship(otto, [(to_chapel, 50)]).int_at("id") == 2
+    expect conflict(office().delete("/shipments/1")) == "exact_first"
+    expect correct_to(1, printed: 250, bound: 70).int_at("next_batch.planned") == 188
+    expect figures("allotted") == [0, 50, 20]
+
+    expect office().delete("/shipments/2").status() == 204
+    expect figures("allotted") == [50, 0, 20]
+    expect otto.get("/batches").int_at("items.0.planned") == 188
+    expect conflict(correct_to(1, printed: 0, bound: 0)) == "already_shipped"
+
+    expect office().delete("/shipments/1").status() == 204
+    expect correct_to(1, printed: 0, bound: 0).status() == 200
+    expect office().delete("/orders/1").status() == 204
+  })
+}
+
+test "removing a shipment settles each of its versions, but leaves a printed reprint alone" {
+  with_bound_order(version_names: ["English", "French"], (_, otto) => {
+    lines = [(to_hall, 110), (to_library, 20), (to_hall + 3, 110), (to_library + 3, 20)]
+    expect ship(otto, lines).status() == 201
+    for batch in [1, 2] {
+      expect correct_to(batch, printed: 250, bound: 180).int_at("next_batch.planned") == 63
+    }
+
+    expect report(otto, 3, "printed", 63).status() == 200
+    expect office().delete("/shipments/1").status() == 204
+    expect figures("allotted") == [90, 70, 20]
+    expect [0, 1].map(at => otto.get("/batches").int_at("items.{at}.planned")) == [63, 50]
+    expect take_back(otto, 3).int_at("planned") == 50
+  })
+}
+
+test "removing a shipment after invoicing moves copies, and leaves the invoice as it was" {
+  with_bound_order((ann, otto) => {
+    expect ship(otto, [(to_hall, 110), (to_library, 20)]).status() == 201
+    expect correct_to(1, printed: 250, bound: 220).body == `{"good":220,"short":0}`
+    expect figures("allotted") == [110, 90, 20]
+    expect office().post("/orders/1/invoice", "").status() == 201
+    issued = ann.get("/orders/1/invoice")
+
+    expect office().delete("/shipments/1").status() == 204
+    expect figures("allotted") == [100, 100, 20]
+    expect ann.get("/orders/1").text_at("status") == "invoiced"
+    expect ann.get("/orders/1/invoice").body == issued.body
+  })
+}
+
 // Runs a scene on a database from before shipments, whose two orders have shares of 110, 100
 // and 20. Order 1 is invoiced, and order 2 is complete.
 fn with_older_orders(scene: fn()) {
@@ -1101,6 +1172,7 @@ test "no route saves anything for a token that was replaced or ended while its r
       (clerk, "PUT", "/batches/5/correction", `{"printed":8,"bound":8}`, 200),
       (clerk, "POST", "/orders/1/invoice", `{}`, 201),
       (operator, "POST", "/orders/1/shipments", `{"lines":[{"delivery_id":2,"copies":1}]}`, 201),
+      (clerk, "DELETE", "/shipments/1", `{}`, 204),
       (clerk, "POST", "/products", booklet, 201),
       (clerk, "DELETE", "/products/1", `{}`, 204),
       (clerk, "POST", "/accounts", `{"name":"x","role":"office"}`, 201),
@@ -1130,6 +1202,7 @@ test "a change isn't saved if its token is replaced or ended in the middle of it
   with_order((_, otto) => {
     _ = add_person("olga", "office")
     for batch in [1, 2] { _ = finish(otto, batch, 200) }
+    expect ship(otto, [(2, 1)]).int_at("id") == 1
 
     // Each writes just one of the tables that `lock_caller` watches.
     for (method, path, body, status) in [
@@ -1137,6 +1210,7 @@ test "a change isn't saved if its token is replaced or ended in the middle of it
       ("POST", "/products", booklet, 201),
       ("PUT", "/batches/1/correction", `{"printed":125,"bound":125}`, 200),
       ("POST", "/orders/1/invoice", "", 201),
+      ("DELETE", "/shipments/1", "", 204),
       ("POST", "/orders/1/shipments", `{"lines":[{"delivery_id":2,"copies":1}]}`, 201),
     ] {
       olga = new_token(4)
@@ -1550,6 +1624,7 @@ fn set_up_customer(name: Str) -> Customer {
       "/batches/*",
       "/shortages",
       "/packing",
+      "/shipments/*",
       "POST /products",
       "DELETE /products/:id",
       "DELETE /orders/:id",

@@ -8,14 +8,16 @@ import server/http { Created, MaybeStaff }
 import server/owned
 import server/row
 import server/verbs { Verbs }
-import ./access { Bearer, Operator, Scope }
+import ./access { Bearer, Office, Operator, Scope }
 import ./orders { Order }
+import ./settlement
 import ./shipping { Change }
 import ./versions { Delivery }
 
 pub fn add_routes(edit router: http.Router<Bearer>) {
   router.query("GET /orders/:id/shipments", list_shipments)
   router.change("POST /orders/:id/shipments", record)
+  router.change("DELETE /shipments/:id", remove)
 }
 
 type LineCopies = Int where it >= 1
@@ -84,6 +86,19 @@ fn record(operator: Operator, edit tx: Tx, id: Int, new: NewShipment) -> Created
     rows.sorted_by(saved => saved.line.delivery_id),
   )
   Created(Shipment { heading: Flat(heading), lines: new.lines })
+}
+
+// This frees copies for the other addresses but keeps their total, so it's safe after invoicing.
+fn remove(office: Office, edit tx: Tx, id: Int) {
+  scope = office.scope()
+  heading = error.found(tx.find<Heading>(scope.shipments(), id))
+  change: Change = Map.of(lines_of(edit tx, scope, id), line => (line.delivery_id, -line.copies))
+  touched = versions.of_deliveries(edit tx, scope, heading.order_id, change.keys())
+  check_change(touched.map(version => version.deliveries(edit tx, scope)), change)
+
+  tx.execute("delete from {scope.shipment_lines()} where shipment_id = {id}")
+  tx.execute("delete from {scope.shipments()} where id = {id}")
+  for version in touched { _ = settlement.settle(edit tx, scope, version) }
 }
 
 fn check_change(touched: [List<Delivery>], change: Change) {
