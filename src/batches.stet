@@ -70,7 +70,7 @@ fn take_back_printed(operator: Operator, edit tx: Tx, id: Int) -> Batch {
   tx.save(scope.batches(), batch, Batch { ..batch, stage: :waiting, printed: none })
 
   // A correction leaves a printed batch alone, so this one may now be resized or withdrawn.
-  _ = settlement.settle(edit tx, scope, versions.of_batch(edit tx, scope, batch))
+  _ = settlement.settle(edit tx, scope, versions.lock_by_batch(edit tx, scope, batch))
   row.required(tx.find<Batch>(scope.batches(), id))
 }
 
@@ -94,7 +94,7 @@ fn correct(office: Office, edit tx: Tx, id: Int, counts: Counts) -> Standing {
     fail error.conflict("That batch isn't finished.", code: "not_bound")
   }
 
-  version = versions.of_batch(edit tx, scope, batch)
+  version = versions.lock_by_batch(edit tx, scope, batch)
   order = row.required(tx.find<Order>(scope.orders(), version.order_id))
   if order.status == :invoiced { fail orders.already_invoiced() }
   finish(edit tx, scope, batch, counts)
@@ -116,7 +116,7 @@ fn finish(edit tx: Tx, scope: Scope, batch: Batch, counts: Counts) -> Standing {
 
   finished = Batch { ..batch, stage: :bound, printed: counts.printed, bound: counts.bound }
   tx.save(scope.batches(), batch, finished)
-  settlement.settle(edit tx, scope, versions.of_batch(edit tx, scope, batch))
+  settlement.settle(edit tx, scope, versions.lock_by_batch(edit tx, scope, batch))
 }
 
 fn already_bound() -> error.Error {

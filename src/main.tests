@@ -1347,6 +1347,68 @@ test "a reprint that's taken back just as a correction makes it needless is with
   })
 }
 
+test "of ten shipments that each take most of a share, just one goes through" {
+  set_time_limit(5m)
+  with_bound_order((_, otto) => {
+    expect ship(otto, [(to_library, 20)]).status() == 201
+    replies = simulate(only: [], () => tasks.map_index(10, _ => ship(otto, [(to_hall, 60)])))
+    refused = replies.filter(reply => reply.status() != 201)
+    expect refused.size == 9 and refused.all(reply => conflict(reply) == "not_allotted")
+    expect figures("shipped") == [60, 0, 20]
+  })
+}
+
+test "of a shipment and a correction that takes some of its copies away, just one goes through" {
+  with_bound_order((_, otto) => {
+    (shipped, corrected) = simulate(
+      only: [],
+      () => tasks.all(
+        () => ship(otto, [(to_hall, 110), (to_chapel, 100), (to_library, 20)]),
+        () => correct_to(1, printed: 250, bound: 215),
+      ),
+    )
+
+    if shipped.status() == 201 {
+      expect conflict(corrected) == "already_shipped"
+      expect figures("allotted") == [110, 100, 20] and figures("shipped") == [110, 100, 20]
+    } else {
+      expect corrected.status() == 200 and conflict(shipped) == "not_allotted"
+      expect figures("allotted") == [100, 95, 20] and figures("shipped") == [0, 0, 0]
+    }
+  })
+}
+
+test "of a flexible address's shipment and the removal of the exact one's, just one goes through" {
+  with_bound_order((_, otto) => {
+    expect ship(otto, [(to_library, 20)]).status() == 201
+    statuses = simulate(only: [], () => tasks.map_index(2, i => {
+      if i == 0 { ship(otto, [(to_chapel, 50)]) } else { office().delete("/shipments/1") }
+    })).map(reply => reply.status())
+
+    outcome = (statuses, figures("shipped"))
+    expect outcome == ([201, 409], [0, 50, 20]) or outcome == ([409, 204], [0, 0, 0])
+  })
+}
+
+test "a shipment that's removed twice at once is taken off its totals once" {
+  with_bound_order((_, otto) => {
+    for _ in 0..2 { expect ship(otto, [(to_library, 10)]).status() == 201 }
+    statuses =
+      simulate(only: [], () => tasks.map_index(2, _ => office().delete("/shipments/1").status()))
+    expect statuses.sorted() == [204, 404] and figures("shipped") == [0, 0, 10]
+  })
+}
+
+test "a shipment that's sent again under its key is recorded once, even if a reply is lost" {
+  with_bound_order((ann, otto) => {
+    keyed = otto.with_header("idempotency-key", "first van")
+    _ = simulate(only: [:lost_reply], () => ship(keyed, [(to_library, 5)]))
+    expect ship(keyed, [(to_library, 5)]).status() == 201
+    expect ann.get("/orders/1/shipments").int_at("items.size") == 1
+    expect figures("shipped") == [0, 0, 5]
+  })
+}
+
 test "whatever fails, an invoice is issued whole or not at all, and only once" {
   set_time_limit(5m)
   with_order((ann, otto) => {

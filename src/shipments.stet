@@ -63,7 +63,7 @@ fn record(operator: Operator, edit tx: Tx, id: Int, new: NewShipment) -> Created
     fail error.bad_request("A delivery is listed twice.", code: "duplicate_delivery")
   }
 
-  touched = versions.of_deliveries(edit tx, scope, id, change.keys())
+  touched = versions.lock_by_deliveries(edit tx, scope, id, change.keys())
     .map(version => version.deliveries(edit tx, scope))
   if touched.sum(deliveries => deliveries.count(to => change.has(to.id))) < change.size {
     fail error.bad_request("A delivery isn't in that order.", code: "unknown_delivery")
@@ -79,12 +79,7 @@ fn record(operator: Operator, edit tx: Tx, id: Int, new: NewShipment) -> Created
     LineRow { shipment_id: heading.id, position, line: new.lines[position] }
   })
 
-  // Each line locks its delivery, so two shipments that saved theirs in different orders could
-  // deadlock.
-  _ = tx.insert_all(
-    scope.shipment_lines().under_parent(id),
-    rows.sorted_by(saved => saved.line.delivery_id),
-  )
+  _ = tx.insert_all(scope.shipment_lines().under_parent(id), rows)
   Created(Shipment { heading: Flat(heading), lines: new.lines })
 }
 
@@ -93,7 +88,7 @@ fn remove(office: Office, edit tx: Tx, id: Int) {
   scope = office.scope()
   heading = error.found(tx.find<Heading>(scope.shipments(), id))
   change: Change = Map.of(lines_of(edit tx, scope, id), line => (line.delivery_id, -line.copies))
-  touched = versions.of_deliveries(edit tx, scope, heading.order_id, change.keys())
+  touched = versions.lock_by_deliveries(edit tx, scope, heading.order_id, change.keys())
   check_change(touched.map(version => version.deliveries(edit tx, scope)), change)
 
   tx.execute("delete from {scope.shipment_lines()} where shipment_id = {id}")

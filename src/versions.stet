@@ -41,21 +41,23 @@ pub data Batch is Json, Row {
 
 pub fn Batch.is_open(self) -> Bool { @stage is :waiting | :printed }
 
-pub fn of_batch(edit tx: Tx, scope: Scope, batch: Batch) -> Version {
-  row.required(tx.find<Version>(scope.versions(), batch.version_id))
+// A report, a shipment and a removal each write a version's deliveries in their own order. So they
+// lock the version first, by this function or the next, or they could deadlock.
+pub fn lock_by_batch(edit tx: Tx, scope: Scope, batch: Batch) -> Version {
+  row.required(tx.find_for_update<Version>(scope.versions(), batch.version_id))
 }
 
 pub fn of_order(edit tx: Tx, scope: Scope, order_id: Int) -> List<Version> {
   tx.all<Version>("select * from {scope.versions()} where order_id = {order_id} order by id")
 }
 
-// The order's versions that have any of these deliveries.
-pub fn of_deliveries(edit tx: Tx, scope: Scope, order_id: Int, ids: [Int]) -> List<Version> {
+// Returns the order's versions that have any of these deliveries.
+pub fn lock_by_deliveries(edit tx: Tx, scope: Scope, order_id: Int, ids: [Int]) -> List<Version> {
   tx.all<Version>("""
     select * from {scope.versions()}
     where order_id = {order_id}
       and id in (select delivery.version_id from {scope.deliveries()} where delivery.id = any({ids}))
-    order by id
+    order by id for no key update
     """)
 }
 
