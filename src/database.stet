@@ -394,7 +394,9 @@ pub Migrations is db.Schema {
             if tg_op <> 'DELETE' then
               update delivery set shipped = shipped + new.copies where id = new.delivery_id
                 and new.order_id = (select order_id from version where id = delivery.version_id);
-              if not found then raise 'that delivery is not in the order'; end if;
+              if not found then
+                raise foreign_key_violation using constraint = 'delivery_is_in_order';
+              end if;
             end if;
             return null;
           end $$;

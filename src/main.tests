@@ -1528,6 +1528,36 @@ test "the database refuses a shortage that comes from giving another address mor
   })
 }
 
+// Adds a line to shipment 1, as a faulty route might.
+fn add_line(delivery_id: Int, copies: Int) -> Text {
+  refusal_of("""
+    insert into shipment_line (order_id, shipment_id, position, delivery_id, copies)
+    values (1, 1, {delivery_id}, {delivery_id}, {copies})
+    """)
+}
+
+test "the database keeps shipments within their order and its shares, with exact addresses first" {
+  with_bound_order((ann, otto) => {
+    expect ann.post("/orders", english).status() == 201
+    _ = finish(otto, 2, 120)
+    expect ship(otto, [(to_library, 19)]).status() == 201
+    expect add_line(delivery_id: 5, copies: 1).contains("delivery_is_in_order")
+    expect add_line(to_hall, 1).contains("version_is_settled_as_shipped")
+
+    expect refusal_of("update shipment_line set copies = 20") == "accepted"
+    expect add_line(to_chapel, 101).contains("shipped_copies_stay")
+    expect add_line(to_hall, 110) == "accepted" and figures("shipped") == [110, 0, 20]
+    expect refusal_of("update delivery set allotted = 105 where id in (1, 2)")
+      .contains("shipped_copies_stay")
+    expect refusal_of("delete from shipment_line where delivery_id = 3")
+      .contains("version_is_settled_as_shipped")
+
+    // The Great Hall may only keep its overs from the Chapel for as long as they're shipped.
+    expect correct_to(1, printed: 250, bound: 215).int_at("short") == 5
+    expect refusal_of("delete from shipment_line").contains("version_is_settled_as_shipped")
+  })
+}
+
 // Adds a version to order 1, with one address that orders 50.
 fn add_version_with(is_exact: Bool, least: Int, most: Int) -> Text {
   refusal_of("""
