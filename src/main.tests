@@ -1849,6 +1849,12 @@ type Mark = exact | least | ordered | most
 type Offset = Int where -2 <= it <= 2
 type Count = just(Few) | near(Mark, Offset)
 
+// How much of what's left for an address goes in a shipment.
+type Portion = nothing | half | all | one_too_many
+
+// The flexible addresses take their portions from this list in turn.
+type Portions = List<Portion> where 1 <= it.size <= 3
+
 type Action =
   | place(DrawnOrder)
   | print(Pick, Count)  // This and the next two go to any batch, so many are refused.
@@ -1859,8 +1865,12 @@ type Action =
   | correct(Pick, Count)
   | issue(Pick)
   | cancel(Pick)
+  | ship(Pick, exact: Portion, flexible: Portions)
+  // It has all for the exact addresses and for every second one, so it's never refused.
+  | ship_unevenly(Pick)
+  | remove_shipment(Pick)
 
-type Actions = List<Action> where 16 <= it.size <= 24
+type Actions = List<Action> where 22 <= it.size <= 32
 
 data SentDelivery is json.Json { address: Text, ordered: Int, is_exact: Bool }
 data SentVersion is json.Json { name: Text, product_id: Int, deliveries: List<SentDelivery> }
@@ -1934,12 +1944,52 @@ fn Trial.send(edit self, id: Int, sent: model.Report) {
 }
 
 // This asks the service, so that the rule is tested even if the model has the same mistake.
-fn Trial.shares_and_charges(self) -> List<(List<model.Delivery>, Text)> {
+fn Trial.shares_and_charges(self) -> List<(List<Int>, Text)> {
   @shop.orders.map(order => {
     shown = json.decode<model.Order>(office().get("/orders/{order.id}").body)
     amount = office().get("/orders/{order.id}/invoice").json_at("amount")
-    (shown.versions.flat_map(version => version.deliveries), amount)
+    (shown.deliveries().map(to => to.allotted), amount)
   })
+}
+
+fn expect_outcome(reply: Reply, refusal: model.Refusal?, accepted: Int) {
+  match refusal {
+    some(why) => expect conflict(reply) == why.name
+    none => expect reply.status() == accepted
+  }
+}
+
+// `portion_for` is given each delivery of the order, with its place among them.
+fn Trial.send_shipment(edit self, pick: Pick, portion_for: fn(Int, model.Delivery) -> Portion) {
+  order = copy (@shop.orders.get(pick % max(@shop.orders.size, 1)) else return)
+  var lines = List<model.ShipmentLine>()
+
+  // They run backward, so that the order given isn't that of their numbers.
+  for at, to in reverse order.deliveries() {
+    left = to.allotted - to.shipped
+    copies = match portion_for(at, to) {
+      :nothing => 0
+      :half => left / 2
+      :all => left
+      :one_too_many => left + 1
+    }
+
+    if copies > 0 {
+      lines.push(model.ShipmentLine { delivery_id: to.id, copies })
+    }
+  }
+
+  if lines.is_empty() { return }
+  before = @shares_and_charges()
+  reply = ship(@operator, lines.map(line => (line.delivery_id, line.copies)), order.id)
+  expect_outcome(reply, @shop.ship(order.id, lines), accepted: 201)
+  expect @shares_and_charges() == before
+}
+
+fn Trial.remove_shipment(edit self, id: Int) {
+  before = @shares_and_charges().map(((_, amount)) => amount)
+  expect_outcome(office().delete("/shipments/{id}"), @shop.remove_shipment(id), accepted: 204)
+  expect @shares_and_charges().map(((_, amount)) => amount) == before
 }
 
 fn Trial.act(edit self, action: Action) {
@@ -1976,6 +2026,17 @@ fn Trial.act(edit self, action: Action) {
       status = if @shop.cancel(id) { 204 } else { 409 }
       expect office().delete("/orders/{id}").status() == status
     }
+    :ship(pick, exact, flexible) => @send_shipment(pick, (at, to) => if to.is_exact {
+      exact
+    } else {
+      flexible[at % flexible.size]
+    })
+    :ship_unevenly(pick) =>
+      @send_shipment(pick, (at, to) => if to.is_exact or at % 2 == 1 { :all } else { :nothing })
+    :remove_shipment(pick) => if pick_from(@shop.shipments.map(shipment => shipment.id), pick)
+        is some(id) {
+      @remove_shipment(id)
+    }
   }
 }
 
@@ -1989,6 +2050,9 @@ fn Trial.compare(self) {
       expect json.decode<model.Order>(customer.get("/orders/{order.id}").body) == order
       expect json.decode<model.Invoice>(customer.get("/orders/{order.id}/invoice").body)
         == order.invoice()
+      shipments = customer.get("/orders/{order.id}/shipments").json_at("items")
+      expect json.decode<List<model.Shipment>>(shipments)
+        == @shop.shipments.filter(shipment => shipment.order_id == order.id)
     }
 
     expect json.decode<List<ListedOrder>>(customer.get("/orders").json_at("items"))
@@ -2004,6 +2068,8 @@ fn Trial.compare(self) {
     == @shop.batches().filter(batch => batch.is_open())
   expect json.decode<List<model.Shortage>>(office().get("/shortages?limit=100").json_at("items"))
     == @shop.shortages().first_items(100)
+  expect json.decode<List<model.Parcel>>(@operator.get("/packing?limit=100").json_at("items"))
+    == @shop.parcels().first_items(100)
 }
 
 fn compare_with_model(first: DrawnOrder, actions: [Action]) {
@@ -2083,5 +2149,34 @@ test "a run that takes back counts at every stage agrees with the model" {
     :take_back(3),
     :issue(0),
     :take_back(1),
+  ])
+}
+
+test "a run that ships and removes shipments at every stage agrees with the model" {
+  deliveries: DrawnDeliveries = [(30, false), (19, false), (7, true), (4, true)].map(
+    ((ordered, is_exact)) => DrawnDelivery { ordered, is_exact }
+  )
+  drawn: DrawnVersions = [2, 1].map(product_id => DrawnVersion { product_id, deliveries })
+  compare_with_model(DrawnOrder { is_anns: true, over: 40, under: 15, versions: drawn }, [
+    :finish_open(:near(:most, 2)),
+    :ship(0, exact: :half, flexible: [:all]),
+    :ship(0, exact: :half, flexible: [:half, :one_too_many]),
+    :ship(0, exact: :half, flexible: [:nothing]),
+    :ship_unevenly(0),
+    :remove_shipment(0),              // A flexible address's copies have gone, so this has to stay.
+    :correct(0, :near(:exact, 2)),    // This is fewer than were shipped.
+    :correct(0, :near(:ordered, 0)),  // The total looks enough, but the first address is short.
+    :correct(1, :near(:least, -2)),
+    :print(3, :just(40)),
+    :remove_shipment(1),  // This withdraws one reprint, and the other has been printed.
+    :take_back(3),
+    :ship(0, exact: :all, flexible: [:half]),
+    :finish_open(:near(:most, 0)),
+    :ship_unevenly(0),
+    :correct(3, :near(:most, -2)),
+    :issue(0),
+    :remove_shipment(2),
+    :ship(0, exact: :all, flexible: [:all]),
+    :cancel(0),
   ])
 }

@@ -15,12 +15,14 @@ pub const products: List<Product> = [
 // ## A version
 
 pub data Delivery is Json {
+  id: Int = 0,  // It gets one when it's placed.
   address: Text,
   is_exact: Bool,
   least: Int,
   ordered: Int,
   most: Int,
   allotted: Int,
+  shipped: Int,
 }
 
 pub fn Delivery.new(address: Str, ordered: Int, is_exact: Bool, over: Int, under: Int) -> Delivery {
@@ -30,7 +32,7 @@ pub fn Delivery.new(address: Str, ordered: Int, is_exact: Bool, over: Int, under
     while (most + 1) * 100 <= ordered * (100 + over) { most += 1 }
   }
 
-  Delivery { address, is_exact, least, ordered, most, allotted: 0 }
+  Delivery { address, is_exact, least, ordered, most, allotted: 0, shipped: 0 }
 }
 
 pub type Stage = waiting | printed | bound | withdrawn
@@ -60,10 +62,20 @@ fn Version.terms(self) -> Product {
 pub fn Version.good(self) -> Int { @batches.sum(batch => batch.bound else 0) }
 fn Version.ordered(self) -> Int { @deliveries.sum(to => to.ordered) }
 
-// Hands out one copy at a time, to whoever needs it most.
+fn Version.shipped(self) -> Int { @deliveries.sum(to => to.shipped) }
+
+fn Version.has_passed_over_exact(self) -> Bool {
+  @deliveries.any(flexible => {
+    not flexible.is_exact
+      and flexible.shipped > 0
+      and @deliveries.any(to => to.is_exact and to.shipped != to.ordered)
+  })
+}
+
+// Hands out the copies that are still in the shop one at a time, to whoever needs one most.
 fn Version.share_out(edit self) {
-  for edit to in @deliveries { to.allotted = 0 }
-  for _ in 0..@good() {
+  for edit to in @deliveries { to.allotted = to.shipped }
+  for _ in @shipped()..@good() {
     neediest = @deliveries.find_where(to => to.is_exact and to.allotted < to.ordered)
       else @deliveries.find_where(to => to.allotted < to.least)
       else @deliveries.find_where(to => to.allotted < to.ordered)
@@ -74,7 +86,8 @@ fn Version.share_out(edit self) {
 
 fn Version.plan(edit self, edit last_batch: Int) {
   is_short = @deliveries.any(to => to.allotted < to.least)
-  (missing, waste) = (@ordered() - @good(), @terms().waste_percent)
+  missing = @deliveries.sum(to => max(to.ordered - to.allotted, 0))
+  waste = @terms().waste_percent
   var planned = 0
   while planned * (100 - waste) / 100 < missing { planned += 1 }
 
@@ -138,12 +151,26 @@ pub fn Order.invoice(self) -> Invoice {
 
 pub fn Order.batches(self) -> List<Batch> { @versions.flat_map(version => version.batches) }
 
+pub fn Order.deliveries(self) -> List<Delivery> {
+  @versions.flat_map(version => version.deliveries)
+}
+
 pub data ShipmentLine is Json { delivery_id: Int, copies: Int }
+pub data Shipment is Json { id: Int, order_id: Int, lines: List<ShipmentLine> }
 
 // ## The shop
 // A change that may be refused returns whether it was accepted.
 
-pub data Shop { orders: List<Order> = [], last_order: Int = 0, last_batch: Int = 0 }
+pub data Shop {
+  orders: List<Order> = [],
+  shipments: List<Shipment> = [],
+  last_order: Int = 0,
+  last_delivery: Int = 0,
+  last_batch: Int = 0,
+  last_shipment: Int = 0,
+}
+
+fn Shop.versions(self) -> List<Version> { @orders.flat_map(order => order.versions) }
 
 fn Shop.settle(edit self) {
   for edit order in @orders {
@@ -160,6 +187,13 @@ fn Shop.settle(edit self) {
 }
 
 pub fn Shop.place(edit self, customer_id: Int, take versions: List<Version>) -> Order {
+  for edit version in versions {
+    for edit to in version.deliveries {
+      @last_delivery += 1
+      to.id = @last_delivery
+    }
+  }
+
   @last_order += 1
   @orders.push(Order { id: @last_order, customer_id, status: :in_production, versions })
   @settle()
@@ -200,7 +234,8 @@ fn Batch.after(self, report: Report, status: Status) -> Batch? {
 }
 
 pub fn Shop.report(edit self, id: Int, report: Report) -> Bool {
-  for edit order in @orders {
+  var tried = self
+  for edit order in tried.orders {
     for edit version in order.versions {
       for edit batch in version.batches {
         if batch.id == id { batch = batch.after(report, order.status) else return false }
@@ -208,8 +243,41 @@ pub fn Shop.report(edit self, id: Int, report: Report) -> Bool {
     }
   }
 
+  if tried.versions().any(version => version.good() < version.shipped()) { return false }
+  self = tried
   @settle()
   true
+}
+
+// A change to the shipments returns why it was refused, or none.
+pub type Refusal = not_allotted | exact_first
+
+fn Shop.set_shipments(edit self, take shipments: List<Shipment>) -> Refusal? {
+  lines = shipments.flat_map(shipment => shipment.lines)
+  var tried = Shop { ..self, shipments }
+  for edit order in tried.orders {
+    for edit version in order.versions {
+      for edit to in version.deliveries {
+        to.shipped = lines.filter(line => line.delivery_id == to.id).sum(line => line.copies)
+        if to.shipped > to.allotted { return :not_allotted }
+      }
+    }
+  }
+
+  if tried.versions().any(version => version.has_passed_over_exact()) { return :exact_first }
+  self = tried
+  @settle()
+  none
+}
+
+pub fn Shop.ship(edit self, order_id: Int, take lines: List<ShipmentLine>) -> Refusal? {
+  refusal = @set_shipments(@shipments + [Shipment { id: @last_shipment + 1, order_id, lines }])
+  if refusal is none { @last_shipment += 1 }
+  refusal
+}
+
+pub fn Shop.remove_shipment(edit self, id: Int) -> Refusal? {
+  @set_shipments(@shipments.filter(shipment => shipment.id != id))
 }
 
 pub fn Shop.batches(self) -> List<Batch> {
@@ -254,4 +322,24 @@ pub data Parcel is Json {
   address: Text,
   is_exact: Bool,
   to_ship: Int,
+}
+
+pub fn Shop.parcels(self) -> List<Parcel> {
+  var found = List<Parcel>()
+  for order in @orders {
+    for version in order.versions {
+      for to in version.deliveries.filter(to => to.allotted > to.shipped) {
+        found.push(Parcel {
+          delivery_id: to.id,
+          order_id: order.id,
+          version: version.name,
+          address: to.address,
+          is_exact: to.is_exact,
+          to_ship: to.allotted - to.shipped,
+        })
+      }
+    }
+  }
+
+  found
 }
