@@ -31,6 +31,9 @@ pub fn charge(prices: Prices, needs: Needs, good: Copies) -> Charge {
   claim result.delivered == distribution.distribute(good, needs).sum()
   claim result.amount == prices.setup_price + prices.copy_price * result.delivered
 
+  // What's been shipped may change who gets them, but not how many there are.
+  claim result.delivered == min(good, needs.sum(need => need.most))
+
   // However many were made, they pay for none beyond the tolerance, and none that don't exist.
   claim result.amount <= prices.setup_price + prices.copy_price * needs.sum(need => need.most)
   claim result.amount <= prices.setup_price + prices.copy_price * good

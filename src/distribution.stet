@@ -60,6 +60,9 @@ pub fn distribute(good: Copies, needs: [Need]) -> List<Copies> {
     is_served_first(needs[earlier], result[earlier], needs[later], result[later])
   }
 
+  // This puts those rules in the form that the lemmas below need.
+  claim is_in_turn(needs, result)
+
   // Flexible addresses never cost an exact one a copy that's still in the shop, however many there
   // are.
   claim if good >= needs.sum(need => if need.is_exact { need.ordered } else { need.shipped }) {
@@ -78,6 +81,14 @@ pub fn distribute(good: Copies, needs: [Need]) -> List<Copies> {
   left = top_up(edit shares, needs, :least, left)
   left = top_up(edit shares, needs, :ordered, left)
   _ = top_up(edit shares, needs, :overs, left)
+  prove if every i in 0..needs.size { shares[i] >= needs[i].least } {
+    every i in 0..needs.size { shares[i] >= max(needs[i].least, needs[i].shipped) }
+  }
+
+  prove if every i in 0..needs.size { shares[i] >= max(needs[i].least, needs[i].shipped) } {
+    shares.sum() >= needs.sum(need => max(need.least, need.shipped))
+  }
+
   shares
 }
 
@@ -85,6 +96,91 @@ pub fn distribute(good: Copies, needs: [Need]) -> List<Copies> {
 pub proof fn more_copies_never_lower_a_share(fewer: Copies, more: Copies, needs: [Need]) {
   require needs.sum(need => need.shipped) <= fewer <= more
   claim every i in 0..needs.size { distribute(fewer, needs)[i] <= distribute(more, needs)[i] }
+
+  if distribute(fewer, needs) returns smaller and distribute(more, needs) returns larger {
+    shares_follow_their_total(needs, smaller, larger)
+  }
+}
+
+// Since exact addresses are shipped first, no flexible one has any copy while an exact one is
+// short.
+pub proof fn exact_addresses_are_filled_first(good: Copies, needs: [Need]) {
+  require good >= needs.sum(need => need.shipped)
+  require every exact in needs, flexible in needs {
+    if exact.is_exact and not flexible.is_exact and flexible.shipped > 0 {
+      exact.shipped == exact.ordered
+    }
+  }
+
+  claim every i in 0..needs.size, j in 0..needs.size {
+    if needs[i].is_exact
+        and distribute(good, needs)[i] < needs[i].ordered
+        and not needs[j].is_exact {
+      distribute(good, needs)[j] == 0
+    }
+  }
+}
+
+// Shipping copies that are within the shares leaves the shares as they were.
+pub proof fn a_shipment_changes_no_share(good: Copies, earlier: [Need], later: [Need]) {
+  require good >= earlier.sum(need => need.shipped) and good >= later.sum(need => need.shipped)
+  require later.size == earlier.size
+  require every i in 0..later.size {
+    Need { ..later[i], shipped: 0 } == Need { ..earlier[i], shipped: 0 }
+      and earlier[i].shipped <= later[i].shipped
+  }
+
+  claim if distribute(good, earlier) returns shares and distribute(good, later) returns again {
+    if every i in 0..later.size { later[i].shipped <= shares[i] } { again == shares }
+  }
+
+  if distribute(good, earlier) returns shares and distribute(good, later) returns again {
+    if every i in 0..later.size { later[i].shipped <= shares[i] } {
+      shares_follow_their_total(later, shares, again)
+      shares_follow_their_total(later, again, shares)
+    }
+  }
+}
+
+// The round in which an address gets its nth copy.
+spec fn round_of(need: Need, nth: Int) -> Int {
+  if need.is_exact {
+    0
+  } else if nth <= need.least {
+    1
+  } else if nth <= need.ordered {
+    2
+  } else {
+    3
+  }
+}
+
+// Each address's last copy, unless it's been shipped, was due before any other's next one.
+spec fn is_in_turn(needs: [Need], shares: [Copies]) -> Bool {
+  shares.size == needs.size
+    and (every i in 0..needs.size { needs[i].shipped <= shares[i] <= needs[i].most })
+    and every served in 0..needs.size, waiting in 0..needs.size {
+      if shares[served] > needs[served].shipped and shares[waiting] < needs[waiting].most {
+        last = round_of(needs[served], shares[served])
+        next = round_of(needs[waiting], shares[waiting] + 1)
+        last < next or (last == next and served <= waiting)
+      }
+    }
+}
+
+// Copies are due in a single order, so one address can't gain while another loses.
+proof fn shares_follow_their_total(needs: [Need], fewer: [Copies], more: [Copies]) {
+  require is_in_turn(needs, fewer) and is_in_turn(needs, more) and fewer.sum() <= more.sum()
+  claim every i in 0..needs.size { fewer[i] <= more[i] }
+
+  prove every i in 0..needs.size, j in 0..needs.size {
+    if fewer[i] > more[i] { fewer[j] >= more[j] }
+  }
+
+  if any i in 0..needs.size { fewer[i] > more[i] } {
+    prove every j in 0..needs.size { fewer[j] >= more[j] }
+    prove fewer.sum() > more.sum()
+  }
 }
 
 // Raises each share to its target while the copies last, and returns how many are left.

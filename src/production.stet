@@ -43,6 +43,33 @@ pub fn next_batch(good: Copies, needs: Needs, waste: WastePercent) -> Copies? {
 // A version is reprinted exactly when one of its addresses is short.
 pub proof fn reprints_only_for_a_shortage(good: Copies, needs: Needs, waste: WastePercent) {
   require good >= needs.sum(need => need.shipped)
-  claim (next_batch(good, needs, waste) is not none)
-    == any i in 0..needs.size { distribution.distribute(good, needs)[i] < needs[i].least }
+  claim if distribution.distribute(good, needs) returns shares {
+    (next_batch(good, needs, waste) is not none)
+      == any i in 0..needs.size { shares[i] < needs[i].least }
+  }
+}
+
+// A reprint makes up what each share lacks of its own order. Another's overs don't count.
+pub proof fn reprints_what_each_share_lacks(good: Copies, needs: Needs, waste: WastePercent) {
+  require good >= needs.sum(need => need.shipped)
+  claim if distribution.distribute(good, needs) returns shares
+      and next_batch(good, needs, waste) is some(planned) {
+    lacking = range_list(0, needs.size).sum(i => max(needs[i].ordered - shares[i], 0))
+    just_covers(planned, lacking, waste)
+  }
+}
+
+// Removing a shipment never calls for a reprint, so it can't reopen an invoiced order.
+pub proof fn a_removal_leaves_nobody_short(
+  good: Copies,
+  earlier: Needs,
+  later: Needs,
+  waste: WastePercent,
+) {
+  require later.size == earlier.size
+  require every i in 0..later.size {
+    later[i].least == earlier[i].least and later[i].shipped <= earlier[i].shipped
+  }
+
+  claim if next_batch(good, earlier, waste) is none { next_batch(good, later, waste) is none }
 }
