@@ -172,15 +172,6 @@ spec fn is_in_turn(needs: [Need], shares: [Copies]) -> Bool {
 proof fn shares_follow_their_total(needs: [Need], fewer: [Copies], more: [Copies]) {
   require is_in_turn(needs, fewer) and is_in_turn(needs, more) and fewer.sum() <= more.sum()
   claim every i in 0..needs.size { fewer[i] <= more[i] }
-
-  prove every i in 0..needs.size, j in 0..needs.size {
-    if fewer[i] > more[i] { fewer[j] >= more[j] }
-  }
-
-  if any i in 0..needs.size { fewer[i] > more[i] } {
-    prove every j in 0..needs.size { fewer[j] >= more[j] }
-    prove fewer.sum() > more.sum()
-  }
 }
 
 // Raises each share to its target while the copies last, and returns how many are left.
