@@ -883,6 +883,8 @@ test "each check covers all of a shipment's lines before the next, and a refusal
     bo = add_person("bo", "customer")
     expect bo.post("/orders", english).status() == 201
     expect ship(otto, []).status() == 400 and ship(otto, [(to_chapel, 0)]).status() == 400
+    too_long = ship(otto, List.filled_by(501, at => (at + 1, 1)))
+    expect too_long.status() == 400 and too_long.body.contains("500")
     for (other, code) in [
       (to_chapel, "duplicate_delivery"),
       (7, "unknown_delivery"),

@@ -72,12 +72,26 @@ def finish_queue(operator, good):
         list(pool.map(finish, queue))
 
 
-def shortages():
-    page = call(OFFICE, "GET", "/shortages?limit=100")
+def entries(path):
+    page = call(OFFICE, "GET", f"{path}?limit=100")
     yield from page["items"]
     while page.get("next"):
-        page = call(OFFICE, "GET", f"/shortages?limit=100&after={page['next']}")
+        page = call(OFFICE, "GET", f"{path}?limit=100&after={page['next']}")
         yield from page["items"]
+
+
+def ship(operator, path, parcels, rounds):
+    """Sends the parcels in equal parts. Each shipment has 500 lines, from all of the versions."""
+    count = len(parcels) // 500
+    shipments = []
+    for first in list(range(count)) * rounds:
+        lines = [
+            {"delivery_id": each["delivery_id"], "copies": each["to_ship"] // rounds}
+            for each in reversed(parcels[first::count])
+        ]
+        shipments.append(call(operator, "POST", path + "/shipments", {"lines": lines}))
+        assert shipments[-1]["lines"] == lines
+    return shipments
 
 
 def check():
@@ -107,14 +121,20 @@ def check():
     # The first batches have just enough for the exact addresses.
     half = ADDRESSES // 2
     finish_queue(operator, half * ORDERED)
-    short = list(shortages())
+    short = list(entries("/shortages"))
     assert len(short) == VERSIONS * half
     assert all(not each["is_exact"] and each["short"] == 90_000 for each in short)
+
+    # Their shipments make the largest page.
+    parcels = list(entries("/packing"))
+    assert len(parcels) == VERSIONS * half and all(each["is_exact"] for each in parcels)
+    exact = ship(operator, path, parcels, rounds=10)
+    assert len(exact) == 100 and call(customer, "GET", path + "/shipments")["items"] == exact
 
     # The reprints run far over.
     finish_queue(operator, 900_000_000)
     shown = call(customer, "GET", path)
-    assert shown["status"] == "complete" and not list(shortages())
+    assert shown["status"] == "complete" and not list(entries("/shortages"))
     for version in shown["versions"]:
         assert [each["allotted"] for each in version["deliveries"]] == [2 * ORDERED, ORDERED] * half
 
@@ -123,6 +143,12 @@ def check():
     amount = VERSIONS * (10_000 + 10_000 * half * 3 * ORDERED)
     assert call(customer, "GET", path + "/invoice")["amount"] == amount
     assert call(OFFICE, "POST", path + "/invoice")["amount"] == amount
+
+    flexible = ship(operator, path, list(entries("/packing")), rounds=1)
+    assert not list(entries("/packing"))
+    call(OFFICE, "DELETE", f"/shipments/{exact[0]['id']}", refusal="exact_first")
+    call(OFFICE, "DELETE", f"/shipments/{flexible[0]['id']}")
+    assert [each["to_ship"] for each in entries("/packing")] == [2 * ORDERED] * 500
 
 
 server = subprocess.Popen([os.environ["PROGRAM"]], env={**os.environ, "ADMIN_TOKEN": OFFICE})
