@@ -2,7 +2,10 @@
 
 ## Open questions about the spec
 
-None.
+- May `over_percent` be lowered below what an address has already been shipped? The ticket on changing
+  a tolerance lets either percentage go down, but that would break rule 14, and either rule 3 or rule 17.
+  So the whole change gets 409 `already_shipped`. It goes through once the office has removed a mistaken
+  shipment, or with a percentage that covers what was shipped.
 
 ## Rules that must always hold
 
@@ -27,6 +30,9 @@ None.
 15. No flexible address has been shipped a copy unless every exact address of its version has been
     shipped in full.
 16. Recording a shipment changes no share. Recording or removing one changes no amount charged.
+17. An order has one tolerance: every flexible address's `least` and `most` are just what the order's
+    percentages give, in all of its versions.
+18. An order whose tolerance has been changed is billed at its first prices, with one setup for each version.
 
 ## Other rules
 
@@ -34,8 +40,10 @@ None.
   address of each version, rounded toward the number ordered. So 10% of 9 copies allows no difference.
 - Operators report twice, after printing and after binding. Only bound copies are shared out.
 - The office sets the prices and the allowance for waste, in the price list.
-- Spoilage is the only cause of a reprint. A customer who changes the text or wants more places a new
-  order, which has its own setup charge.
+- A reprint only makes up for spoilage, so one that's raised by a tighter tolerance is free too. A customer
+  who changes the text or wants more places a new order, which has its own setup charge.
+- The office can change an order's tolerance until the invoice is issued. Each version is then settled as
+  after a correction. The earlier percentages aren't kept.
 - Overs from a reprint are charged within the tolerance, like any other copy that's delivered.
 - Where addresses are equally in need, the one that's listed first is served first.
 - Every address has to say whether it's exact. The same address may be exact for one version and
@@ -82,6 +90,6 @@ None.
 - The tolerance is 0 to 100% over and 0 to 99% under, waste is 0 to 90%, and a price is 0 to 10,000.00.
 - A new order is refused if its customer has 500 in production. Otherwise it's refused if those and it
   would have over 20,000 deliveries, counting each address of each version. Only new orders are refused:
-  a correction may still reopen one, a retry under its key gets its first reply, and a customer who's
-  above a limit keeps their orders.
+  a correction or a change of tolerance may still reopen one, a retry under its key gets its first reply,
+  and a customer who's above a limit keeps their orders.
 - A version has at most a billion good copies.
