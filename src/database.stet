@@ -166,7 +166,7 @@ pub Migrations is db.Schema {
     db_rules.on_update("invoice_is_final", "invoice", "false"),
     db_rules.on_update("invoice_line_is_final", "invoice_line", "false"),
 
-    // The other rules trust each delivery's `least` and `most`, which access.stet keeps fixed.
+    // The other rules trust each delivery's `least` and `most`.
     db_rules.on_insert(
       "limits_are_as_agreed",
       "version",
@@ -408,5 +408,21 @@ pub Migrations is db.Schema {
       "index_packing",
       "create index concurrently if not exists unshipped on delivery (id) where shipped < allotted",
     ),
+
+    // This replaces `limits_are_as_agreed`, which only checked a version when it was added.
+    db_rules.always(
+      "limits_follow_tolerance",
+      "version",
+      """
+        not exists (
+          select 1 from print_order where print_order.id = version.order_id and exists (
+            select 1 from delivery where delivery.version_id = version.id and (
+              ordered - delivery.least
+                <> case when is_exact then 0 else ordered * print_order.under_percent / 100 end
+              or most - ordered
+                <> case when is_exact then 0 else ordered * print_order.over_percent / 100 end)))
+        """,
+    ),
+    db_rules.drop("limits_are_as_agreed"),
   ]
 }

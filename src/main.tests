@@ -1587,8 +1587,29 @@ test "the database refuses an address whose limits aren't the order's tolerance"
       (true, 48, 50),
       (true, 50, 55),
     ] {
-      expect add_version_with(is_exact, least, most).contains("limits_are_as_agreed")
+      expect add_version_with(is_exact, least, most).contains("limits_follow_tolerance")
     }
+  })
+}
+
+// Lets order 1 go 20% over, as a faulty route might, and raises just these deliveries' `most`.
+fn widen_by_hand(deliveries: [Int]) -> Text {
+  refusal_of("""
+    with widened as (update print_order set over_percent = 20)
+    update delivery set most = ordered * 120 / 100 where id = any({deliveries})
+    """)
+}
+
+test "the database has an order's percentages and all of its flexible addresses change together" {
+  with_order((_, _) => {
+    rule = "limits_follow_tolerance"
+    expect refusal_of("update print_order set over_percent = 20").contains(rule)
+    expect refusal_of("update print_order set under_percent = 20").contains(rule)
+    expect refusal_of("update delivery set most = 120 where id = 1").contains(rule)
+    expect refusal_of("update delivery set least = 80 where id = 1").contains(rule)
+    expect widen_by_hand([1]).contains(rule)        // The second version is left out.
+    expect widen_by_hand([1, 2, 3]).contains(rule)  // The Library is exact.
+    expect widen_by_hand([1, 3]) == "accepted"
   })
 }
 
