@@ -147,7 +147,7 @@ pub type Orders {}
 
 Orders is tables.Shared {
   name = "print_order"
-  fixed = ["customer_id", "over_percent", "under_percent"]
+  fixed = ["customer_id"]
 }
 
 pub type Versions {}
@@ -165,7 +165,7 @@ Deliveries is tables.OfParent {
   Parent = Versions
   name = "delivery"
   parent_column = "version_id"
-  fixed = ["version_id", "position", "is_exact", "least", "ordered", "most", "shipped"]
+  fixed = ["version_id", "position", "is_exact", "ordered", "shipped"]
 }
 
 pub type Batches {}

@@ -19,6 +19,7 @@ import ./ordering
 import ./orders
 import ./packing
 import ./products
+import ./revisions
 import ./shipments
 import ./shortages
 
@@ -51,6 +52,7 @@ fn add_routes(edit router: http.Router<Bearer>) {
   products.add_routes(edit router)
   ordering.add_routes(edit router)
   orders.add_routes(edit router)
+  revisions.add_routes(edit router)
   batches.add_routes(edit router)
   shortages.add_routes(edit router)
   packing.add_routes(edit router)

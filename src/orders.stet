@@ -42,9 +42,9 @@ fn list_orders(user: MaybeStaff<Bearer>, filter: Filter, paging: owned.Wanted<10
   db.page<Order>(rows, "id", paging.page())
 }
 
-data OrderView is Json { order: Flat<Order>, versions: List<VersionView> }
+pub data OrderView is Json { order: Flat<Order>, versions: List<VersionView> }
 
-data VersionView is Json {
+pub data VersionView is Json {
   name: Text,
   product: Text,
   prices: Flat<Prices>,
@@ -53,8 +53,11 @@ data VersionView is Json {
 }
 
 fn show_order(user: MaybeStaff<Bearer>, edit tx: Tx, id: Int) -> OrderView {
-  scope = access.scope_of(user)
-  order = error.found(tx.find<Order>(scope.orders(), id))
+  error.found(find_view(edit tx, access.scope_of(user), id))
+}
+
+pub fn find_view(edit tx: Tx, scope: Scope, id: Int) -> OrderView? {
+  order = try tx.find<Order>(scope.orders(), id)
   views = versions.of_order(edit tx, scope, id).map(version => view(edit tx, scope, version))
   OrderView { order: Flat(order), versions: views }
 }

@@ -10,7 +10,7 @@ pub type OverPercent = Int where 0 <= it <= 100
 // At 100, an address that got nothing would count as filled.
 pub type UnderPercent = Int where 0 <= it <= 99
 
-pub data Tolerance { over_percent: OverPercent, under_percent: UnderPercent }
+pub data Tolerance is Json { over_percent: OverPercent, under_percent: UnderPercent }
 
 // What one address needs of one version. It's short with fewer than `least` copies, and won't take
 // more than `most`. It keeps the copies that it's been `shipped`, whatever the others need.
@@ -47,4 +47,12 @@ pub fn Tolerance.need(self, ordered: Quantity, is_exact: Bool) -> Need {
     ordered,
     most: ordered + ordered * @over_percent / 100,
   }
+}
+
+// What an address needs once its order has this tolerance. It's none if the address has been
+// shipped more than it would accept, since those copies can't be taken back.
+pub fn Tolerance.revise(self, earlier: Need) -> Need? {
+  fresh = @need(earlier.ordered, earlier.is_exact)
+  if earlier.shipped > fresh.most { return none }
+  Need { ..fresh, shipped: earlier.shipped }
 }

@@ -41,14 +41,20 @@ pub data Batch is Json, Row {
 
 pub fn Batch.is_open(self) -> Bool { @stage is :waiting | :printed }
 
-// A report, a shipment and a removal each write a version's deliveries in their own order. So they
-// lock the version first, by this function or the next, or they could deadlock.
+// A report, a shipment, a removal and a change of tolerance each write a version's deliveries in
+// their own order. So they lock the version first, by a `lock_by_` function, or could deadlock.
 pub fn lock_by_batch(edit tx: Tx, scope: Scope, batch: Batch) -> Version {
   row.required(tx.find_for_update<Version>(scope.versions(), batch.version_id))
 }
 
 pub fn of_order(edit tx: Tx, scope: Scope, order_id: Int) -> List<Version> {
   tx.all<Version>("select * from {scope.versions()} where order_id = {order_id} order by id")
+}
+
+pub fn lock_by_order(edit tx: Tx, scope: Scope, order_id: Int) -> List<Version> {
+  tx.all<Version>(
+    "select * from {scope.versions()} where order_id = {order_id} order by id for no key update"
+  )
 }
 
 // Returns the order's versions that have any of these deliveries.
