@@ -2049,6 +2049,7 @@ type Action =
   // It has all for the exact addresses and for every second one, so it's never refused.
   | ship_unevenly(Pick)
   | remove_shipment(Pick)
+  | set_tolerance(Pick, Over, Under)
 
 type Actions = List<Action> where 22 <= it.size <= 32
 
@@ -2071,7 +2072,7 @@ fn Trial.place(edit self, drawn: DrawnOrder) {
   })
 
   customer_id = if drawn.is_anns { 2 } else { 3 }
-  order = @shop.place(customer_id, sent.map(version => model.Version {
+  order = @shop.place(customer_id, drawn.over, drawn.under, sent.map(version => model.Version {
     name: version.name,
     product: model.products[version.product_id - 1].name,
     deliveries: version.deliveries.map(
@@ -2217,6 +2218,10 @@ fn Trial.act(edit self, action: Action) {
         is some(id) {
       @remove_shipment(id)
     }
+    :set_tolerance(pick, over, under) => if pick_from(order_ids, pick) is some(id) {
+      reply = set_tolerance(over, under, order: id)
+      expect_outcome(reply, @shop.set_tolerance(id, over, under), accepted: 200)
+    }
   }
 }
 
@@ -2358,5 +2363,35 @@ test "a run that ships and removes shipments at every stage agrees with the mode
     :remove_shipment(2),
     :ship(0, exact: :all, flexible: [:all]),
     :cancel(0),
+  ])
+}
+
+test "a run that changes the tolerance at every stage agrees with the model" {
+  deliveries: DrawnDeliveries = [(30, false), (19, false), (7, true), (1, false)].map(
+    ((ordered, is_exact)) => DrawnDelivery { ordered, is_exact }
+  )
+  drawn: DrawnVersions = [2, 1].map(product_id => DrawnVersion { product_id, deliveries })
+  first = DrawnOrder { is_anns: true, over: 40, under: 15, versions: drawn }
+  compare_with_model(first, [
+    :place(DrawnOrder { ..first, is_anns: false }),
+    :set_tolerance(0, 100, 99),  // The first batches keep their sizes.
+    :print_open(:just(40)),
+    :set_tolerance(0, 40, 20),
+    :finish_open(:near(:least, 0)),
+    :set_tolerance(0, 40, 0),  // This reopens both versions.
+    :print(4, :just(40)),
+    :set_tolerance(0, 40, 50),  // This withdraws one reprint, and the other has been printed.
+    :finish_open(:near(:most, 2)),
+    :correct(1, :near(:most, 2)),
+    :ship_unevenly(0),
+    :set_tolerance(0, 36, 50),  // The second address has been shipped 26, and this allows 25.
+    :set_tolerance(0, 37, 0),
+    :correct(1, :near(:ordered, 0)),  // Its overs leave the first address short,
+    :set_tolerance(0, 37, 99),        // until that accepts less.
+    :remove_shipment(0),
+    :set_tolerance(0, 0, 0),
+    :issue(0),
+    :set_tolerance(0, 0, 0),
+    :set_tolerance(1, 0, 0),
   ])
 }

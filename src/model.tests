@@ -103,7 +103,15 @@ fn Version.plan(edit self, edit last_batch: Int) {
 // ## An order and its invoice
 
 pub type Status = in_production | complete | invoiced
-pub data Order is Json { id: Int, customer_id: Int, status: Status, versions: List<Version> }
+
+pub data Order is Json {
+  id: Int,
+  customer_id: Int,
+  status: Status,
+  over_percent: Int,
+  under_percent: Int,
+  versions: List<Version>,
+}
 
 pub data Line is Json {
   version: Text,
@@ -186,7 +194,13 @@ fn Shop.settle(edit self) {
   }
 }
 
-pub fn Shop.place(edit self, customer_id: Int, take versions: List<Version>) -> Order {
+pub fn Shop.place(
+  edit self,
+  customer_id: Int,
+  over_percent: Int,
+  under_percent: Int,
+  take versions: List<Version>,
+) -> Order {
   for edit version in versions {
     for edit to in version.deliveries {
       @last_delivery += 1
@@ -195,7 +209,15 @@ pub fn Shop.place(edit self, customer_id: Int, take versions: List<Version>) -> 
   }
 
   @last_order += 1
-  @orders.push(Order { id: @last_order, customer_id, status: :in_production, versions })
+  @orders.push(Order {
+    id: @last_order,
+    customer_id,
+    status: :in_production,
+    over_percent,
+    under_percent,
+    versions,
+  })
+
   @settle()
   @orders[@orders.size - 1]
 }
@@ -249,8 +271,31 @@ pub fn Shop.report(edit self, id: Int, report: Report) -> Bool {
   true
 }
 
-// A change to the shipments returns why it was refused, or none.
-pub type Refusal = not_allotted | exact_first
+// A change to a tolerance or to the shipments returns why it was refused, or none.
+pub type Refusal = already_invoiced | already_shipped | not_allotted | exact_first
+
+pub fn Shop.set_tolerance(edit self, id: Int, over: Int, under: Int) -> Refusal? {
+  var tried = self
+  edit order = tried.orders.first_where(placed => placed.id == id) else panic("it's been placed")
+  if order.status == :invoiced { return :already_invoiced }
+  order.over_percent = over
+  order.under_percent = under
+  for edit version in order.versions {
+    for edit to in version.deliveries {
+      to = Delivery {
+        ..Delivery(to.address, to.ordered, to.is_exact, over, under),
+        id: to.id,
+        shipped: to.shipped,
+      }
+
+      if to.shipped > to.most { return :already_shipped }
+    }
+  }
+
+  self = tried
+  @settle()
+  none
+}
 
 fn Shop.set_shipments(edit self, take shipments: List<Shipment>) -> Refusal? {
   lines = shipments.flat_map(shipment => shipment.lines)
