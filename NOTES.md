@@ -44,6 +44,9 @@
   who changes the text or wants more places a new order, which has its own setup charge.
 - The office can change an order's tolerance until the invoice is issued. Each version is then settled as
   after a correction. The earlier percentages aren't kept.
+- The reply to a change of tolerance is read just after it's saved, so it may show a later change. A retry
+  under its idempotency key changes nothing, and shows the order as it then is. If the order has been
+  canceled by then, the reply is 409 `already_done`.
 - Overs from a reprint are charged within the tolerance, like any other copy that's delivered.
 - Where addresses are equally in need, the one that's listed first is served first.
 - Every address has to say whether it's exact. The same address may be exact for one version and

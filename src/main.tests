@@ -1328,6 +1328,7 @@ test "no route saves anything for a token that was replaced or ended while its r
       (operator, "PUT", "/batches/5/printed", `{"good":9}`, 200),
       (operator, "PUT", "/batches/5/bound", `{"good":9}`, 200),
       (clerk, "PUT", "/batches/5/correction", `{"printed":8,"bound":8}`, 200),
+      (clerk, "PUT", "/orders/1/tolerance", `{"over_percent":5,"under_percent":5}`, 200),
       (clerk, "POST", "/orders/1/invoice", `{}`, 201),
       (operator, "POST", "/orders/1/shipments", `{"lines":[{"delivery_id":2,"copies":1}]}`, 201),
       (clerk, "DELETE", "/shipments/1", `{}`, 204),
@@ -1367,6 +1368,7 @@ test "a change isn't saved if its token is replaced or ended in the middle of it
       ("POST", "/accounts/2/token", "", 201),
       ("POST", "/products", booklet, 201),
       ("PUT", "/batches/1/correction", `{"printed":125,"bound":125}`, 200),
+      ("PUT", "/orders/1/tolerance", `{"over_percent":5,"under_percent":5}`, 200),
       ("POST", "/orders/1/invoice", "", 201),
       ("DELETE", "/shipments/1", "", 204),
       ("POST", "/orders/1/shipments", `{"lines":[{"delivery_id":2,"copies":1}]}`, 201),
@@ -1554,6 +1556,98 @@ test "a shipment that's removed twice at once is taken off its totals once" {
     statuses =
       simulate(only: [], () => tasks.map_index(2, _ => office().delete("/shipments/1").status()))
     expect statuses.sorted() == [204, 404] and figures("shipped") == [0, 0, 10]
+  })
+}
+
+test "when two tolerances arrive at once, every version has the one that stands" {
+  with_bound_order(bound: 190, version_names: ["English", "French"], (ann, _) => {
+    statuses = simulate(only: [], () => tasks.map_index(2, i => {
+      if i == 0 { set_tolerance(over: 20, under: 10) } else { set_tolerance(over: 10, under: 15) }
+    })).map(reply => reply.status())
+
+    expect statuses == [200, 200]
+    order = json.decode<model.Order>(ann.get("/orders/1").body)
+    for version in order.versions {
+      hall = version.deliveries[0]
+      outcome = (order.over_percent, order.under_percent, hall.least, hall.most, order.status)
+      expect outcome == (20, 10, 90, 120, :in_production) or outcome == (10, 15, 85, 110, :complete)
+    }
+  })
+}
+
+test "of a shipment of overs and a tolerance that has no room for them, just one goes through" {
+  with_bound_order((_, otto) => {
+    (shipped, changed) = simulate(
+      only: [],
+      () => tasks.all(
+        () => ship(otto, [(to_hall, 110), (to_library, 20)]),
+        () => set_tolerance(over: 0, under: 10),
+      ),
+    )
+
+    if shipped.status() == 201 {
+      expect conflict(changed) == "already_shipped"
+      expect figures("most") == [110, 110, 20] and figures("shipped") == [110, 0, 20]
+    } else {
+      expect changed.status() == 200 and conflict(shipped) == "not_allotted"
+      expect figures("most") == [100, 100, 20] and figures("shipped") == [0, 0, 0]
+    }
+  })
+}
+
+test "an invoice that's issued as the tolerance changes is for the tolerance that stands" {
+  with_bound_order(bound: 250, (ann, _) => {
+    statuses = simulate(only: [], () => tasks.map_index(2, i => {
+      if i == 0 {
+        office().post("/orders/1/invoice", "")
+      } else {
+        set_tolerance(over: 0, under: 10)
+      }
+    })).map(reply => reply.status())
+
+    outcome = (statuses, ann.get("/orders/1").int_at("over_percent"), amount_charged())
+    expect outcome == ([201, 409], 10, "400.00") or outcome == ([201, 200], 0, "370.00")
+  })
+}
+
+test "a batch that's bound as the tolerance is loosened leaves no reprint waiting" {
+  with_printed_batch((ann, otto) => {
+    statuses = simulate(only: [], () => tasks.map_index(2, i => {
+      if i == 0 { report(otto, 1, "bound", 105) } else { set_tolerance(over: 10, under: 15) }
+    })).map(reply => reply.status())
+
+    expect statuses == [200, 200] and figures("allotted") == [85, 20]
+    expect ann.get("/orders/1").text_at("status") == "complete"
+    expect otto.get("/batches").int_at("items.size") == 0
+  })
+}
+
+test "whatever fails, a tolerance is changed in all versions or none, and raises its reprints once" {
+  set_time_limit(5m)
+  with_bound_order(bound: 200, version_names: ["English", "French"], (ann, otto) => {
+    before = ann.get("/orders/1").body
+    first = simulate(() => set_tolerance(over: 10, under: 5))
+    wait(1m)  // A write goes on after its connection is lost, so this lets it end.
+    between = ann.get("/orders/1").body
+
+    after = set_tolerance(over: 10, under: 5)
+    expect after.status() == 200 and otto.get("/batches").int_at("items.size") == 2
+    expect between == after.body or (between == before and first.end is not :status(200))
+  })
+}
+
+test "a late retry under its key doesn't bring back an earlier tolerance" {
+  with_bound_order((_, _) => {
+    keyed = office().with_header("idempotency-key", "first call")
+    body = `{"over_percent":20,"under_percent":20}`
+    expect keyed.put("/orders/1/tolerance", body).int_at("over_percent") == 20
+    later = set_tolerance(over: 5, under: 5)
+    retried = keyed.put("/orders/1/tolerance", body)
+    expect retried.status() == 200 and retried.body == later.body
+
+    expect correct_to(1, printed: 0, bound: 0).status() == 200
+    expect office().delete("/orders/1").status() == 204
+    expect conflict(keyed.put("/orders/1/tolerance", body)) == "already_done"
   })
 }
 
