@@ -94,6 +94,11 @@ def ship(operator, path, parcels, rounds):
     return shipments
 
 
+def set_tolerance(path, over, under):
+    terms = {"over_percent": over, "under_percent": under}
+    return call(OFFICE, "PUT", path + "/tolerance", terms)
+
+
 def check():
     customer, operator = add_person("customer"), add_person("operator")
     terms = {"name": "Thesis", "setup_price": 10_000, "copy_price": 10_000, "waste_percent": 90}
@@ -137,6 +142,14 @@ def check():
     assert shown["status"] == "complete" and not list(entries("/shortages"))
     for version in shown["versions"]:
         assert [each["allotted"] for each in version["deliveries"]] == [2 * ORDERED, ORDERED] * half
+
+    # Each change rewrites every flexible address's limits and share.
+    narrowed = set_tolerance(path, over=0, under=99)
+    assert narrowed == call(customer, "GET", path)
+    for version in narrowed["versions"]:
+        limits = [(each["least"], each["most"], each["allotted"]) for each in version["deliveries"]]
+        assert limits == [(ORDERED // 100, ORDERED, ORDERED), (ORDERED,) * 3] * half
+    assert set_tolerance(path, over=100, under=10) == shown
 
     first = shown["versions"][0]["batches"][0]["id"]
     call(OFFICE, "PUT", f"/batches/{first}/correction", {"printed": 0, "bound": 0})
