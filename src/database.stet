@@ -409,18 +409,52 @@ pub Migrations is db.Schema {
       "create index concurrently if not exists unshipped on delivery (id) where shipped < allotted",
     ),
 
+    // A version has a copy of its order's percentages just for the next rule. If that read the
+    // order too, its writers would all take turns, and each new order would make a change of
+    // tolerance start again. A trigger fills the copy in, and a foreign key keeps it up to date.
+    db.step(
+      "add_tolerance_key",
+      "alter table print_order add unique (id, over_percent, under_percent)",
+    ),
+    db.step(
+      "add_version_tolerance",
+      """
+        alter table version add column order_over_percent int, add column order_under_percent int;
+        update version set (order_over_percent, order_under_percent) =
+          (select over_percent, under_percent from print_order where id = version.order_id);
+        alter table version
+          alter order_over_percent set not null,
+          alter order_under_percent set not null;
+        create function set_version_tolerance() returns trigger language plpgsql as $$
+          begin
+            select over_percent, under_percent into new.order_over_percent, new.order_under_percent
+              from print_order where id = new.order_id;
+            return new;
+          end $$;
+        create trigger set_version_tolerance before insert on version
+          for each row execute function set_version_tolerance()
+        """,
+    ),
+    db.step(
+      "link_version_tolerance",
+      """
+        alter table version add constraint one_tolerance
+          foreign key (order_id, order_over_percent, order_under_percent)
+          references print_order (id, over_percent, under_percent) on update cascade
+        """,
+    ),
+
     // This replaces `limits_are_as_agreed`, which only checked a version when it was added.
     db_rules.always(
       "limits_follow_tolerance",
       "version",
       """
         not exists (
-          select 1 from print_order where print_order.id = version.order_id and exists (
-            select 1 from delivery where delivery.version_id = version.id and (
-              ordered - delivery.least
-                <> case when is_exact then 0 else ordered * print_order.under_percent / 100 end
-              or most - ordered
-                <> case when is_exact then 0 else ordered * print_order.over_percent / 100 end)))
+          select 1 from delivery where version_id = version.id and (
+            ordered - delivery.least
+              <> case when is_exact then 0 else ordered * version.order_under_percent / 100 end
+            or most - ordered
+              <> case when is_exact then 0 else ordered * version.order_over_percent / 100 end))
         """,
     ),
     db_rules.drop("limits_are_as_agreed"),

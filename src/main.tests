@@ -1180,6 +1180,15 @@ test "shipped copies stay where they went, even if a looser tolerance would spre
   })
 }
 
+test "an order from an earlier release can have its tolerance changed, unless it's invoiced" {
+  with_older_orders(() => {
+    expect conflict(set_tolerance(over: 5, under: 0, order: 1)) == "already_invoiced"
+    expect set_tolerance(over: 5, under: 0, order: 2).status() == 200
+    expect figures("least", order: 2) == [100, 100, 20]
+    expect figures("allotted", order: 2) == [105, 105, 20]
+  })
+}
+
 // ## Later pages
 
 data Paged is json.Json { next: Text? }
@@ -1859,6 +1868,11 @@ test "the database has an order's percentages and all of its flexible addresses 
     expect refusal_of("update delivery set least = 80 where id = 1").contains(rule)
     expect widen_by_hand([1]).contains(rule)        // The second version is left out.
     expect widen_by_hand([1, 2, 3]).contains(rule)  // The Library is exact.
+    expect refusal_of("""
+      with widened as (update version set order_over_percent = 20 where id = 2)
+      update delivery set most = 60 where id = 3
+      """)
+      .contains("one_tolerance")
     expect widen_by_hand([1, 3]) == "accepted"
   })
 }
