@@ -52,7 +52,33 @@ pub fn Tolerance.need(self, ordered: Quantity, is_exact: Bool) -> Need {
 // What an address needs once its order has this tolerance. It's none if the address has been
 // shipped more than it would accept, since those copies can't be taken back.
 pub fn Tolerance.revise(self, earlier: Need) -> Need? {
+  // It's refused just if a flexible address has been shipped more overs than the percentage allows.
+  claim (result is none)
+    == (not earlier.is_exact and earlier.shipped * 100 > earlier.ordered * (100 + @over_percent))
+
+  // The limits are those of a new order, and nothing else changes.
+  claim if result is some(later) {
+    Need { ..later, shipped: 0 } == @need(earlier.ordered, earlier.is_exact)
+      and later.shipped == earlier.shipped
+  }
+
+  claim if earlier.is_exact { result == earlier }
+
   fresh = @need(earlier.ordered, earlier.is_exact)
   if earlier.shipped > fresh.most { return none }
   Need { ..fresh, shipped: earlier.shipped }
+}
+
+// A customer who agrees to a looser tolerance is never refused, and still accepts every count that
+// they did.
+pub proof fn a_looser_tolerance_accepts_as_much(
+  first: Tolerance,
+  looser: Tolerance,
+  earlier: Need,
+) {
+  require Need { ..earlier, shipped: 0 } == first.need(earlier.ordered, earlier.is_exact)
+  require looser.over_percent >= first.over_percent and looser.under_percent >= first.under_percent
+  claim looser.revise(earlier) is some(later)
+    and later.least <= earlier.least
+    and later.most >= earlier.most
 }
