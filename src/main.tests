@@ -487,6 +487,7 @@ test "an invoice credits unders, charges overs within the tolerance, and no repr
         + `"free_reprints":0,"ordered":50,"delivered":55,"spare":445,`
         + `"quoted":115.00,"adjustment":7.50,"amount":122.50}]}`
 
+    ship_the_rest()
     expect office().post("/orders/1/invoice", "").json_at("amount") == "330.50"
     issued = ann.get("/orders/1/invoice")
     expect issued.json_at("lines") == draft.json_at("lines")
@@ -513,6 +514,7 @@ test "each version is planned and charged by its own product" {
     expect finish(otto, 2, 30).int_at("next_batch.planned") == 40
     _ = finish(otto, 3, 24)
     _ = finish(otto, 4, 18)
+    ship_the_rest()
 
     expect office().post("/orders/1/invoice", "").json_at("amount") == "889.00"
     invoice = ann.get("/orders/1/invoice")
@@ -526,6 +528,7 @@ test "an invoice is issued once, when the order is complete" {
     _ = finish(otto, 1, 120)
     expect office().post("/orders/1/invoice", "").text_at("code") == "not_complete"
     _ = finish(otto, 2, 50)
+    ship_the_rest()
     for person in [ann, otto] { expect person.post("/orders/1/invoice", "").status() == 403 }
     expect office().post("/orders/1/invoice", "").status() == 201
 
@@ -590,6 +593,7 @@ test "a lower count reopens a complete order, but not an invoiced one" {
     expect office().get("/shortages").text_at("items.0.address") == "Chapel"
 
     _ = finish(otto, 3, 10)
+    ship_the_rest()
     expect office().post("/orders/1/invoice", "").json_at("amount") == "335.00"
     for good in [0, 10, 500] {
       expect correct(office(), 3, good).text_at("code") == "already_invoiced"
@@ -686,6 +690,7 @@ test "a reprint that's taken back is withdrawn if a correction has made it needl
     expect conflict(take_back(otto, 2)) == "withdrawn"
     expect conflict(take_back(otto, 1)) == "already_bound"
 
+    ship_the_rest()
     expect office().post("/orders/1/invoice", "").json_at("amount") == "212.50"
     expect ann.get("/orders/1/invoice").int_at("lines.0.free_reprints") == 0
   })
@@ -750,6 +755,8 @@ fn to_pack(order: Int = 1) -> List<(Int, Int)> {
   listed = office().get("/packing?order_id={order}").json_at("items")
   json.decode<List<model.Parcel>>(listed).map(parcel => (parcel.delivery_id, parcel.to_ship))
 }
+
+fn ship_the_rest(order: Int = 1) { expect ship(office(), to_pack(order), order).status() == 201 }
 
 // The numbers of the first version's deliveries. Each later version's are 3 higher.
 const to_hall = 1
@@ -850,9 +857,9 @@ test "a correction leaves shipped copies where they went, and an address that's 
     expect report(otto, 2, "printed", 19).status() == 200
     expect report(otto, 2, "bound", 18).status() == 200
     expect figures("allotted") == [110, 103, 20]
+    expect ship(otto, [(to_chapel, 103)]).status() == 201 and to_pack() == []
     expect office().post("/orders/1/invoice", "").json_at("amount") == "389.50"
     expect ann.get("/orders/1/invoice").int_at("lines.0.free_reprints") == 1
-    expect ship(otto, [(to_chapel, 103)]).status() == 201 and to_pack() == []
     expect conflict(correct_to(1, printed: 250, bound: 0)) == "already_invoiced"
   })
 }
@@ -968,10 +975,11 @@ test "removing a shipment after invoicing moves copies, and leaves the invoice a
     expect ship(otto, [(to_hall, 110), (to_library, 20)]).status() == 201
     expect correct_to(1, printed: 250, bound: 220).body == `{"good":220,"short":0}`
     expect figures("allotted") == [110, 90, 20]
+    ship_the_rest()
     expect office().post("/orders/1/invoice", "").status() == 201
     issued = ann.get("/orders/1/invoice")
 
-    expect office().delete("/shipments/1").status() == 204
+    for id in [2, 1] { expect office().delete("/shipments/{id}").status() == 204 }
     expect figures("allotted") == [100, 100, 20]
     expect ann.get("/orders/1").text_at("status") == "invoiced"
     expect ann.get("/orders/1/invoice").body == issued.body
@@ -1019,7 +1027,9 @@ test "an order that was invoiced before shipments were recorded has gone out, an
 
     unshipped: List<(Int, Int)> = [(4, 110), (5, 100), (6, 20)]
     expect figures("shipped", order: 2) == [0, 0, 0] and to_pack(order: 2) == unshipped
+    ship_the_rest(order: 2)
     expect office().post("/orders/2/invoice", "").json_at("amount") == "385.00"
+    expect office().delete("/shipments/1").status() == 204
     expect figures("shipped", order: 2) == [0, 0, 0] and to_pack(order: 2) == unshipped
   })
 }
@@ -1062,6 +1072,7 @@ test "a looser tolerance withdraws a reprint, and a tighter one raises another" 
     // The new reprint's setup is free, and the prices outlast the price list.
     expect office().delete("/products/1").status() == 204
     _ = finish(otto, 3, 30)
+    ship_the_rest()
     expect office().post("/orders/1/invoice", "").json_at("amount") == "370.00"
   })
 }
@@ -1080,6 +1091,7 @@ test "spares are shared out or taken back as the tolerance for overs changes" {
 
     expect set_tolerance(over: 0, under: 10).status() == 200
     expect figures("allotted") == [100, 100, 20] and spare_copies() == 30
+    ship_the_rest()
     issued = office().post("/orders/1/invoice", "")
     expect issued.json_at("amount") == "370.00" and issued.json_at("quoted") == "370.00"
   })
@@ -1147,6 +1159,7 @@ test "only the office changes a tolerance, to two valid percentages, and only un
     expect set_tolerance(over: 20, under: 20, order: 99).status() == 404
     expect ann.get("/orders/1").body == before
 
+    ship_the_rest()
     expect office().post("/orders/1/invoice", "").status() == 201
     invoiced = ann.get("/orders/1").body
     for (over, under) in [(10, 10), (100, 99), (0, 0)] {
@@ -1212,7 +1225,8 @@ fn follow(client: TestClient, path: Str, key: Str = "id", filter: Str = "") -> L
 }
 
 // Runs a scene with three products and five accounts. Ann and Bo have taken turns to place twelve
-// orders, and the first six are invoiced, though not in the order of their numbers.
+// orders, and the first six are invoiced, though not in the order of their numbers. Their six
+// shipments have been removed since, so their copies are on the packing list.
 fn with_long_lists(scene: fn(TestClient, TestClient)) {
   with_server(() => {
     (ann, bo) = (add_person("ann", "customer"), add_person("bo", "customer"))
@@ -1224,9 +1238,11 @@ fn with_long_lists(scene: fn(TestClient, TestClient)) {
 
     for id in [5, 2, 6, 1, 4, 3] {
       _ = finish(otto, id, 120)
+      ship_the_rest(order: id)
       expect olga.post("/orders/{id}/invoice", "").status() == 201
     }
 
+    for id in 1..=6 { expect olga.delete("/shipments/{id}").status() == 204 }
     scene(ann, bo)
   })
 }
@@ -1272,8 +1288,8 @@ test "following `next` shows each of an order's shipments once" {
       }
     }
 
-    expect follow(ann, "/orders/1/shipments") == [1, 3, 5, 7, 9]
-    expect follow(office(), "/orders/3/shipments") == [2, 4, 6, 8, 10]
+    expect follow(ann, "/orders/1/shipments") == [7, 9, 11, 13, 15]
+    expect follow(office(), "/orders/3/shipments") == [8, 10, 12, 14, 16]
   })
 }
 
@@ -1328,6 +1344,7 @@ test "no route saves anything for a token that was replaced or ended while its r
     _ = add_person("olga", "office")
     for batch in [1, 2] { _ = finish(otto, batch, 200) }
     (customer, operator, clerk) = (2, 3, 4)
+    everything = shipment_of([(1, 105), (2, 20), (3, 52)])
     for (account, method, path, body, status) in [
       (customer, "POST", "/orders", programs, 201),
       (clerk, "DELETE", "/orders/2", `{}`, 204),
@@ -1338,8 +1355,8 @@ test "no route saves anything for a token that was replaced or ended while its r
       (operator, "PUT", "/batches/5/bound", `{"good":9}`, 200),
       (clerk, "PUT", "/batches/5/correction", `{"printed":8,"bound":8}`, 200),
       (clerk, "PUT", "/orders/1/tolerance", `{"over_percent":5,"under_percent":5}`, 200),
+      (operator, "POST", "/orders/1/shipments", everything[..], 201),
       (clerk, "POST", "/orders/1/invoice", `{}`, 201),
-      (operator, "POST", "/orders/1/shipments", `{"lines":[{"delivery_id":2,"copies":1}]}`, 201),
       (clerk, "DELETE", "/shipments/1", `{}`, 204),
       (clerk, "POST", "/products", booklet, 201),
       (clerk, "DELETE", "/products/1", `{}`, 204),
@@ -1371,6 +1388,7 @@ test "a change isn't saved if its token is replaced or ended in the middle of it
     _ = add_person("olga", "office")
     for batch in [1, 2] { _ = finish(otto, batch, 200) }
     expect ship(otto, [(2, 1)]).int_at("id") == 1
+    everything = shipment_of([(1, 105), (2, 20), (3, 52)])
 
     // Each writes just one of the tables that `lock_caller` watches.
     for (method, path, body, status) in [
@@ -1378,9 +1396,9 @@ test "a change isn't saved if its token is replaced or ended in the middle of it
       ("POST", "/products", booklet, 201),
       ("PUT", "/batches/1/correction", `{"printed":125,"bound":125}`, 200),
       ("PUT", "/orders/1/tolerance", `{"over_percent":5,"under_percent":5}`, 200),
-      ("POST", "/orders/1/invoice", "", 201),
       ("DELETE", "/shipments/1", "", 204),
-      ("POST", "/orders/1/shipments", `{"lines":[{"delivery_id":2,"copies":1}]}`, 201),
+      ("POST", "/orders/1/shipments", everything[..], 201),
+      ("POST", "/orders/1/invoice", "", 201),
     ] {
       olga = new_token(4)
       (_, reply, _) = tasks.all(
@@ -1452,7 +1470,9 @@ test "of an invoice and a correction that reopens the order, just one goes throu
     _ = finish(otto, 1, 120)
     _ = finish(otto, 2, 50)
     statuses = simulate(only: [], () => tasks.map_index(2, i => {
-      if i == 0 { office().post("/orders/1/invoice", "") } else { correct(office(), 2, 40) }
+      if i == 1 { return correct(office(), 2, 40) }
+      _ = ship(otto, [(1, 100), (2, 20), (3, 50)])
+      office().post("/orders/1/invoice", "")
     })).map(reply => reply.status())
 
     outcome = (
@@ -1675,6 +1695,7 @@ test "whatever fails, an invoice is issued whole or not at all, and only once" {
   with_order((ann, otto) => {
     _ = finish(otto, 1, 120)
     _ = finish(otto, 2, 55)
+    ship_the_rest()
     draft = ann.get("/orders/1/invoice")
     first = simulate(() => office().post("/orders/1/invoice", ""))
     wait(1m)  // A write goes on after its connection is lost, so this lets it end.
@@ -1741,7 +1762,11 @@ test "the database refuses a write that breaks a rule" {
       "insert into batch (version_id, is_reprint, planned) values (1, true, 5), (1, true, 5)"
     ).contains("one_open_batch")
 
+    ship_the_rest()
     expect office().post("/orders/1/invoice", "").status() == 201
+
+    // With nothing shipped, only the invoice's own rules keep its copies from being taken away.
+    expect office().delete("/shipments/1").status() == 204
     expect refusal_of("update invoice_line set amount = amount + setup_price").contains("one_setup")
     expect refusal_of("""
       with recounted as (update batch set bound = 50 where id = 2)
@@ -1930,6 +1955,7 @@ test "the database has an invoice bill every version at its own prices, and keep
   with_order((ann, otto) => {
     _ = finish(otto, 1, 120)
     _ = finish(otto, 2, 50)
+    ship_the_rest()
     expect issue_by_hand(versions: [1]).contains("each_version_billed_at_its_prices")
     expect issue_by_hand(setups: 2).contains("each_version_billed_at_its_prices")
     expect issue_by_hand(markup: 1).contains("each_version_billed_at_its_prices")
@@ -1971,6 +1997,7 @@ test "an order from the first release can be finished under the later rules" {
   test_db.run(main, first_release, inserts: inserts, () => {
     expect finish(office(), 1, 2).int_at("next_batch.planned") == 1
     _ = finish(office(), 2, 1)
+    ship_the_rest()
     expect office().post("/orders/1/invoice", "").json_at("amount") == "60.00"
   })
 }
@@ -1992,6 +2019,7 @@ fn set_up_customer(name: Str) -> Customer {
 
     exact = placed.int_at("versions.0.deliveries.1.id")
     expect ship(operator, [(exact, 1)], order: id).status() == 201
+    if good == 200 { ship_the_rest(order: id) }
     _ = office().post("/orders/{id}/invoice", "")
   }
 
@@ -2044,17 +2072,17 @@ test "no run of requests breaks a rule" (seed: request_search.Seed) {
 fn set_up_everyone(name: Str) -> Customer {
   customer = set_up_customer(name)
 
-  // This completes the order that's short, so that there's an invoice to issue.
+  // This completes and ships the order that's short, so that there's an invoice to issue.
   queue = office().get("/batches")
   for at in 0..queue.int_at("items.size") {
     _ = finish(office(), queue.int_at("items.{at}.id"), 90)
   }
 
+  ship_the_rest(order: queue.int_at("items.0.order_id"))
   Customer { people: customer.staff + customer.people }
 }
 
-// Places an order, finishes its first batches, ships to the Library, and issues its invoice if it's
-// complete.
+// Places an order, finishes its first batches, ships them, and issues its invoice if it's complete.
 fn produce(customer: TestClient, order: Str, good: Int) -> Reply {
   placed = customer.post("/orders", order)
   id = placed.int_at("id")
@@ -2063,8 +2091,7 @@ fn produce(customer: TestClient, order: Str, good: Int) -> Reply {
     expect finish(office(), shown.int_at("versions.{at}.batches.0.id"), good).status() == 200
   }
 
-  exact = shown.int_at("versions.0.deliveries.1.id")
-  expect ship(office(), [(exact, 20)], order: id).status() == 201
+  ship_the_rest(order: id)
   _ = office().post("/orders/{id}/invoice", "")
   placed
 }
@@ -2152,6 +2179,7 @@ type Action =
   | finish_open(Count)
   | correct(Pick, Count)
   | issue(Pick)
+  | ship_and_issue(Pick)
   | cancel(Pick)
   | ship(Pick, exact: Portion, flexible: Portions)
   // It has all for the exact addresses and for every second one, so it's never refused.
@@ -2311,6 +2339,10 @@ fn Trial.act(edit self, action: Action) {
       status = if @shop.issue(id) { 201 } else { 409 }
       expect office().post("/orders/{id}/invoice", "").status() == status
     }
+    :ship_and_issue(pick) => {
+      @send_shipment(pick, (_, _) => :all)
+      @act(:issue(pick))
+    }
     :cancel(pick) => if pick_from(order_ids, pick) is some(id) {
       status = if @shop.cancel(id) { 204 } else { 409 }
       expect office().delete("/orders/{id}").status() == status
@@ -2407,13 +2439,13 @@ test "a run that corrects first batches and reprints at every stage agrees with 
     :issue(0),
     :finish_open(:near(:most, -2)),
     :correct(6, :just(1)),  // This reopens Bo's order.
-    :issue(0),
+    :ship_and_issue(0),
     :correct(4, :just(1)),
     :finish_open(:near(:most, 2)),
-    :issue(1),
+    :ship_and_issue(1),
     :place(DrawnOrder { ..first, over: 5 }),  // Ann's two invoices mustn't be mixed up.
     :finish_open(:near(:most, 1)),
-    :issue(2),
+    :ship_and_issue(2),
   ])
 }
 
@@ -2440,7 +2472,7 @@ test "a run that takes back counts at every stage agrees with the model" {
     :print_open(:just(40)),
     :correct(1, :near(:most, 0)),
     :take_back(3),
-    :issue(0),
+    :ship_and_issue(0),
     :take_back(1),
   ])
 }
@@ -2468,6 +2500,7 @@ test "a run that ships and removes shipments at every stage agrees with the mode
     :ship_unevenly(0),
     :correct(3, :near(:most, -2)),
     :issue(0),
+    :ship_and_issue(0),
     :remove_shipment(2),
     :ship(0, exact: :all, flexible: [:all]),
     :cancel(0),
@@ -2498,7 +2531,7 @@ test "a run that changes the tolerance at every stage agrees with the model" {
     :set_tolerance(0, 37, 99),        // until that accepts less.
     :remove_shipment(0),
     :set_tolerance(0, 0, 0),
-    :issue(0),
+    :ship_and_issue(0),
     :set_tolerance(0, 0, 0),
     :set_tolerance(1, 0, 0),
   ])

@@ -155,10 +155,10 @@ def check():
     call(OFFICE, "PUT", f"/batches/{first}/correction", {"printed": 0, "bound": 0})
     amount = VERSIONS * (10_000 + 10_000 * half * 3 * ORDERED)
     assert call(customer, "GET", path + "/invoice")["amount"] == amount
-    assert call(OFFICE, "POST", path + "/invoice")["amount"] == amount
 
     flexible = ship(operator, path, list(entries("/packing")), rounds=1)
     assert not list(entries("/packing"))
+    assert call(OFFICE, "POST", path + "/invoice")["amount"] == amount
     call(OFFICE, "DELETE", f"/shipments/{exact[0]['id']}", refusal="exact_first")
     call(OFFICE, "DELETE", f"/shipments/{flexible[0]['id']}")
     assert [each["to_ship"] for each in entries("/packing")] == [2 * ORDERED] * 500
