@@ -1202,6 +1202,48 @@ test "an order from an earlier release can have its tolerance changed, unless it
   })
 }
 
+// ## Invoices wait for shipping
+
+fn issue_invoice() -> Reply { office().post("/orders/1/invoice", "") }
+
+test "an invoice waits for its last copy to be shipped, so the packers' count can still be corrected" {
+  with_bound_order(bound: 250, (ann, otto) => {
+    expect conflict(issue_invoice()) == "not_shipped"
+    expect amount_charged() == "400.00" and ann.get("/invoices").int_at("items.size") == 0
+    expect correct_to(1, printed: 250, bound: 190).int_at("next_batch.planned") == 38
+    expect figures("allotted") == [90, 80, 20] and conflict(issue_invoice()) == "not_complete"
+
+    expect report(otto, 2, "printed", 38).status() == 200
+    expect report(otto, 2, "bound", 30).status() == 200
+    expect ship(otto, [(to_hall, 100), (to_chapel, 99), (to_library, 20)]).status() == 201
+    expect conflict(issue_invoice()) == "not_shipped"
+    expect ship(otto, [(to_chapel, 1)]).status() == 201
+    expect issue_invoice().json_at("amount") == "370.00"
+  })
+}
+
+test "an invoice waits for the spares that a looser tolerance has shared out" {
+  with_bound_order(bound: 250, (_, _) => {
+    ship_the_rest()
+    expect set_tolerance(over: 20, under: 10).status() == 200 and to_pack() == [(to_hall, 10)]
+    expect conflict(issue_invoice()) == "not_shipped"
+    expect set_tolerance(over: 10, under: 10).status() == 200
+    expect issue_invoice().json_at("amount") == "400.00"
+  })
+}
+
+test "an invoice waits for each version of its order, and for no other order" {
+  first = each(0, 3)
+  with_bound_order(version_names: ["English", "French"], (ann, otto) => {
+    expect ann.post("/orders", english).status() == 201
+    _ = finish(otto, 3, 120)
+    expect ship(otto, to_pack()[first..first + 3]).status() == 201
+    expect conflict(issue_invoice()) == "not_shipped"
+    ship_the_rest()
+    expect issue_invoice().json_at("amount") == "770.00"
+  })
+}
+
 // ## Later pages
 
 data Paged is json.Json { next: Text? }
@@ -1370,13 +1412,32 @@ test "no route saves anything for a token that was replaced or ended while its r
   })
 }
 
-// Keeps products, orders, batches, shipments and the customer's account from being written, for a
-// while.
-fn hold_up_writes(time: Duration) {
+// Has `request` wait for `locks` in the middle of its transaction, until after `meanwhile` has run.
+fn held_up(
+  locks: [sql.Statement],
+  request: concurrent fn() -> Reply,
+  meanwhile: concurrent fn(),
+) -> Reply {
+  (_, reply, _) = tasks.all(
+    () => hold(locks, 1500ms),
+    () => {
+      _ = tasks.sleep(500ms)
+      request()
+    },
+    () => {
+      _ = tasks.sleep(1s)
+      meanwhile()
+    },
+  )
+
+  reply
+}
+
+fn hold(locks: [sql.Statement], time: Duration) {
   with db.Pool = db.new_pool(), db.Db = test_db.of_scene() {
     db.transaction_no_retry(tx => {
-      tx.execute("lock table product, print_order, batch, shipment in share mode")
-      _ = tx.one<Int>("select id from account where id = 2 for share")
+      for lock in locks { tx.execute(lock) }
+      _ = tx.one<Int>("select 1")  // The statements before it aren't sent until there's a read.
       _ = tasks.sleep(time)
     })
   }
@@ -1389,6 +1450,10 @@ test "a change isn't saved if its token is replaced or ended in the middle of it
     for batch in [1, 2] { _ = finish(otto, batch, 200) }
     expect ship(otto, [(2, 1)]).int_at("id") == 1
     everything = shipment_of([(1, 105), (2, 20), (3, 52)])
+    locks: List<sql.Statement> = [
+      "lock table product, print_order, batch, shipment in share mode",
+      "select id from account where id = 2 for share",
+    ]
 
     // Each writes just one of the tables that `lock_caller` watches.
     for (method, path, body, status) in [
@@ -1401,18 +1466,8 @@ test "a change isn't saved if its token is replaced or ended in the middle of it
       ("POST", "/orders/1/invoice", "", 201),
     ] {
       olga = new_token(4)
-      (_, reply, _) = tasks.all(
-        () => hold_up_writes(1500ms),
-        () => {
-          _ = tasks.sleep(500ms)
-          olga.call(method, path, body)
-        },
-        () => {
-          _ = tasks.sleep(1s)
-          lose_token(loss, account: 4)
-        },
-      )
-
+      reply =
+        held_up(locks, () => olga.call(method, path, body), () => lose_token(loss, account: 4))
       expect reply.status() == 401
       expect new_token(4).call(method, path, body).status() == status
     }
@@ -1625,17 +1680,34 @@ test "of a shipment of overs and a tolerance that has no room for them, just one
 }
 
 test "an invoice that's issued as the tolerance changes is for the tolerance that stands" {
-  with_bound_order(bound: 250, (ann, _) => {
+  (shipped, over) = each((100, 0), (110, 20))
+  with_bound_order(bound: 250, (ann, otto) => {
+    expect ship(otto, [(to_hall, shipped), (to_chapel, shipped), (to_library, 20)]).status() == 201
     statuses = simulate(only: [], () => tasks.map_index(2, i => {
-      if i == 0 {
-        office().post("/orders/1/invoice", "")
-      } else {
-        set_tolerance(over: 0, under: 10)
-      }
+      if i == 0 { office().post("/orders/1/invoice", "") } else { set_tolerance(over, under: 10) }
     })).map(reply => reply.status())
 
     outcome = (statuses, ann.get("/orders/1").int_at("over_percent"), amount_charged())
-    expect outcome == ([201, 409], 10, "400.00") or outcome == ([201, 200], 0, "370.00")
+    if over == 0 {
+      expect outcome == ([409, 200], 0, "370.00") or outcome == ([201, 200], 0, "370.00")
+    } else {
+      expect outcome == ([201, 409], 10, "400.00") or outcome == ([409, 200], 20, "415.00")
+    }
+  })
+}
+
+test "an invoice waits if copies come to be unshipped in the middle of its transaction" {
+  (method, path, body, status) = each([
+    ("DELETE", "/shipments/1", "", 204),
+    ("PUT", "/batches/1/correction", `{"printed":250,"bound":231}`, 200),
+  ])
+  with_bound_order((_, _) => {
+    ship_the_rest()
+    reply = held_up(["lock table invoice in share mode"], issue_invoice, () => {
+      expect office().call(method, path, body).status() == status
+    })
+
+    expect conflict(reply) == "not_shipped"
   })
 }
 
