@@ -458,5 +458,13 @@ pub Migrations is db.Schema {
         """,
     ),
     db_rules.drop("limits_are_as_agreed"),
+
+    // This is only asked of a new invoice. Older ones didn't wait for shipping, and a shipment can
+    // still be mended afterward.
+    db_rules.on_insert(
+      "billed_once_shipped",
+      "invoice_line",
+      "new.delivered = (select sum(shipped) from delivery where version_id = new.version_id)",
+    ),
   ]
 }

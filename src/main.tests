@@ -2051,6 +2051,19 @@ test "the database has an invoice bill every version at its own prices, and keep
   })
 }
 
+test "the database refuses a new invoice that bills a copy which hasn't been shipped" {
+  with_order((_, otto) => {
+    _ = finish(otto, 1, 120)
+    _ = finish(otto, 2, 50)
+    for line in [(2, 20), (1, 100), (3, 49), (3, 1)] {
+      expect issue_by_hand().contains("billed_once_shipped")
+      expect ship(otto, [line]).status() == 201
+    }
+
+    expect issue_by_hand() == "accepted"
+  })
+}
+
 test "an order from the first release can be finished under the later rules" {
   inserts: List<Sql> = [
     "insert into print_order (customer_id, title, over_percent, under_percent) values (1, 'Thesis', 0, 0)",
@@ -2408,8 +2421,7 @@ fn Trial.act(edit self, action: Action) {
       @send(id, :correction(printed: @copies(id, count) + 1, bound: @copies(id, count)))
     }
     :issue(pick) => if pick_from(order_ids, pick) is some(id) {
-      status = if @shop.issue(id) { 201 } else { 409 }
-      expect office().post("/orders/{id}/invoice", "").status() == status
+      expect_outcome(office().post("/orders/{id}/invoice", ""), @shop.issue(id), accepted: 201)
     }
     :ship_and_issue(pick) => {
       @send_shipment(pick, (_, _) => :all)

@@ -167,7 +167,15 @@ pub data ShipmentLine is Json { delivery_id: Int, copies: Int }
 pub data Shipment is Json { id: Int, order_id: Int, lines: List<ShipmentLine> }
 
 // ## The shop
-// A change that may be refused returns whether it was accepted.
+// A change that may be refused returns whether it was accepted, or else any Refusal.
+
+pub type Refusal =
+  | already_invoiced
+  | already_shipped
+  | not_allotted
+  | exact_first
+  | not_complete
+  | not_shipped
 
 pub data Shop {
   orders: List<Order> = [],
@@ -229,10 +237,16 @@ pub fn Shop.cancel(edit self, id: Int) -> Bool {
   true
 }
 
-pub fn Shop.issue(edit self, id: Int) -> Bool {
-  at = @orders.find_where(order => order.id == id and order.status == :complete) else return false
-  @orders[at].status = :invoiced
-  true
+pub fn Shop.issue(edit self, id: Int) -> Refusal? {
+  edit order = @orders.first_where(placed => placed.id == id) else panic("it's been placed")
+  if order.status == :in_production { return :not_complete }
+  if order.status == :invoiced { return :already_invoiced }
+  if order.versions.any(version => version.line().delivered != version.shipped()) {
+    return :not_shipped
+  }
+
+  order.status = :invoiced
+  none
 }
 
 pub type Report = printed(Int) | bound(Int) | correction(printed: Int, bound: Int) | taken_back
@@ -270,9 +284,6 @@ pub fn Shop.report(edit self, id: Int, report: Report) -> Bool {
   @settle()
   true
 }
-
-// A change to a tolerance or to the shipments returns why it was refused, or none.
-pub type Refusal = already_invoiced | already_shipped | not_allotted | exact_first
 
 pub fn Shop.set_tolerance(edit self, id: Int, over: Int, under: Int) -> Refusal? {
   var tried = self
