@@ -33,6 +33,8 @@
 17. An order has one tolerance: every flexible address's `least` and `most` are just what the order's
     percentages give, in all of its versions.
 18. An order whose tolerance has been changed is billed at its first prices, with one setup for each version.
+19. A new invoice is issued only when every copy that it bills is recorded as shipped, even when requests
+    arrive together.
 
 ## Other rules
 

@@ -59,6 +59,11 @@ fn issue(office: Office, edit tx: Tx, id: Int) -> Created<Summary> {
     :complete => {}
   }
 
+  // An invoice is final, and miscounts turn up during packing.
+  if copies_to_ship(edit tx, scope, id) > 0 {
+    fail error.conflict("That order has copies still to ship.", code: "not_shipped")
+  }
+
   invoice = draft(edit tx, scope, order)
   summary = invoice.summary.value
   issued = tx.execute_one<Summary>("""
@@ -69,6 +74,16 @@ fn issue(office: Office, edit tx: Tx, id: Int) -> Created<Summary> {
   _ = tx.insert_all(office.lines().under_parent(id), invoice.lines)
   tx.save(scope.orders(), order, Order { ..order, status: :invoiced })
   Created(row.required(issued))
+}
+
+fn copies_to_ship(edit tx: Tx, scope: Scope, order_id: Int) -> Int {
+  copies = tx.one<Int>("""
+    select coalesce(sum((
+      select sum(allotted - shipped) from {scope.deliveries()} where delivery.version_id = version.id
+    )), 0)::bigint
+    from {scope.versions()} where order_id = {order_id}
+    """)
+  row.required(copies)
 }
 
 fn draft(edit tx: Tx, scope: Scope, order: Order) -> Invoice {

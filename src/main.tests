@@ -1244,6 +1244,45 @@ test "an invoice waits for each version of its order, and for no other order" {
   })
 }
 
+test "an order that an earlier release invoiced before shipping keeps its invoice, and can be shipped" {
+  inserts: List<Sql> = [
+    """
+      insert into print_order (customer_id, title, over_percent, under_percent, status)
+      values (1, 'Commencement', 10, 10, 'complete')
+      """,
+    """
+      with versions as (
+        insert into version (order_id, name, product, setup_price, copy_price, waste_percent)
+        values (1, 'English', 'Booklet', 40, 1.50, 20) returning id
+      ), batches as (
+        insert into batch (version_id, is_reprint, stage, planned, printed, bound)
+        select id, false, 'bound', 275, 250, 250 from versions
+      ), deliveries as (
+        insert into delivery (version_id, position, address, is_exact, least, ordered, most, allotted)
+        values
+          (1, 0, 'Great Hall', false, 90, 100, 110, 110),
+          (1, 1, 'Chapel', false, 90, 100, 110, 110),
+          (1, 2, 'Library', true, 20, 20, 20, 20)
+      ), lines as (
+        insert into invoice_line (order_id, version_id, version, setup_price, copy_price,
+          free_reprints, ordered, delivered, spare, quoted, adjustment, amount)
+        values (1, 1, 'English', 40, 1.50, 0, 220, 240, 10, 370, 30, 400)
+      ), issued as (
+        insert into invoice (order_id, customer_id, quoted, adjustment, amount) values (1, 1, 370, 30, 400)
+      )
+      update print_order set status = 'invoiced'
+      """,
+  ]
+  sixth_release = database.Migrations.steps[..45]
+  test_db.run(main, sixth_release, inserts: inserts, () => {
+    issued = office().get("/orders/1/invoice")
+    expect issued.json_at("amount") == "400.00" and conflict(issue_invoice()) == "already_invoiced"
+    expect to_pack() == [(to_hall, 110), (to_chapel, 110), (to_library, 20)]
+    ship_the_rest()
+    expect to_pack() == [] and office().get("/orders/1/invoice").body == issued.body
+  })
+}
+
 // ## Later pages
 
 data Paged is json.Json { next: Text? }
@@ -2160,7 +2199,9 @@ fn set_up_everyone(name: Str) -> Customer {
   // This completes and ships the order that's short, so that there's an invoice to issue.
   queue = office().get("/batches")
   for at in 0..queue.int_at("items.size") {
-    _ = finish(office(), queue.int_at("items.{at}.id"), 90)
+    batch = queue.int_at("items.{at}.id")
+    _ = finish(office(), batch, 91)
+    expect correct(office(), batch, 90).status() == 200
   }
 
   ship_the_rest(order: queue.int_at("items.0.order_id"))

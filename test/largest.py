@@ -155,6 +155,7 @@ def check():
     call(OFFICE, "PUT", f"/batches/{first}/correction", {"printed": 0, "bound": 0})
     amount = VERSIONS * (10_000 + 10_000 * half * 3 * ORDERED)
     assert call(customer, "GET", path + "/invoice")["amount"] == amount
+    call(OFFICE, "POST", path + "/invoice", refusal="not_shipped")
 
     flexible = ship(operator, path, list(entries("/packing")), rounds=1)
     assert not list(entries("/packing"))
