@@ -1283,6 +1283,77 @@ test "an order that an earlier release invoiced before shipping keeps its invoic
   })
 }
 
+// ## Canceling a version
+
+// Runs a scene in which order 1 has English (version 1) and French (2), and neither is printed.
+fn with_two_versions(scene: fn(TestClient, TestClient)) {
+  with_server(() => {
+    (customer, operator) = (add_person("ann", "customer"), add_person("otto", "operator"))
+    expect office().post("/products", booklet).status() == 201
+    expect customer.post("/orders", order_for_three(["English", "French"])).status() == 201
+    scene(customer, operator)
+  })
+}
+
+fn cancel_version(id: Int) -> Reply { office().delete("/versions/{id}") }
+
+test "a version that's been shipped can be billed once the one that was dropped is canceled" {
+  with_two_versions((ann, otto) => {
+    expect report(otto, 1, "printed", 250).status() == 200
+    expect report(otto, 1, "bound", 220).status() == 200
+    expect ship(otto, [(to_hall, 100), (to_chapel, 100), (to_library, 20)]).status() == 201
+    draft = ann.get("/orders/1/invoice")
+    expect draft.json_at("amount") == "410.00" and draft.json_at("quoted") == "740.00"
+
+    expect cancel_version(2).status() == 204
+    expect cancel_version(2).status() == 404
+    order = ann.get("/orders/1")
+    expect order.int_at("versions.size") == 1 and order.text_at("versions.0.name") == "English"
+    expect order.text_at("status") == "complete"
+    for list in ["/batches", "/shortages"] { expect office().get(list).int_at("items.size") == 0 }
+    expect report(otto, 2, "printed", 250).status() == 404
+
+    issued = issue_invoice()
+    expect issued.json_at("amount") == "370.00" and issued.json_at("quoted") == "370.00"
+    expect ann.get("/orders/1/invoice").int_at("lines.size") == 1
+    expect conflict(cancel_version(1)) == "already_printed"
+  })
+}
+
+test "only the office cancels a version, and not one that's printed or is its order's last" {
+  with_two_versions((ann, otto) => {
+    expect ann.post("/orders", english).status() == 201
+    for person in [ann, otto] { expect person.delete("/versions/2").status() == 403 }
+    expect report(otto, 2, "printed", 5).status() == 200
+    expect conflict(cancel_version(2)) == "already_printed"
+
+    expect take_back(otto, 2).status() == 200 and cancel_version(2).status() == 204
+    order = ann.get("/orders/1")
+    expect order.text_at("status") == "in_production"
+    expect conflict(cancel_version(1)) == "last_version" and ann.get("/orders/1").body == order.body
+  })
+}
+
+test "a printed count on any of a version's batches stops its cancellation, unless it's 0" {
+  with_two_versions((_, otto) => {
+    expect finish(otto, 2, 0).int_at("next_batch.id") == 3
+    expect conflict(cancel_version(2)) == "already_printed"
+    expect report(otto, 3, "printed", 1).status() == 200
+    expect correct_to(2, printed: 0, bound: 0).status() == 200
+    expect conflict(cancel_version(2)) == "already_printed"
+    expect report(otto, 3, "printed", 0).status() == 200 and cancel_version(2).status() == 204
+  })
+}
+
+test "a canceled version's deliveries don't count toward its customer's limit" {
+  with_stored_orders(40, addresses: 499, ann => {
+    expect ann.post("/orders", order_of_size(versions: 2, addresses: 20)).status() == 201
+    expect cancel_version(42).status() == 204
+    expect conflict(ann.post("/orders", order_of_size(1, 21))) == "too_many_deliveries"
+    expect ann.post("/orders", order_of_size(1, 20)).status() == 201
+  })
+}
+
 // ## Later pages
 
 data Paged is json.Json { next: Text? }
@@ -1587,6 +1658,37 @@ test "of a cancellation and a report of printing, just one goes through" {
 
     outcome = (statuses, otto.get("/batches").int_at("items.size"))
     expect outcome == ([204, 404], 0) or outcome == ([409, 200], 2)
+  })
+}
+
+test "when both versions of an order are canceled at once, one of them stays" {
+  with_two_versions((ann, _) => {
+    replies = simulate(only: [], () => tasks.map_index(2, i => cancel_version(i + 1)))
+    winner = replies.find_where(reply => reply.status() == 204) else panic("one is canceled")
+    expect conflict(replies[1 - winner]) == "last_version"
+    expect ann.get("/orders/1").int_at("versions.0.batches.0.version_id") == 2 - winner
+  })
+}
+
+test "of a version's cancellation and a report of its printing, just one goes through" {
+  with_two_versions((ann, otto) => {
+    statuses = simulate(only: [], () => tasks.map_index(2, i => {
+      if i == 0 { cancel_version(2) } else { report(otto, 2, "printed", 60) }
+    })).map(reply => reply.status())
+
+    outcome = (statuses, ann.get("/orders/1").int_at("versions.size"))
+    expect outcome == ([204, 404], 1) or outcome == ([409, 200], 2)
+  })
+}
+
+test "an order is complete when one version is bound just as the other is canceled" {
+  with_two_versions((ann, otto) => {
+    expect report(otto, 1, "printed", 250).status() == 200
+    statuses = simulate(only: [], () => tasks.map_index(2, i => {
+      if i == 0 { cancel_version(2) } else { report(otto, 1, "bound", 220) }
+    })).map(reply => reply.status())
+
+    expect statuses == [204, 200] and ann.get("/orders/1").text_at("status") == "complete"
   })
 }
 
