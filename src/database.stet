@@ -466,5 +466,11 @@ pub Migrations is db.Schema {
       "invoice_line",
       "new.delivered = (select sum(shipped) from delivery where version_id = new.version_id)",
     ),
+    db_rules.always(
+      "order_has_a_version",
+      "print_order",
+      "exists (select 1 from version where order_id = print_order.id)",
+    ),
+    db_rules.on_delete("printed_batch_is_kept", "batch", "coalesce(old.printed, 0) = 0"),
   ]
 }

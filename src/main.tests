@@ -2138,6 +2138,30 @@ test "the database keeps an order in production for just as long as it has an op
   })
 }
 
+// Deletes a version as a faulty route might.
+fn cancel_by_hand(id: Int) -> Text {
+  refusal_of("""
+    with batches as (delete from batch where version_id = {id}),
+      deliveries as (delete from delivery where version_id = {id})
+    delete from version where id = {id}
+    """)
+}
+
+test "the database keeps a version that's been printed, and an order's last one" {
+  with_two_versions((_, otto) => {
+    _ = report(otto, 2, "printed", 1)
+    expect cancel_by_hand(2).contains("printed_batch_is_kept")
+    _ = report(otto, 2, "printed", 0)
+    expect cancel_by_hand(2) == "accepted"
+    expect refusal_of("""
+      with batches as (delete from batch), deliveries as (delete from delivery),
+        versions as (delete from version)
+      update print_order set status = 'complete'
+      """)
+      .contains("order_has_a_version")
+  })
+}
+
 // Invoices order 1 as a faulty route might, with lines that add up and bill what was delivered.
 fn issue_by_hand(
   versions: [Int] = [1, 2],
@@ -2409,6 +2433,7 @@ type Action =
   | issue(Pick)
   | ship_and_issue(Pick)
   | cancel(Pick)
+  | cancel_version(order: Pick, version: Pick)
   | ship(Pick, exact: Portion, flexible: Portions)
   // It has all for the exact addresses and for every second one, so it's never refused.
   | ship_unevenly(Pick)
@@ -2537,6 +2562,13 @@ fn Trial.remove_shipment(edit self, id: Int) {
   expect @shares_and_charges().map(((_, amount)) => amount) == before
 }
 
+fn Trial.cancel_version(edit self, order_id: Int, pick: Pick) {
+  shown = office().get("/orders/{order_id}")
+  at = pick % shown.int_at("versions.size")
+  reply = cancel_version(shown.int_at("versions.{at}.batches.0.version_id"))
+  expect_outcome(reply, @shop.cancel_version(order_id, at), accepted: 204)
+}
+
 fn Trial.act(edit self, action: Action) {
   order_ids = @shop.orders.map(order => order.id)
   batch_ids = @shop.batches().map(batch => batch.id)
@@ -2573,6 +2605,9 @@ fn Trial.act(edit self, action: Action) {
     :cancel(pick) => if pick_from(order_ids, pick) is some(id) {
       status = if @shop.cancel(id) { 204 } else { 409 }
       expect office().delete("/orders/{id}").status() == status
+    }
+    :cancel_version(order, version) => if pick_from(order_ids, order) is some(id) {
+      @cancel_version(id, version)
     }
     :ship(pick, exact, flexible) => @send_shipment(pick, (at, to) => if to.is_exact {
       exact
@@ -2761,5 +2796,32 @@ test "a run that changes the tolerance at every stage agrees with the model" {
     :ship_and_issue(0),
     :set_tolerance(0, 0, 0),
     :set_tolerance(1, 0, 0),
+  ])
+}
+
+test "a run that cancels versions at every stage agrees with the model" {
+  deliveries: DrawnDeliveries =
+    [(30, false), (7, true)].map(((ordered, is_exact)) => DrawnDelivery { ordered, is_exact })
+  drawn: DrawnVersions = [2, 1, 3].map(product_id => DrawnVersion { product_id, deliveries })
+  first = DrawnOrder { is_anns: true, over: 40, under: 15, versions: drawn }
+  compare_with_model(first, [
+    :place(DrawnOrder { ..first, is_anns: false }),
+    :cancel_version(order: 1, version: 1),
+    :cancel_version(order: 1, version: 0),
+    :cancel_version(order: 1, version: 0),  // This is Bo's last.
+    :finish_open(:near(:most, 0)),
+    :cancel_version(order: 0, version: 0),
+    :correct(0, :just(1)),
+    // Its reprint is waiting, but its first batch is printed.
+    :cancel_version(order: 0, version: 0),
+    :place(first),
+    :print(5, :just(40)),
+    :bind(5, :just(40)),
+    :ship_and_issue(2),
+    :cancel_version(order: 2, version: 2),
+    :set_tolerance(2, 20, 0),
+    :cancel_version(order: 2, version: 1),  // This completes the order.
+    :issue(2),
+    :cancel_version(order: 2, version: 0),
   ])
 }

@@ -176,6 +176,8 @@ pub type Refusal =
   | exact_first
   | not_complete
   | not_shipped
+  | already_printed
+  | last_version
 
 pub data Shop {
   orders: List<Order> = [],
@@ -235,6 +237,15 @@ pub fn Shop.cancel(edit self, id: Int) -> Bool {
   if @orders[at].batches().sum(batch => batch.printed else 0) > 0 { return false }
   _ = @orders.remove(at)
   true
+}
+
+pub fn Shop.cancel_version(edit self, order_id: Int, at: Int) -> Refusal? {
+  edit order = @orders.first_where(placed => placed.id == order_id) else panic("it's been placed")
+  if order.versions[at].batches.sum(batch => batch.printed else 0) > 0 { return :already_printed }
+  if order.versions.size == 1 { return :last_version }
+  _ = order.versions.remove(at)
+  @settle()
+  none
 }
 
 pub fn Shop.issue(edit self, id: Int) -> Refusal? {
