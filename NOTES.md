@@ -35,6 +35,7 @@
 18. An order whose tolerance has been changed is billed at its first prices, with one setup for each version.
 19. A new invoice is issued only when every copy that it bills is recorded as shipped, even when requests
     arrive together.
+20. An order always has a version, and no version with a printed count above 0 is canceled.
 
 ## Other rules
 
@@ -86,7 +87,9 @@
 - A read that was on its way when its token was replaced or ended may still be answered, for a few seconds.
 - Each server saves one new order at a time, and customers take turns. An order that has waited 20 s
   gets a 503, and can be sent again.
-- A canceled order is deleted. Numbers of orders, batches and shipments may have gaps.
+- A canceled order or version is deleted. Numbers of orders, versions, batches and shipments may have gaps.
+- A new order's retry under its idempotency key gets the first quote, even if a version has been canceled
+  since. The draft invoice has the current one.
 - Orders, versions, deliveries, batches and shipments are each numbered across the whole shop. So the gaps
   between a customer's own numbers show how many others were made, though not whose, or for what.
 - Names and addresses may have invisible or control characters, except for NUL.

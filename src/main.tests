@@ -1499,6 +1499,7 @@ test "no route saves anything for a token that was replaced or ended while its r
     everything = shipment_of([(1, 105), (2, 20), (3, 52)])
     for (account, method, path, body, status) in [
       (customer, "POST", "/orders", programs, 201),
+      (clerk, "DELETE", "/versions/4", `{}`, 204),
       (clerk, "DELETE", "/orders/2", `{}`, 204),
       (customer, "POST", "/orders", programs, 201),
       (operator, "PUT", "/batches/5/printed", `{"good":9}`, 200),
@@ -2282,6 +2283,7 @@ fn set_up_customer(name: Str) -> Customer {
       "/shortages",
       "/packing",
       "/shipments/*",
+      "/versions/*",
       "POST /products",
       "DELETE /products/:id",
       "DELETE /orders/:id",
@@ -2331,6 +2333,15 @@ fn set_up_everyone(name: Str) -> Customer {
   }
 
   ship_the_rest(order: queue.int_at("items.0.order_id"))
+
+  // This one leaves a version to cancel, and copies to ship.
+  buyer = customer.people[0]
+  id = buyer.post("/orders", order_for_three(["English", "French", "German"])).int_at("id")
+  placed = buyer.get("/orders/{id}")
+  _ = finish(office(), placed.int_at("versions.0.batches.0.id"), 230)
+  expect ship(office(), [(placed.int_at("versions.0.deliveries.2.id"), 1)], order: id).status()
+    == 201
+  expect cancel_version(placed.int_at("versions.2.batches.0.version_id")).status() == 204
   Customer { people: customer.staff + customer.people }
 }
 

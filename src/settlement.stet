@@ -85,7 +85,7 @@ fn replan(edit tx: Tx, scope: Scope, open: Batch, wanted: Copies?) -> Batch? {
 }
 
 // A version that's short always has an open batch, so an order with none is complete.
-fn update_status(edit tx: Tx, scope: Scope, order_id: Int) {
+pub fn update_status(edit tx: Tx, scope: Scope, order_id: Int) {
   open = tx.one<Int>("""
     select batch.id from {scope.batches()} join {scope.versions()} on version.id = batch.version_id
     where version.order_id = {order_id} and batch.stage in ('waiting', 'printed')

@@ -120,6 +120,8 @@ def check():
     call(customer, "POST", "/orders", order, refusal="too_many_deliveries")
     kept = call(customer, "GET", "/orders")["items"][0]["id"]
     for number in set(numbers) - {kept}:
+        last = call(OFFICE, "GET", f"/orders/{number}")["versions"][-1]
+        call(OFFICE, "DELETE", f"/versions/{last['batches'][0]['version_id']}")
         call(OFFICE, "DELETE", f"/orders/{number}")
     path = f"/orders/{kept}"
 
