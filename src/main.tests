@@ -1354,6 +1354,103 @@ test "a canceled version's deliveries don't count toward its customer's limit" {
   })
 }
 
+// ## Mending a shipment
+
+fn replace_lines(lines: [(Int, Int)], shipment: Int = 1) -> Reply {
+  office().put("/shipments/{shipment}", shipment_of(lines))
+}
+
+fn lines_for(hall: Int, chapel: Int, library: Int) -> List<(Int, Int)> {
+  [(to_hall, hall), (to_chapel, chapel), (to_library, library)]
+}
+
+// Runs a scene in which shipment 1 has 50, 110 and 20, and the shares are 100, 110 and 20.
+fn with_mistyped_shipment(scene: fn(TestClient, TestClient)) {
+  with_bound_order(bound: 250, (customer, operator) => {
+    expect ship(operator, lines_for(50, 110, 20)).status() == 201
+    expect correct_to(1, printed: 250, bound: 230).status() == 200
+    expect figures("allotted") == [100, 110, 20] and amount_charged() == "385.00"
+    scene(customer, operator)
+  })
+}
+
+test "a mistyped shipment is mended in one step, so its other lines keep their copies" {
+  with_mistyped_shipment((ann, _) => {
+    recorded = ann.get("/orders/1/shipments").json_at("items.0")
+    for _ in 0..2 {
+      mended = replace_lines(lines_for(5, 110, 20))
+      expect mended.status() == 200
+      expect mended.body == recorded.replace(`"copies":50`, `"copies":5`)
+      expect ann.get("/orders/1/shipments").json_at("items") == "[{mended.body}]"
+      expect figures("allotted") == [100, 110, 20] and amount_charged() == "385.00"
+      expect to_pack() == [(to_hall, 95)]
+    }
+  })
+}
+
+test "only the office replaces a shipment's lines, which are checked as a new one's are" {
+  with_mistyped_shipment((ann, otto) => {
+    expect ann.post("/orders", english).status() == 201
+    before = ann.get("/orders/1/shipments").body
+    for hall in [101, Int.max_value()] {
+      for library in [20, 19] {
+        expect conflict(replace_lines(lines_for(hall, 110, library))) == "not_allotted"
+      }
+    }
+
+    expect conflict(replace_lines(lines_for(5, 110, 19))) == "exact_first"
+    expect conflict(replace_lines([(to_hall, 5)])) == "exact_first"
+
+    // The copies that the Chapel gives up aren't the Great Hall's until afterward.
+    expect conflict(replace_lines(lines_for(110, 100, 20))) == "not_allotted"
+
+    expect replace_lines([]).status() == 400 and replace_lines([(to_library, 0)]).status() == 400
+    too_long = replace_lines(List.filled_by(501, at => (at + 1, 1)))
+    expect too_long.status() == 400 and too_long.body.contains("500")
+    for (other, code) in [(to_hall, "duplicate_delivery"), (4, "unknown_delivery")] {
+      refused = replace_lines([(to_hall, 101), (other, 1)])
+      expect refused.status() == 400 and refused.text_at("code") == code
+    }
+
+    expect replace_lines([(to_library, 20)], shipment: 99).status() == 404
+    for person in [ann, otto] {
+      expect person.put("/shipments/1", shipment_of([(to_library, 20)])).status() == 403
+    }
+
+    expect ann.get("/orders/1/shipments").body == before and figures("shipped") == [50, 110, 20]
+
+    expect replace_lines([(to_library, 20)]).status() == 200
+    expect figures("allotted") == [110, 100, 20] and amount_charged() == "385.00"
+  })
+}
+
+test "a shipment can be mended after invoicing, and what it frees can be shipped" {
+  with_bound_order(bound: 250, (ann, otto) => {
+    ship_the_rest()
+    expect issue_invoice().json_at("amount") == "400.00"
+    issued = ann.get("/orders/1/invoice").body
+
+    expect replace_lines(lines_for(105, 110, 20)).status() == 200 and to_pack() == [(to_hall, 5)]
+    expect ann.get("/orders/1/invoice").body == issued
+    expect conflict(issue_invoice()) == "already_invoiced"
+    expect ship(otto, [(to_hall, 5)]).status() == 201
+  })
+}
+
+test "a shipment that's moved to another version settles the one that it leaves" {
+  with_bound_order(version_names: ["English", "French"], (ann, otto) => {
+    expect ship(otto, [(to_hall, 110), (to_library, 20)]).status() == 201
+    expect correct_to(1, printed: 250, bound: 215).int_at("short") == 5
+
+    expect replace_lines([(to_hall + 3, 110), (to_library + 3, 20)]).status() == 200
+    expect figures("allotted") == [100, 95, 20] and figures("shipped") == [0, 0, 0]
+    order = ann.get("/orders/1")
+    expect order.int_at("versions.1.deliveries.0.shipped") == 110
+    expect order.text_at("versions.0.batches.1.stage") == "withdrawn"
+    expect order.text_at("status") == "complete"
+  })
+}
+
 // ## Later pages
 
 data Paged is json.Json { next: Text? }
