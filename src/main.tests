@@ -2546,6 +2546,8 @@ type Action =
   // It has all for the exact addresses and for every second one, so it's never refused.
   | ship_unevenly(Pick)
   | remove_shipment(Pick)
+  | replace_lines(Pick, exact: Portion, flexible: Portions)
+  | lower_a_line(Pick)
   | set_tolerance(Pick, Over, Under)
 
 type Actions = List<Action> where 22 <= it.size <= 32
@@ -2638,13 +2640,17 @@ fn expect_outcome(reply: Reply, refusal: model.Refusal?, accepted: Int) {
 }
 
 // `portion_for` is given each delivery of the order, with its place among them.
-fn Trial.send_shipment(edit self, pick: Pick, portion_for: fn(Int, model.Delivery) -> Portion) {
-  order = copy (@shop.orders.get(pick % max(@shop.orders.size, 1)) else return)
+fn draw_lines(
+  order: model.Order,
+  replaced: [model.ShipmentLine],
+  portion_for: fn(Int, model.Delivery) -> Portion,
+) -> List<model.ShipmentLine> {
   var lines = List<model.ShipmentLine>()
 
   // They run backward, so that the order given isn't that of their numbers.
   for at, to in reverse order.deliveries() {
-    left = to.allotted - to.shipped
+    freed = replaced.filter(line => line.delivery_id == to.id).sum(line => line.copies)
+    left = to.allotted - to.shipped + freed
     copies = match portion_for(at, to) {
       :nothing => 0
       :half => left / 2
@@ -2657,6 +2663,12 @@ fn Trial.send_shipment(edit self, pick: Pick, portion_for: fn(Int, model.Deliver
     }
   }
 
+  lines
+}
+
+fn Trial.send_shipment(edit self, pick: Pick, portion_for: fn(Int, model.Delivery) -> Portion) {
+  order = copy (@shop.orders.get(pick % max(@shop.orders.size, 1)) else return)
+  lines = draw_lines(order, replaced: [], portion_for)
   if lines.is_empty() { return }
   before = @shares_and_charges()
   reply = ship(@operator, lines.map(line => (line.delivery_id, line.copies)), order.id)
@@ -2668,6 +2680,33 @@ fn Trial.remove_shipment(edit self, id: Int) {
   before = @shares_and_charges().map(((_, amount)) => amount)
   expect_outcome(office().delete("/shipments/{id}"), @shop.remove_shipment(id), accepted: 204)
   expect @shares_and_charges().map(((_, amount)) => amount) == before
+}
+
+fn Trial.pick_shipment(self, pick: Pick) -> (model.Shipment, model.Order)? {
+  shipment = try @shop.shipments.get(pick % max(@shop.shipments.size, 1))
+  order = @shop.orders.first_where(placed => placed.id == shipment.order_id)
+    else panic("an order with a shipment can't be canceled")
+  (shipment, order)
+}
+
+fn Trial.replace_lines(edit self, id: Int, lines: [model.ShipmentLine]) -> Reply {
+  before = @shares_and_charges().map(((_, amount)) => amount)
+  reply = replace_lines(lines.map(line => (line.delivery_id, line.copies)), shipment: id)
+  expect_outcome(reply, @shop.replace_lines(id, lines), accepted: 200)
+  expect @shares_and_charges().map(((_, amount)) => amount) == before
+  reply
+}
+
+// Whatever has happened since, a flexible address's figure that was typed too high can be mended.
+fn Trial.lower_a_line(edit self, pick: Pick) {
+  (shipment, order) = @pick_shipment(pick) else return
+  flexible = order.deliveries().filter(to => not to.is_exact).map(to => to.id)
+  var lines = copy shipment.lines
+  if edit lines.first_where(line => flexible.has(line.delivery_id)) is some(mistyped) {
+    mistyped.copies = 1
+  }
+
+  expect @replace_lines(shipment.id, lines).status() == 200
 }
 
 fn Trial.cancel_version(edit self, order_id: Int, pick: Pick) {
@@ -2728,6 +2767,14 @@ fn Trial.act(edit self, action: Action) {
         is some(id) {
       @remove_shipment(id)
     }
+    :replace_lines(pick, exact, flexible) => if @pick_shipment(pick) is some((shipment, order)) {
+      lines = draw_lines(order, replaced: shipment.lines, (at, to) => {
+        if to.is_exact { exact } else { flexible[at % flexible.size] }
+      })
+
+      if not lines.is_empty() { _ = @replace_lines(shipment.id, lines) }
+    }
+    :lower_a_line(pick) => @lower_a_line(pick)
     :set_tolerance(pick, over, under) => if pick_from(order_ids, pick) is some(id) {
       reply = set_tolerance(over, under, order: id)
       expect_outcome(reply, @shop.set_tolerance(id, over, under), accepted: 200)
@@ -2931,5 +2978,33 @@ test "a run that cancels versions at every stage agrees with the model" {
     :cancel_version(order: 2, version: 1),  // This completes the order.
     :issue(2),
     :cancel_version(order: 2, version: 0),
+  ])
+}
+
+test "a run that mends shipments at every stage agrees with the model" {
+  deliveries: DrawnDeliveries = [(30, false), (19, false), (7, true), (4, false)].map(
+    ((ordered, is_exact)) => DrawnDelivery { ordered, is_exact }
+  )
+  drawn: DrawnVersions = [2, 1].map(product_id => DrawnVersion { product_id, deliveries })
+  compare_with_model(DrawnOrder { is_anns: true, over: 40, under: 15, versions: drawn }, [
+    :finish_open(:near(:most, 2)),
+    :ship_unevenly(0),
+    :correct(0, :near(:least, 0)),  // The overs that were shipped leave the first address short.
+    :correct(1, :near(:least, -2)),
+    :lower_a_line(0),
+    :replace_lines(0, exact: :half, flexible: [:all]),
+    :replace_lines(0, exact: :half, flexible: [:one_too_many]),
+    // One reprint is withdrawn, and one resized.
+    :replace_lines(0, exact: :all, flexible: [:half]),
+    :ship_unevenly(0),
+    // The second shipment depends on this one.
+    :replace_lines(0, exact: :half, flexible: [:nothing]),
+    :print_open(:just(40)),
+    :lower_a_line(1),
+    :finish_open(:near(:most, -2)),
+    :ship_and_issue(0),
+    :lower_a_line(2),
+    :replace_lines(2, exact: :nothing, flexible: [:half, :nothing]),
+    :replace_lines(0, exact: :all, flexible: [:all]),
   ])
 }

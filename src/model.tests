@@ -347,6 +347,12 @@ pub fn Shop.remove_shipment(edit self, id: Int) -> Refusal? {
   @set_shipments(@shipments.filter(shipment => shipment.id != id))
 }
 
+pub fn Shop.replace_lines(edit self, id: Int, lines: [ShipmentLine]) -> Refusal? {
+  @set_shipments(@shipments.map(shipment => {
+    if shipment.id == id { Shipment { ..shipment, lines } } else { shipment }
+  }))
+}
+
 pub fn Shop.batches(self) -> List<Batch> {
   @orders.flat_map(order => order.batches()).sorted_by(batch => batch.id)
 }
