@@ -29,7 +29,7 @@
     even when requests arrive together. Nobody is shipped more than they accept.
 15. No flexible address has been shipped a copy unless every exact address of its version has been
     shipped in full.
-16. Recording a shipment changes no share. Recording or removing one changes no amount charged.
+16. Recording a shipment changes no share. Recording, replacing or removing one changes no amount charged.
 17. An order has one tolerance: every flexible address's `least` and `most` are just what the order's
     percentages give, in all of its versions.
 18. An order whose tolerance has been changed is billed at its first prices, with one setup for each version.
@@ -71,13 +71,16 @@
 - An order can be canceled while none of its batches has a printed count above 0, whatever their stages.
 - An address is short when it has less than the least it accepts. That includes one whose first batch
   isn't finished, which the list shows with `awaits_reprint` false.
-- A shipment may hold several versions of its order, and can't be edited, only removed and recorded again.
-  Its `shipped_at` is when it was recorded. Its 400s have the codes `duplicate_delivery` and
-  `unknown_delivery`.
+- A shipment may hold several versions of its order. Its `shipped_at` is when it was first recorded. Its
+  400s have the codes `duplicate_delivery` and `unknown_delivery`.
+- A shipment's new lines are judged against the shares as they stand. So copies that one line gives up can
+  only go to another address in a later request.
+- The earlier lines aren't kept, but a retry under an idempotency key still gets its first reply, and
+  changes nothing.
 - A removed shipment is deleted. A retry under its idempotency key still gets the first reply, and doesn't
   record it again.
-- Removing a shipment leaves a printed reprint open, as a correction does. After invoicing it may move
-  copies between addresses, but never leaves one short.
+- Replacing or removing a shipment leaves a printed reprint open, as a correction does. After invoicing it
+  may move copies between addresses, but never leaves one short.
 - A draft invoice charges the setups and the copies so far. There's one currency, and no tax or postage.
 - Operators can't read invoices, but an order shows them its prices and shares, which give the amount.
 - An account's `token_issued_by` is the account that asked for its current token. It's left out if there's

@@ -472,5 +472,12 @@ pub Migrations is db.Schema {
       "exists (select 1 from version where order_id = print_order.id)",
     ),
     db_rules.on_delete("printed_batch_is_kept", "batch", "coalesce(old.printed, 0) = 0"),
+    db.step(
+      "lock_caller_of_shipment_line",
+      """
+        create constraint trigger lock_caller after insert or update or delete on shipment_line
+          initially deferred for each row execute function lock_caller()
+        """,
+    ),
   ]
 }

@@ -1607,6 +1607,7 @@ test "no route saves anything for a token that was replaced or ended while its r
       (clerk, "PUT", "/orders/1/tolerance", `{"over_percent":5,"under_percent":5}`, 200),
       (operator, "POST", "/orders/1/shipments", everything[..], 201),
       (clerk, "POST", "/orders/1/invoice", `{}`, 201),
+      (clerk, "PUT", "/shipments/1", `{"lines":[{"delivery_id":2,"copies":1}]}`, 200),
       (clerk, "DELETE", "/shipments/1", `{}`, 204),
       (clerk, "POST", "/products", booklet, 201),
       (clerk, "DELETE", "/products/1", `{}`, 204),
@@ -1659,7 +1660,7 @@ test "a change isn't saved if its token is replaced or ended in the middle of it
     expect ship(otto, [(2, 1)]).int_at("id") == 1
     everything = shipment_of([(1, 105), (2, 20), (3, 52)])
     locks: List<sql.Statement> = [
-      "lock table product, print_order, batch, shipment in share mode",
+      "lock table product, print_order, batch, shipment, shipment_line in share mode",
       "select id from account where id = 2 for share",
     ]
 
@@ -1669,6 +1670,7 @@ test "a change isn't saved if its token is replaced or ended in the middle of it
       ("POST", "/products", booklet, 201),
       ("PUT", "/batches/1/correction", `{"printed":125,"bound":125}`, 200),
       ("PUT", "/orders/1/tolerance", `{"over_percent":5,"under_percent":5}`, 200),
+      ("PUT", "/shipments/1", `{"lines":[{"delivery_id":2,"copies":2}]}`, 200),
       ("DELETE", "/shipments/1", "", 204),
       ("POST", "/orders/1/shipments", everything[..], 201),
       ("POST", "/orders/1/invoice", "", 201),
@@ -1882,6 +1884,49 @@ test "a shipment that's removed twice at once is taken off its totals once" {
   })
 }
 
+test "when a shipment's lines are replaced twice at once, its totals are those of the lines that stand" {
+  with_mistyped_shipment((ann, _) => {
+    statuses = simulate(only: [], () => tasks.map_index(2, i => {
+      replace_lines(lines_for(5 + i, 110, 20)).status()
+    }))
+
+    hall = ann.get("/orders/1/shipments").int_at("items.0.lines.0.copies")
+    expect statuses == [200, 200] and [5, 6].has(hall) and figures("shipped") == [hall, 110, 20]
+  })
+}
+
+test "a shipment that's removed just as its lines are replaced leaves nothing shipped" {
+  with_mistyped_shipment((_, _) => {
+    statuses = simulate(only: [], () => tasks.map_index(2, i => {
+      if i == 0 { replace_lines(lines_for(5, 110, 20)) } else { office().delete("/shipments/1") }
+    })).map(reply => reply.status())
+
+    expect statuses == [200, 204] or statuses == [404, 204]
+    expect figures("shipped") == [0, 0, 0]
+  })
+}
+
+test "of a replacement and a new shipment that want the same copies, just one goes through" {
+  with_mistyped_shipment((_, otto) => {
+    statuses = simulate(only: [], () => tasks.map_index(2, i => {
+      if i == 0 { replace_lines(lines_for(80, 110, 20)) } else { ship(otto, [(to_hall, 40)]) }
+    })).map(reply => reply.status())
+
+    outcome = (statuses, figures("shipped"))
+    expect outcome == ([200, 409], [80, 110, 20]) or outcome == ([409, 201], [90, 110, 20])
+  })
+}
+
+test "a late retry under its key doesn't bring back a shipment's earlier lines" {
+  with_mistyped_shipment((_, _) => {
+    keyed = office().with_header("idempotency-key", "first try")
+    body = shipment_of(lines_for(6, 110, 20))
+    first = keyed.put("/shipments/1", body)
+    expect first.status() == 200 and replace_lines(lines_for(5, 110, 20)).status() == 200
+    expect keyed.put("/shipments/1", body).body == first.body and figures("shipped") == [5, 110, 20]
+  })
+}
+
 test "when two tolerances arrive at once, every version has the one that stands" {
   with_bound_order(bound: 190, version_names: ["English", "French"], (ann, _) => {
     statuses = simulate(only: [], () => tasks.map_index(2, i => {
@@ -1938,6 +1983,7 @@ test "an invoice that's issued as the tolerance changes is for the tolerance tha
 test "an invoice waits if copies come to be unshipped in the middle of its transaction" {
   (method, path, body, status) = each([
     ("DELETE", "/shipments/1", "", 204),
+    ("PUT", "/shipments/1", `{"lines":[{"delivery_id":3,"copies":20}]}`, 200),
     ("PUT", "/batches/1/correction", `{"printed":250,"bound":231}`, 200),
   ])
   with_bound_order((_, _) => {
@@ -2436,8 +2482,9 @@ fn set_up_everyone(name: Str) -> Customer {
   id = buyer.post("/orders", order_for_three(["English", "French", "German"])).int_at("id")
   placed = buyer.get("/orders/{id}")
   _ = finish(office(), placed.int_at("versions.0.batches.0.id"), 230)
-  expect ship(office(), [(placed.int_at("versions.0.deliveries.2.id"), 1)], order: id).status()
-    == 201
+  exact = placed.int_at("versions.0.deliveries.2.id")
+  shipment = ship(office(), [(exact, 1)], order: id).int_at("id")
+  expect replace_lines([(exact, 2)], shipment).status() == 200
   expect cancel_version(placed.int_at("versions.2.batches.0.version_id")).status() == 204
   Customer { people: customer.staff + customer.people }
 }

@@ -12,11 +12,12 @@ import ./access { Bearer, Office, Operator, Scope }
 import ./orders { Order }
 import ./settlement
 import ./shipping { Change }
-import ./versions { Delivery }
+import ./versions { Version }
 
 pub fn add_routes(edit router: http.Router<Bearer>) {
   router.query("GET /orders/:id/shipments", list_shipments)
   router.change("POST /orders/:id/shipments", record)
+  router.change("PUT /shipments/:id", replace_shipment)
   router.change("DELETE /shipments/:id", remove)
 }
 
@@ -58,29 +59,29 @@ data NewShipment is Json { lines: NewLines }
 fn record(operator: Operator, edit tx: Tx, id: Int, new: NewShipment) -> Created<Shipment> {
   scope = operator.scope()
   _ = error.found(tx.find<Order>(scope.orders(), id))
-  change: Change = Map.of(new.lines, line => (line.delivery_id, Int(line.copies)))
-  if change.size < new.lines.size {
-    fail error.bad_request("A delivery is listed twice.", code: "duplicate_delivery")
-  }
-
-  touched = versions.lock_by_deliveries(edit tx, scope, id, change.keys())
-    .map(version => version.deliveries(edit tx, scope))
-  if touched.sum(deliveries => deliveries.count(to => change.has(to.id))) < change.size {
-    fail error.bad_request("A delivery isn't in that order.", code: "unknown_delivery")
-  }
-
-  check_change(touched, change)
+  _ = lock_and_check(edit tx, scope, id, adding(new.lines))
 
   added = tx.execute_one<Heading>(
     "insert into {scope.shipments().under_parent(id)} (shipped_at) values (now()) returning *"
   )
-  heading = row.required(added)
-  rows = List.filled_by(new.lines.size, position => {
-    LineRow { shipment_id: heading.id, position, line: new.lines[position] }
-  })
+  Created(add_lines(edit tx, scope, row.required(added), new.lines))
+}
 
-  _ = tx.insert_all(scope.shipment_lines().under_parent(id), rows)
-  Created(Shipment { heading: Flat(heading), lines: new.lines })
+// Nothing is settled until the new lines are in, so the copies that they keep can't be given away.
+fn replace_shipment(office: Office, edit tx: Tx, id: Int, new: NewShipment) -> Shipment {
+  scope = office.scope()
+  heading = error.found(tx.find<Heading>(scope.shipments(), id))
+  var change = adding(new.lines)
+  for line in lines_of(edit tx, scope, id) {
+    change.get_or_insert(line.delivery_id, 0) -= line.copies
+  }
+
+  touched = lock_and_check(edit tx, scope, heading.order_id, change)
+
+  tx.execute("delete from {scope.shipment_lines()} where shipment_id = {id}")
+  replaced = add_lines(edit tx, scope, heading, new.lines)
+  for version in touched { _ = settlement.settle(edit tx, scope, version) }
+  replaced
 }
 
 // This frees copies for the other addresses but keeps their total, so it's safe after invoicing.
@@ -88,20 +89,44 @@ fn remove(office: Office, edit tx: Tx, id: Int) {
   scope = office.scope()
   heading = error.found(tx.find<Heading>(scope.shipments(), id))
   change: Change = Map.of(lines_of(edit tx, scope, id), line => (line.delivery_id, -line.copies))
-  touched = versions.lock_by_deliveries(edit tx, scope, heading.order_id, change.keys())
-  check_change(touched.map(version => version.deliveries(edit tx, scope)), change)
+  touched = lock_and_check(edit tx, scope, heading.order_id, change)
 
   tx.execute("delete from {scope.shipment_lines()} where shipment_id = {id}")
   tx.execute("delete from {scope.shipments()} where id = {id}")
   for version in touched { _ = settlement.settle(edit tx, scope, version) }
 }
 
-fn check_change(touched: [List<Delivery>], change: Change) {
+fn adding(lines: [Line]) -> Change {
+  change: Change = Map.of(lines, line => (line.delivery_id, Int(line.copies)))
+  if change.size < lines.size {
+    fail error.bad_request("A delivery is listed twice.", code: "duplicate_delivery")
+  }
+
+  change
+}
+
+// Returns the versions that the change is for, or fails if it's refused.
+fn lock_and_check(edit tx: Tx, scope: Scope, order_id: Int, change: Change) -> List<Version> {
+  locked = versions.lock_by_deliveries(edit tx, scope, order_id, change.keys())
+  touched = locked.map(version => version.deliveries(edit tx, scope))
+  if touched.sum(deliveries => deliveries.count(to => change.has(to.id))) < change.size {
+    fail error.bad_request("A delivery isn't in that order.", code: "unknown_delivery")
+  }
+
   match shipping.refusal(touched, change) {
-    none => {}
+    none => locked
     some(:not_allotted) =>
       fail error.conflict("That's more than an address is allotted.", code: "not_allotted")
     some(:exact_first) =>
       fail error.conflict("Exact addresses are shipped in full first.", code: "exact_first")
   }
+}
+
+fn add_lines(edit tx: Tx, scope: Scope, heading: Heading, lines: [Line]) -> Shipment {
+  rows = List.filled_by(lines.size, position => {
+    LineRow { shipment_id: heading.id, position, line: lines[position] }
+  })
+
+  _ = tx.insert_all(scope.shipment_lines().under_parent(heading.order_id), rows)
+  Shipment { heading: Flat(heading), lines }
 }

@@ -1,7 +1,8 @@
-// Decides whether a shipment may be recorded or removed.
+// Decides whether a shipment may be recorded, replaced or removed.
 import ./versions { Delivery }
 
-// The copies to add to each delivery's total, by its number. They're negative for a removal.
+// The copies to add to each delivery's total, by its number. They're negative where fewer are to
+// count as shipped.
 pub type Change = Map<Int, Int>
 
 pub type Refusal = not_allotted | exact_first

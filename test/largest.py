@@ -163,6 +163,10 @@ def check():
     assert not list(entries("/packing"))
     assert call(OFFICE, "POST", path + "/invoice")["amount"] == amount
     call(OFFICE, "DELETE", f"/shipments/{exact[0]['id']}", refusal="exact_first")
+    halved = [{**line, "copies": ORDERED} for line in flexible[0]["lines"]]
+    mended = call(OFFICE, "PUT", f"/shipments/{flexible[0]['id']}", {"lines": halved})
+    assert mended == {**flexible[0], "lines": halved}
+    assert [each["to_ship"] for each in entries("/packing")] == [ORDERED] * 500
     call(OFFICE, "DELETE", f"/shipments/{flexible[0]['id']}")
     assert [each["to_ship"] for each in entries("/packing")] == [2 * ORDERED] * 500
 
