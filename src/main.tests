@@ -146,6 +146,69 @@ test "a token from before issuers were recorded still works, and is listed witho
   })
 }
 
+data ListedAccount is json.Json { id: Int, token_issued_by: Int?, token_came_through: List<Int>? }
+
+fn listed_accounts() -> List<ListedAccount> {
+  json.decode<List<ListedAccount>>(office().get("/accounts").json_at("items"))
+}
+
+fn came_through(account: Int) -> List<Int>? { listed_accounts()[account - 1].token_came_through }
+
+fn give_token(giver: TestClient, account: Int) -> TestClient {
+  with_token("account {account}", giver.post("/accounts/{account}/token", "").text_at("token"))
+}
+
+// Runs a scene in which accounts 2 to 5 are in the office, and have no tokens.
+fn with_clerks(scene: fn()) {
+  with_server(() => {
+    for id in 2..=5 {
+      expect office().post("/accounts", `{"name":"clerk","role":"office"}`).int_at("id") == id
+    }
+
+    scene()
+  })
+}
+
+test "a token that replaces itself still shows who it came through" {
+  with_clerks(() => {
+    second = give_token(office(), 2)
+    expect came_through(2) == [1]
+    var third = give_token(second, 3)
+    expect came_through(3) == [1, 2]
+    third = give_token(third, 3)
+    expect came_through(3) == [1, 2, 3] and listed_accounts()[2].token_issued_by == 3
+    fourth = give_token(third, 4)
+    expect came_through(4) == [1, 2, 3]
+    _ = give_token(fourth, 3)
+    expect came_through(3) == [1, 2, 3, 4]
+
+    expect office().delete("/accounts/2/token").status() == 204
+    expect came_through(1) is none and came_through(2) is none
+    expect came_through(3) == [1, 2, 3, 4] and came_through(4) == [1, 2, 3]
+    _ = give_token(office(), 3)
+    expect came_through(3) == [1] and came_through(4) == [1, 2, 3]
+  })
+}
+
+test "a token from an earlier release came through just its issuer, if it has one" {
+  inserts: List<Sql> = [
+    """
+      insert into account (name, role, token_hash, token_issued_by) values
+        ('olga', 'office', sha256('her old stored token'), null),
+        ('omar', 'office', sha256('his old stored token'), 2),
+        ('opal', 'office', sha256('another stored token'), 3)
+      """,
+  ]
+  sixth_release = database.Migrations.steps[..45]
+  test_db.run(main, sixth_release, inserts: inserts, () => {
+    expect came_through(2) is none and came_through(3) == [2] and came_through(4) == [3]
+    _ = give_token(with_token("omar", "his old stored token"), 4)
+    expect came_through(4) == [2, 3]
+    _ = give_token(with_token("olga", "her old stored token"), 4)
+    expect came_through(4) == [2]
+  })
+}
+
 // ## The price list
 
 const booklet: Str = `{"name":"Booklet","setup_price":40,"copy_price":1.50,"waste_percent":20}`
@@ -1552,9 +1615,7 @@ test "following `next` shows each invoice that the caller may see once" {
 
 // ## Several people at once, and failures
 
-fn new_token(account: Int) -> TestClient {
-  with_token("account {account}", office().post("/accounts/{account}/token", "").text_at("token"))
-}
+fn new_token(account: Int) -> TestClient { give_token(office(), account) }
 
 type TokenLoss = replaced | ended
 
