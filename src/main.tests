@@ -209,6 +209,53 @@ test "a token from an earlier release came through just its issuer, if it has on
   })
 }
 
+type Clerk = Int where 2 <= it <= 5
+
+// `by` chooses among those who have a token, newest first, so that tokens are passed on many times.
+data TokenStep { by: Pick, account: Clerk, also_ends: Clerk? }
+type TokenSteps = List<TokenStep> where 8 <= it.size <= 16
+
+// `asked_with` is the place in the history of the token that was sent to get this one.
+data PastToken { account: Int, client: TestClient, asked_with: Int?, is_current: Bool = true }
+
+// Whose tokens led to this one, going back a step at a time.
+fn traced_back(token: PastToken, history: [PastToken]) -> List<Int> {
+  at = token.asked_with else return []
+  traced_back(history[at], history) + [history[at].account]
+}
+
+test "however tokens are passed on, each names just the accounts that it came through" (
+  steps: TokenSteps,
+) {
+  with_clerks(() => {
+    var history: List<PastToken> = [PastToken { account: 1, client: office(), asked_with: none }]
+    for step in steps {
+      current = List.filled_by(history.size, at => at).filter(at => history[at].is_current)
+      giver = current.reversed()[step.by % current.size]
+      client = give_token(history[giver].client, step.account)
+      for edit token in history {
+        if token.account == step.account { token.is_current = false }
+      }
+
+      history.push(PastToken { account: step.account, client, asked_with: giver })
+      if step.also_ends is some(account) {
+        lose_token(:ended, account)
+        for edit token in history {
+          if token.account == account { token.is_current = false }
+        }
+      }
+
+      for listed in listed_accounts() {
+        givers = history
+          .filter(token => token.is_current and token.account == listed.id)
+          .flat_map(token => traced_back(token, history))
+        expected: List<Int>? = if givers.is_empty() { none } else { Set.of(givers).keys().sorted() }
+        expect listed.token_came_through == expected and listed.token_issued_by == givers.last()
+      }
+    }
+  })
+}
+
 // ## The price list
 
 const booklet: Str = `{"name":"Booklet","setup_price":40,"copy_price":1.50,"waste_percent":20}`
