@@ -36,6 +36,7 @@
 19. A new invoice is issued only when every copy that it bills is recorded as shipped, even when requests
     arrive together.
 20. An order always has a version, and no version with a printed count above 0 is canceled.
+21. A new token names every account that it came through, however often it was passed on.
 
 ## Other rules
 
@@ -85,6 +86,8 @@
 - Operators can't read invoices, but an order shows them its prices and shares, which give the amount.
 - An account's `token_issued_by` is the account that asked for its current token. It's left out if there's
   no token, if the token is from before that was recorded, and for account 1, which always `has_token`.
+- `token_came_through` is left out just when `token_issued_by` is. A token from before the list was kept
+  has only its `token_issued_by` on it. A list changes only when its own token is replaced or ended.
 - Ending a token leaves the account, its orders and invoices, and the tokens that it handed out. A new
   token lets it back in.
 - A read that was on its way when its token was replaced or ended may still be answered, for a few seconds.

@@ -26,11 +26,12 @@ data Account is Json, Row {
   role: Role,
   has_token: Bool,
   token_issued_by: Int?,
+  token_came_through: List<Int>?,  // `trace_token` in database.stet keeps this.
 }
 
 fn list_accounts(office: Office, paging: owned.Wanted<100>) -> Page<Account> {
   rows: sql.Rows<Account> = """
-    select id, name, role, token_issued_by,
+    select id, name, role, token_issued_by, token_came_through,
       token_hash is not null or id = {access.admin_id} as has_token
     from {office.accounts()}
     """

@@ -479,5 +479,25 @@ pub Migrations is db.Schema {
           initially deferred for each row execute function lock_caller()
         """,
     ),
+
+    // A trigger works the list out, so that no route can get it wrong, and the last build can serve
+    // during a deploy. When a token replaces itself, that reads the account as it was before.
+    db.step(
+      "add_token_came_through",
+      """
+        alter table account add column token_came_through bigint[];
+        create function trace_token() returns trigger language plpgsql as $$
+          begin
+            new.token_came_through := (
+              select array_agg(distinct giver order by giver)
+              from account issuer, unnest(issuer.token_came_through || issuer.id) giver
+              where issuer.id = new.token_issued_by);
+            return new;
+          end $$;
+        create trigger trace_token before insert or update of token_issued_by on account
+          for each row execute function trace_token();
+        update account set token_came_through = array[token_issued_by] where token_issued_by is not null
+        """,
+    ),
   ]
 }

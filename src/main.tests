@@ -95,8 +95,10 @@ test "the office sees who can sign in, and who asked for each current token" {
   with_desk_and_registrar((desk, registrar) => {
     expect desk.get("/accounts").json_at("items")
       == `[{"id":1,"name":"admin","role":"office","has_token":true},`
-        + `{"id":2,"name":"Desk","role":"office","has_token":true,"token_issued_by":1},`
-        + `{"id":3,"name":"Registrar","role":"customer","has_token":true,"token_issued_by":2},`
+        + `{"id":2,"name":"Desk","role":"office","has_token":true,"token_issued_by":1,`
+        + `"token_came_through":[1]},`
+        + `{"id":3,"name":"Registrar","role":"customer","has_token":true,"token_issued_by":2,`
+        + `"token_came_through":[1,2]},`
         + `{"id":4,"name":"Press","role":"operator","has_token":false}]`
     for person in [registrar, new_token(4)] { expect person.get("/accounts").status() == 403 }
 
