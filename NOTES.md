@@ -2,10 +2,7 @@
 
 ## Open questions about the spec
 
-- May `over_percent` be lowered below what an address has already been shipped? The ticket on changing
-  a tolerance lets either percentage go down, but that would break rule 14, and either rule 3 or rule 17.
-  So the whole change gets 409 `already_shipped`. It goes through once the office has removed a mistaken
-  shipment, or with a percentage that covers what was shipped.
+None.
 
 ## Rules that must always hold
 
