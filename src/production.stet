@@ -73,3 +73,18 @@ pub proof fn a_removal_leaves_nobody_short(
 
   claim if next_batch(good, earlier, waste) is none { next_batch(good, later, waste) is none }
 }
+
+// Nor does replacing a shipment's lines, since the new totals have to be within the shares.
+pub proof fn a_replacement_leaves_nobody_short(
+  good: Copies,
+  earlier: Needs,
+  later: Needs,
+  waste: WastePercent,
+) {
+  require good >= earlier.sum(need => need.shipped) and later.size == earlier.size
+  require every i in 0..later.size { later[i].least == earlier[i].least }
+  claim if distribution.distribute(good, earlier) returns shares
+      and every i in 0..later.size { later[i].shipped <= shares[i] } {
+    if next_batch(good, earlier, waste) is none { next_batch(good, later, waste) is none }
+  }
+}
