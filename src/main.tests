@@ -2522,7 +2522,9 @@ fn set_up_customer(name: Str) -> Customer {
     }
 
     exact = placed.int_at("versions.0.deliveries.1.id")
-    expect ship(operator, [(exact, 1)], order: id).status() == 201
+    shipment = ship(operator, [(exact, 1)], order: id).int_at("id")
+    flexible = placed.int_at("versions.0.deliveries.0.id")
+    expect replace_lines([(exact, 20), (flexible, 1)], shipment).status() == 200
     if good == 200 { ship_the_rest(order: id) }
     _ = office().post("/orders/{id}/invoice", "")
   }

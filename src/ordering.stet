@@ -190,6 +190,7 @@ fn cancel(office: Office, edit tx: Tx, id: Int) {
 
 fn cancel_version(office: Office, edit tx: Tx, id: Int) {
   // No good copy is thrown away with a version.
+  claim if succeeds { delete_version returned _ }
   claim before delete_version(_, _, deleted) {
     any Version.batches(made_for, _, _) returned made {
       made_for.id == deleted.id and every batch in made { (batch.printed else 0) == 0 }
