@@ -460,11 +460,22 @@ pub Migrations is db.Schema {
     db_rules.drop("limits_are_as_agreed"),
 
     // This is only asked of a new invoice. Older ones didn't wait for shipping, and a shipment can
-    // still be mended afterward.
-    db_rules.on_insert(
-      "billed_once_shipped",
-      "invoice_line",
-      "new.delivered = (select sum(shipped) from delivery where version_id = new.version_id)",
+    // still be mended afterward. It's a plain trigger, since `db_rules.on_insert` would slow every
+    // write to a delivery. Transactions are serializable, so overlapping ones can't get past it.
+    db.step(
+      "create_billed_once_shipped",
+      """
+        create function billed_once_shipped() returns trigger language plpgsql as $$
+          begin
+            if new.delivered is distinct from
+                (select sum(shipped) from delivery where version_id = new.version_id) then
+              raise check_violation using constraint = 'billed_once_shipped';
+            end if;
+            return null;
+          end $$;
+        create constraint trigger billed_once_shipped after insert on invoice_line
+          initially deferred for each row execute function billed_once_shipped()
+        """,
     ),
     db_rules.always(
       "order_has_a_version",
@@ -472,13 +483,6 @@ pub Migrations is db.Schema {
       "exists (select 1 from version where order_id = print_order.id)",
     ),
     db_rules.on_delete("printed_batch_is_kept", "batch", "coalesce(old.printed, 0) = 0"),
-    db.step(
-      "lock_caller_of_shipment_line",
-      """
-        create constraint trigger lock_caller after insert or update or delete on shipment_line
-          initially deferred for each row execute function lock_caller()
-        """,
-    ),
 
     // A trigger works the list out, so that no route can get it wrong, and the last build can serve
     // during a deploy. When a token replaces itself, that reads the account as it was before.

@@ -78,6 +78,9 @@ fn replace_shipment(office: Office, edit tx: Tx, id: Int, new: NewShipment) -> S
 
   touched = lock_and_check(edit tx, scope, heading.order_id, change)
 
+  // This changes nothing, but sets off `lock_caller`, which doesn't watch the lines.
+  tx.execute("update {scope.shipments()} set shipped_at = shipped_at where id = {id}")
+
   tx.execute("delete from {scope.shipment_lines()} where shipment_id = {id}")
   replaced = add_lines(edit tx, scope, heading, new.lines)
   for version in touched { _ = settlement.settle(edit tx, scope, version) }
