@@ -1,37 +1,24 @@
 // These tests run the real server beside an empty database, on a simulated network and clock.
 import json
-import keys { FakeKeys }
 import sql
 import tasks
 import server/access_test { Customer }
 import server/db { Schema }
 import server/request_search
-import server/scenarios { Reply, TestClient, anonymous, as_user, wait }
+import server/scenarios { Reply, TestClient, anonymous, wait }
 import server/test_db
 import server/two_worlds
+import ./scenes/helpers {
+  SentDelivery, SentVersion, TokenLoss, add_person, amount_charged, booklet, cancel_version,
+  conflict, correct, correct_to, english, figures, finish, give_token, held_up, issue_invoice,
+  lines_for, lose_token, new_token, office, order_for_three, order_of_size, programs, replace_lines,
+  report, set_tolerance, shares, ship, ship_the_rest, shipment_of, short_of, spare_copies,
+  take_back, to_chapel, to_hall, to_library, to_pack, with_bound_order, with_database, with_order,
+  with_printed_batch, with_printed_reprint, with_server, with_token, with_two_versions,
+}
 import ./model { Shop }
 
-with scenarios
-
-const admin_token: Str = "the admin's token for tests"
-
-// The test database accepts any client, so its password is empty.
-with Keys, KeyChecks =
-  FakeKeys.with_keys([("DATABASE_URL", "".bytes), ("ADMIN_TOKEN", admin_token.bytes)])
-
-fn with_server(scene: fn()) { test_db.run(main, database.Migrations.steps, scene) }
-
-fn with_token(name: Str, token: Str) -> TestClient {
-  as_user(name).with_header("authorization", "Bearer {token}")
-}
-
-fn office() -> TestClient { with_token("office", admin_token) }
-
-fn add_person(name: Str, role: Str) -> TestClient {
-  body = json.object().put("name", name).put("role", role).finish()
-  id = office().post("/accounts", body).int_at("id")
-  with_token(name, office().post("/accounts/{id}/token", "").text_at("token"))
-}
+with helpers
 
 // ## Accounts
 
@@ -73,7 +60,7 @@ test "a token that an earlier release stored for the first account stops working
     "update account set token_hash = sha256(convert_to('the stored token of ' || name, 'utf8'))",
   ]
   second_release = database.Migrations.steps[..25]
-  test_db.run(main, second_release, inserts: inserts, () => {
+  with_database(second_release, inserts, () => {
     expect with_token("admin", "the stored token of admin").get("/orders").status() == 401
     expect with_token("olga", "the stored token of olga").get("/orders").status() == 200
     expect refusal_of("update account set token_hash = 'x' where id = 1").contains("one_token_each")
@@ -142,7 +129,7 @@ test "a token from before issuers were recorded still works, and is listed witho
     "insert into account (name, role, token_hash) values ('olga', 'office', sha256('her old stored token'))",
   ]
   third_release = database.Migrations.steps[..26]
-  test_db.run(main, third_release, inserts: inserts, () => {
+  with_database(third_release, inserts, () => {
     expect with_token("olga", "her old stored token").get("/accounts").json_at("items.1")
       == `{"id":2,"name":"olga","role":"office","has_token":true}`
   })
@@ -155,10 +142,6 @@ fn listed_accounts() -> List<ListedAccount> {
 }
 
 fn came_through(account: Int) -> List<Int>? { listed_accounts()[account - 1].token_came_through }
-
-fn give_token(giver: TestClient, account: Int) -> TestClient {
-  with_token("account {account}", giver.post("/accounts/{account}/token", "").text_at("token"))
-}
 
 // Runs a scene in which accounts 2 to 5 are in the office, and have no tokens.
 fn with_clerks(scene: fn()) {
@@ -202,7 +185,7 @@ test "a token from an earlier release came through just its issuer, if it has on
       """,
   ]
   sixth_release = database.Migrations.steps[..45]
-  test_db.run(main, sixth_release, inserts: inserts, () => {
+  with_database(sixth_release, inserts, () => {
     expect came_through(2) is none and came_through(3) == [2] and came_through(4) == [3]
     _ = give_token(with_token("omar", "his old stored token"), 4)
     expect came_through(4) == [2, 3]
@@ -260,8 +243,6 @@ test "however tokens are passed on, each names just the accounts that it came th
 
 // ## The price list
 
-const booklet: Str = `{"name":"Booklet","setup_price":40,"copy_price":1.50,"waste_percent":20}`
-
 test "the office keeps a price list that customers read" {
   with_server(() => {
     ann = add_person("ann", "customer")
@@ -284,24 +265,6 @@ test "a price is whole cents and not negative, and some of a batch has to surviv
 }
 
 // ## Orders
-
-// English needs 110 to 130 copies, and Spanish 45 to 55.
-const programs: Str = `{"title":"Commencement","over_percent":10,"under_percent":10,"versions":[`
-  + `{"name":"English","product_id":1,"deliveries":[`
-  + `{"address":"Great Hall","ordered":100,"is_exact":false},`
-  + `{"address":"Library","ordered":20,"is_exact":true}]},`
-  + `{"name":"Spanish","product_id":1,"deliveries":[`
-  + `{"address":"Chapel","ordered":50,"is_exact":false}]}]}`
-
-// Runs a scene in which the customer has placed `programs`, as order 1.
-fn with_order(scene: fn(TestClient, TestClient)) {
-  with_server(() => {
-    (customer, operator) = (add_person("ann", "customer"), add_person("otto", "operator"))
-    expect office().post("/products", booklet).status() == 201
-    expect customer.post("/orders", programs).json_at("quoted") == "335.00"
-    scene(customer, operator)
-  })
-}
 
 test "an order shows what each address accepts, and keeps its prices" {
   with_order((ann, _) => {
@@ -397,17 +360,6 @@ test "a customer can have 500 orders in production" {
   })
 }
 
-fn order_of_size(versions: Int, addresses: Int) -> Text {
-  deliveries = List.filled(addresses, SentDelivery { address: "Hall", ordered: 1, is_exact: true })
-  sent = List.filled_by(versions, at => SentVersion { name: "{at}", product_id: 1, deliveries })
-  json.object()
-    .put("title", "Mailing")
-    .put("over_percent", 0)
-    .put("under_percent", 0)
-    .put("versions", sent)
-    .finish()
-}
-
 test "a customer can have 20,000 deliveries in production, and only new orders are refused" {
   set_time_limit(5m)
   with_server(() => {
@@ -460,10 +412,6 @@ test "a customer who's already above the limit keeps their orders, and the limit
 
 // ## Batches
 
-fn report(operator: TestClient, batch: Int, stage: Str, good: Int) -> Reply {
-  operator.put("/batches/{batch}/{stage}", json.object().put("good", good).finish())
-}
-
 test "each version is queued with an allowance for waste" {
   with_order((ann, otto) => {
     queue = otto.get("/batches")
@@ -487,19 +435,6 @@ test "printed copies can be counted again, and aren't promised to anyone" {
     expect order.int_at("versions.0.batches.0.printed") == 140
     expect order.int_at("versions.0.deliveries.1.allotted") == 0
   })
-}
-
-// Reports a batch that lost five copies in the bindery.
-fn finish(operator: TestClient, batch: Int, good: Int) -> Reply {
-  expect report(operator, batch, "printed", good + 5).status() == 200
-  report(operator, batch, "bound", good)
-}
-
-// What the Great Hall, the Library and the Chapel have.
-fn shares(order: Reply) -> List<Int> {
-  ["0.deliveries.0", "0.deliveries.1", "1.deliveries.0"].map(
-    at => order.int_at("versions.{at}.allotted")
-  )
 }
 
 test "a short run within the tolerance is complete" {
@@ -659,11 +594,6 @@ test "an invoice is issued once, when the order is complete" {
 
 // ## Corrections
 
-fn correct(client: TestClient, batch: Int, good: Int) -> Reply {
-  counts = json.object().put("printed", good + 5).put("bound", good).finish()
-  client.put("/batches/{batch}/correction", counts)
-}
-
 test "a corrected count resizes or withdraws a reprint that's still waiting" {
   with_order((ann, otto) => {
     expect finish(otto, 1, 12).int_at("next_batch.planned") == 135
@@ -714,45 +644,6 @@ test "a lower count reopens a complete order, but not an invoiced one" {
 }
 
 // ## Mistaken counts
-
-fn take_back(client: TestClient, batch: Int) -> Reply { client.delete("/batches/{batch}/printed") }
-
-// The code of a reply that has to be a 409.
-fn conflict(reply: Reply) -> Text {
-  expect reply.status() == 409
-  reply.text_at("code")
-}
-
-fn correct_to(batch: Int, printed: Int, bound: Int) -> Reply {
-  counts = json.object().put("printed", printed).put("bound", bound).finish()
-  office().put("/batches/{batch}/correction", counts)
-}
-
-// README.md's order, whose first batch is planned at 150.
-const english: Str = `{"title":"Commencement","over_percent":10,"under_percent":10,"versions":[`
-  + `{"name":"English","product_id":1,"deliveries":[`
-  + `{"address":"Great Hall","ordered":100,"is_exact":false},`
-  + `{"address":"Library","ordered":20,"is_exact":true}]}]}`
-
-// Runs a scene in which `english` is order 1, and its batch has been printed at 140.
-fn with_printed_batch(scene: fn(TestClient, TestClient)) {
-  with_server(() => {
-    (customer, operator) = (add_person("ann", "customer"), add_person("otto", "operator"))
-    expect office().post("/products", booklet).status() == 201
-    expect customer.post("/orders", english).json_at("quoted") == "220.00"
-    expect report(operator, 1, "printed", 140).status() == 200
-    scene(customer, operator)
-  })
-}
-
-// The same, once that's been bound at 100 and its reprint, batch 2, has been printed at 25.
-fn with_printed_reprint(scene: fn(TestClient, TestClient)) {
-  with_printed_batch((customer, operator) => {
-    expect report(operator, 1, "bound", 100).int_at("next_batch.planned") == 25
-    expect report(operator, 2, "printed", 25).status() == 200
-    scene(customer, operator)
-  })
-}
 
 test "a batch whose count is taken back is waiting again, so its order can be canceled" {
   with_printed_batch((ann, otto) => {
@@ -840,72 +731,6 @@ test "a withdrawn reprint doesn't stop a cancellation" {
 }
 
 // ## Shipments
-
-// One field of each delivery of an order's first version.
-fn figures(field: Str, order: Int = 1) -> List<Int> {
-  shown = office().get("/orders/{order}")
-  List.filled_by(
-    shown.int_at("versions.0.deliveries.size"),
-    at => shown.int_at("versions.0.deliveries.{at}.{field}"),
-  )
-}
-
-// Each line is a delivery's number and its copies.
-fn shipment_of(lines: [(Int, Int)]) -> Text {
-  sent = lines.map(((delivery_id, copies)) => model.ShipmentLine { delivery_id, copies })
-  json.object().put("lines", sent).finish()
-}
-
-fn ship(client: TestClient, lines: [(Int, Int)], order: Int = 1) -> Reply {
-  client.post("/orders/{order}/shipments", shipment_of(lines))
-}
-
-fn amount_charged() -> Text { office().get("/orders/1/invoice").json_at("amount") }
-
-// The number and `to_ship` of each delivery on an order's packing list.
-fn to_pack(order: Int = 1) -> List<(Int, Int)> {
-  listed = office().get("/packing?order_id={order}").json_at("items")
-  json.decode<List<model.Parcel>>(listed).map(parcel => (parcel.delivery_id, parcel.to_ship))
-}
-
-fn ship_the_rest(order: Int = 1) { expect ship(office(), to_pack(order), order).status() == 201 }
-
-// The numbers of the first version's deliveries. Each later version's are 3 higher.
-const to_hall = 1
-const to_chapel = 2
-const to_library = 3
-
-fn order_for_three(version_names: [Str]) -> Text {
-  deliveries = [("Great Hall", 100, false), ("Chapel", 100, false), ("Library", 20, true)].map(
-    ((address, ordered, is_exact)) => SentDelivery { address, ordered, is_exact }
-  )
-  json.object()
-    .put("title", "Commencement")
-    .put("over_percent", 10)
-    .put("under_percent", 10)
-    .put("versions", version_names.map(name => SentVersion { name, product_id: 1, deliveries }))
-    .finish()
-}
-
-// Runs a scene in which each version of order 1 has been printed at 250 and bound. With 230 copies,
-// its shares are 110, 100 and 20.
-fn with_bound_order(
-  bound: Int = 230,
-  version_names: [Str] = ["English"],
-  scene: fn(TestClient, TestClient),
-) {
-  with_server(() => {
-    (customer, operator) = (add_person("ann", "customer"), add_person("otto", "operator"))
-    expect office().post("/products", booklet).status() == 201
-    expect customer.post("/orders", order_for_three(version_names)).status() == 201
-    for batch in 1..=version_names.size {
-      expect report(operator, batch, "printed", 250).status() == 200
-      expect report(operator, batch, "bound", bound).status() == 200
-    }
-
-    scene(customer, operator)
-  })
-}
 
 test "the packing list has what's allotted, even for a flexible address that has to wait" {
   with_bound_order((ann, otto) => {
@@ -1128,7 +953,7 @@ fn with_older_orders(scene: fn()) {
       """,
   ]
   fourth_release = database.Migrations.steps[..32]
-  test_db.run(main, fourth_release, inserts: inserts, scene)
+  with_database(fourth_release, inserts, scene)
 }
 
 test "an order that was invoiced before shipments were recorded has gone out, and no other has" {
@@ -1147,19 +972,6 @@ test "an order that was invoiced before shipments were recorded has gone out, an
 }
 
 // ## Changing a tolerance
-
-fn set_tolerance(over: Int, under: Int, order: Int = 1) -> Reply {
-  body = json.object().put("over_percent", over).put("under_percent", under).finish()
-  office().put("/orders/{order}/tolerance", body)
-}
-
-// How many copies each delivery on an order's list of shortages lacks, with its number.
-fn short_of(order: Int = 1) -> List<(Int, Int)> {
-  listed = office().get("/shortages?order_id={order}")
-  List.filled_by(listed.int_at("items.size"), at => {
-    (listed.int_at("items.{at}.delivery_id"), listed.int_at("items.{at}.short"))
-  })
-}
 
 test "a looser tolerance withdraws a reprint, and a tighter one raises another" {
   with_bound_order(bound: 190, (ann, otto) => {
@@ -1188,8 +1000,6 @@ test "a looser tolerance withdraws a reprint, and a tighter one raises another" 
     expect office().post("/orders/1/invoice", "").json_at("amount") == "370.00"
   })
 }
-
-fn spare_copies() -> Int { office().get("/orders/1/invoice").int_at("lines.0.spare") }
 
 test "spares are shared out or taken back as the tolerance for overs changes" {
   with_bound_order(bound: 250, (_, _) => {
@@ -1316,8 +1126,6 @@ test "an order from an earlier release can have its tolerance changed, unless it
 
 // ## Invoices wait for shipping
 
-fn issue_invoice() -> Reply { office().post("/orders/1/invoice", "") }
-
 test "an invoice waits for its last copy to be shipped, so the packers' count can still be corrected" {
   with_bound_order(bound: 250, (ann, otto) => {
     expect conflict(issue_invoice()) == "not_shipped"
@@ -1386,7 +1194,7 @@ test "an order that an earlier release invoiced before shipping keeps its invoic
       """,
   ]
   sixth_release = database.Migrations.steps[..45]
-  test_db.run(main, sixth_release, inserts: inserts, () => {
+  with_database(sixth_release, inserts, () => {
     issued = office().get("/orders/1/invoice")
     expect issued.json_at("amount") == "400.00" and conflict(issue_invoice()) == "already_invoiced"
     expect to_pack() == [(to_hall, 110), (to_chapel, 110), (to_library, 20)]
@@ -1396,18 +1204,6 @@ test "an order that an earlier release invoiced before shipping keeps its invoic
 }
 
 // ## Canceling a version
-
-// Runs a scene in which order 1 has English (version 1) and French (2), and neither is printed.
-fn with_two_versions(scene: fn(TestClient, TestClient)) {
-  with_server(() => {
-    (customer, operator) = (add_person("ann", "customer"), add_person("otto", "operator"))
-    expect office().post("/products", booklet).status() == 201
-    expect customer.post("/orders", order_for_three(["English", "French"])).status() == 201
-    scene(customer, operator)
-  })
-}
-
-fn cancel_version(id: Int) -> Reply { office().delete("/versions/{id}") }
 
 test "a version that's been shipped can be billed once the one that was dropped is canceled" {
   with_two_versions((ann, otto) => {
@@ -1467,14 +1263,6 @@ test "a canceled version's deliveries don't count toward its customer's limit" {
 }
 
 // ## Mending a shipment
-
-fn replace_lines(lines: [(Int, Int)], shipment: Int = 1) -> Reply {
-  office().put("/shipments/{shipment}", shipment_of(lines))
-}
-
-fn lines_for(hall: Int, chapel: Int, library: Int) -> List<(Int, Int)> {
-  [(to_hall, hall), (to_chapel, chapel), (to_library, library)]
-}
 
 // Runs a scene in which shipment 1 has 50, 110 and 20, and the shares are 100, 110 and 20.
 fn with_mistyped_shipment(scene: fn(TestClient, TestClient)) {
@@ -1664,17 +1452,6 @@ test "following `next` shows each invoice that the caller may see once" {
 
 // ## Several people at once, and failures
 
-fn new_token(account: Int) -> TestClient { give_token(office(), account) }
-
-type TokenLoss = replaced | ended
-
-fn lose_token(loss: TokenLoss, account: Int) {
-  match loss {
-    :replaced => expect office().post("/accounts/{account}/token", "").status() == 201
-    :ended => expect office().delete("/accounts/{account}/token").status() == 204
-  }
-}
-
 // The account begins a request, and only ends its body once it has lost its token.
 fn send_as_token_is(loss: TokenLoss, account: Int, method: Str, path: Str, body: Str) -> Reply {
   slow = new_token(account).with_slow_body(2s)
@@ -1729,37 +1506,6 @@ test "no route saves anything for a token that was replaced or ended while its r
       expect new_token(account).call(method, path, body).status() == status
     }
   })
-}
-
-// Has `request` wait for `locks` in the middle of its transaction, until after `meanwhile` has run.
-fn held_up(
-  locks: [sql.Statement],
-  request: concurrent fn() -> Reply,
-  meanwhile: concurrent fn(),
-) -> Reply {
-  (_, reply, _) = tasks.all(
-    () => hold(locks, 1500ms),
-    () => {
-      _ = tasks.sleep(500ms)
-      request()
-    },
-    () => {
-      _ = tasks.sleep(1s)
-      meanwhile()
-    },
-  )
-
-  reply
-}
-
-fn hold(locks: [sql.Statement], time: Duration) {
-  with db.Pool = db.new_pool(), db.Db = test_db.of_scene() {
-    db.transaction_no_retry(tx => {
-      for lock in locks { tx.execute(lock) }
-      _ = tx.one<Int>("select 1")  // The statements before it aren't sent until there's a read.
-      _ = tasks.sleep(time)
-    })
-  }
 }
 
 test "a change isn't saved if its token is replaced or ended in the middle of its transaction" {
@@ -2498,7 +2244,7 @@ test "an order from the first release can be finished under the later rules" {
       """,
   ]
   first_release = database.Migrations.steps[..15]
-  test_db.run(main, first_release, inserts: inserts, () => {
+  with_database(first_release, inserts, () => {
     expect finish(office(), 1, 2).int_at("next_batch.planned") == 1
     _ = finish(office(), 2, 1)
     ship_the_rest()
@@ -2585,7 +2331,7 @@ fn with_numbers_apart(scene: fn()) {
         with ordinality tables (name, place)
       """,
   ]
-  test_db.run(main, database.Migrations.steps, inserts: inserts, scene)
+  with_database(database.Migrations.steps, inserts, scene)
 }
 
 // The search runs this many times, and more often if it has no example of a route that writes. So
@@ -2737,9 +2483,6 @@ type Action =
   | set_tolerance(Pick, Over, Under)
 
 type Actions = List<Action> where 22 <= it.size <= 32
-
-data SentDelivery is json.Json { address: Text, ordered: Int, is_exact: Bool }
-data SentVersion is json.Json { name: Text, product_id: Int, deliveries: List<SentDelivery> }
 
 // Does everything to both the service and the model. The customers are keyed by their accounts.
 data Trial { customers: Map<Int, TestClient>, operator: TestClient, shop: Shop = Shop {} }

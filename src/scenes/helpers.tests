@@ -1,0 +1,294 @@
+// What the tests in this folder share. Each is a scene, which runs the real server beside a new
+// database, on a simulated network and clock.
+import json
+import sql
+import tasks
+import server/db { Schema }
+import server/scenarios { Reply, TestClient, as_user }
+import server/test_db
+import ../database
+import ../main
+import ../model
+
+// ## The server
+
+// The database has run `migrations` and then `inserts`. The server runs any later migrations as it
+// starts.
+pub fn with_database(migrations: [db.Step], inserts: [Sql], scene: fn()) {
+  test_db.run(main.main, migrations, inserts: inserts, scene)
+}
+
+pub fn with_server(scene: fn()) { with_database(database.Migrations.steps, [], scene) }
+
+// ## People and their tokens
+
+pub fn with_token(name: Str, token: Str) -> TestClient {
+  as_user(name).with_header("authorization", "Bearer {token}")
+}
+
+pub fn office() -> TestClient { with_token("office", admin_token) }
+
+pub fn add_person(name: Str, role: Str) -> TestClient {
+  body = json.object().put("name", name).put("role", role).finish()
+  id = office().post("/accounts", body).int_at("id")
+  with_token(name, office().post("/accounts/{id}/token", "").text_at("token"))
+}
+
+pub fn give_token(giver: TestClient, account: Int) -> TestClient {
+  with_token("account {account}", giver.post("/accounts/{account}/token", "").text_at("token"))
+}
+
+pub fn new_token(account: Int) -> TestClient { give_token(office(), account) }
+
+pub type TokenLoss = replaced | ended
+
+pub fn lose_token(loss: TokenLoss, account: Int) {
+  match loss {
+    :replaced => expect office().post("/accounts/{account}/token", "").status() == 201
+    :ended => expect office().delete("/accounts/{account}/token").status() == 204
+  }
+}
+
+// ## Products and orders to send
+
+pub const booklet: Str = `{"name":"Booklet","setup_price":40,"copy_price":1.50,"waste_percent":20}`
+
+pub data SentDelivery is json.Json { address: Text, ordered: Int, is_exact: Bool }
+pub data SentVersion is json.Json { name: Text, product_id: Int, deliveries: List<SentDelivery> }
+
+// README.md's order, whose first batch is planned at 150.
+pub const english: Str = `{"title":"Commencement","over_percent":10,"under_percent":10,"versions":[`
+  + `{"name":"English","product_id":1,"deliveries":[`
+  + `{"address":"Great Hall","ordered":100,"is_exact":false},`
+  + `{"address":"Library","ordered":20,"is_exact":true}]}]}`
+
+// English needs 110 to 130 copies, and Spanish 45 to 55.
+pub const programs: Str =
+  `{"title":"Commencement","over_percent":10,"under_percent":10,"versions":[`
+    + `{"name":"English","product_id":1,"deliveries":[`
+    + `{"address":"Great Hall","ordered":100,"is_exact":false},`
+    + `{"address":"Library","ordered":20,"is_exact":true}]},`
+    + `{"name":"Spanish","product_id":1,"deliveries":[`
+    + `{"address":"Chapel","ordered":50,"is_exact":false}]}]}`
+
+pub fn order_for_three(version_names: [Str]) -> Text {
+  deliveries = [("Great Hall", 100, false), ("Chapel", 100, false), ("Library", 20, true)].map(
+    ((address, ordered, is_exact)) => SentDelivery { address, ordered, is_exact }
+  )
+  json.object()
+    .put("title", "Commencement")
+    .put("over_percent", 10)
+    .put("under_percent", 10)
+    .put("versions", version_names.map(name => SentVersion { name, product_id: 1, deliveries }))
+    .finish()
+}
+
+// The numbers of the first version's deliveries. Each later version's are 3 higher.
+pub const to_hall = 1
+pub const to_chapel = 2
+pub const to_library = 3
+
+pub fn order_of_size(versions: Int, addresses: Int) -> Text {
+  deliveries = List.filled(addresses, SentDelivery { address: "Hall", ordered: 1, is_exact: true })
+  sent = List.filled_by(versions, at => SentVersion { name: "{at}", product_id: 1, deliveries })
+  json.object()
+    .put("title", "Mailing")
+    .put("over_percent", 0)
+    .put("under_percent", 0)
+    .put("versions", sent)
+    .finish()
+}
+
+// ## Reading the answers
+
+// The code of a reply that has to be a 409.
+pub fn conflict(reply: Reply) -> Text {
+  expect reply.status() == 409
+  reply.text_at("code")
+}
+
+// What the Great Hall, the Library and the Chapel have.
+pub fn shares(order: Reply) -> List<Int> {
+  ["0.deliveries.0", "0.deliveries.1", "1.deliveries.0"].map(
+    at => order.int_at("versions.{at}.allotted")
+  )
+}
+
+// One field of each delivery of an order's first version.
+pub fn figures(field: Str, order: Int = 1) -> List<Int> {
+  shown = office().get("/orders/{order}")
+  List.filled_by(
+    shown.int_at("versions.0.deliveries.size"),
+    at => shown.int_at("versions.0.deliveries.{at}.{field}"),
+  )
+}
+
+pub fn amount_charged() -> Text { office().get("/orders/1/invoice").json_at("amount") }
+
+pub fn spare_copies() -> Int { office().get("/orders/1/invoice").int_at("lines.0.spare") }
+
+// How many copies each delivery on an order's list of shortages lacks, with its number.
+pub fn short_of(order: Int = 1) -> List<(Int, Int)> {
+  listed = office().get("/shortages?order_id={order}")
+  List.filled_by(listed.int_at("items.size"), at => {
+    (listed.int_at("items.{at}.delivery_id"), listed.int_at("items.{at}.short"))
+  })
+}
+
+// The number and `to_ship` of each delivery on an order's packing list.
+pub fn to_pack(order: Int = 1) -> List<(Int, Int)> {
+  listed = office().get("/packing?order_id={order}").json_at("items")
+  json.decode<List<model.Parcel>>(listed).map(parcel => (parcel.delivery_id, parcel.to_ship))
+}
+
+// ## Requests
+
+pub fn report(operator: TestClient, batch: Int, stage: Str, good: Int) -> Reply {
+  operator.put("/batches/{batch}/{stage}", json.object().put("good", good).finish())
+}
+
+// Reports a batch that lost five copies in the bindery.
+pub fn finish(operator: TestClient, batch: Int, good: Int) -> Reply {
+  expect report(operator, batch, "printed", good + 5).status() == 200
+  report(operator, batch, "bound", good)
+}
+
+pub fn take_back(client: TestClient, batch: Int) -> Reply {
+  client.delete("/batches/{batch}/printed")
+}
+
+pub fn correct(client: TestClient, batch: Int, good: Int) -> Reply {
+  counts = json.object().put("printed", good + 5).put("bound", good).finish()
+  client.put("/batches/{batch}/correction", counts)
+}
+
+pub fn correct_to(batch: Int, printed: Int, bound: Int) -> Reply {
+  counts = json.object().put("printed", printed).put("bound", bound).finish()
+  office().put("/batches/{batch}/correction", counts)
+}
+
+pub fn set_tolerance(over: Int, under: Int, order: Int = 1) -> Reply {
+  body = json.object().put("over_percent", over).put("under_percent", under).finish()
+  office().put("/orders/{order}/tolerance", body)
+}
+
+pub fn cancel_version(id: Int) -> Reply { office().delete("/versions/{id}") }
+
+// Each line is a delivery's number and its copies.
+pub fn shipment_of(lines: [(Int, Int)]) -> Text {
+  sent = lines.map(((delivery_id, copies)) => model.ShipmentLine { delivery_id, copies })
+  json.object().put("lines", sent).finish()
+}
+
+pub fn lines_for(hall: Int, chapel: Int, library: Int) -> List<(Int, Int)> {
+  [(to_hall, hall), (to_chapel, chapel), (to_library, library)]
+}
+
+pub fn ship(client: TestClient, lines: [(Int, Int)], order: Int = 1) -> Reply {
+  client.post("/orders/{order}/shipments", shipment_of(lines))
+}
+
+pub fn ship_the_rest(order: Int = 1) {
+  expect ship(office(), to_pack(order), order).status() == 201
+}
+
+pub fn replace_lines(lines: [(Int, Int)], shipment: Int = 1) -> Reply {
+  office().put("/shipments/{shipment}", shipment_of(lines))
+}
+
+pub fn issue_invoice() -> Reply { office().post("/orders/1/invoice", "") }
+
+// ## Set-ups
+
+// Runs a scene in which the customer has placed `programs`, as order 1.
+pub fn with_order(scene: fn(TestClient, TestClient)) {
+  with_server(() => {
+    (customer, operator) = (add_person("ann", "customer"), add_person("otto", "operator"))
+    expect office().post("/products", booklet).status() == 201
+    expect customer.post("/orders", programs).json_at("quoted") == "335.00"
+    scene(customer, operator)
+  })
+}
+
+// Runs a scene in which order 1 has English (version 1) and French (2), and neither is printed.
+pub fn with_two_versions(scene: fn(TestClient, TestClient)) {
+  with_server(() => {
+    (customer, operator) = (add_person("ann", "customer"), add_person("otto", "operator"))
+    expect office().post("/products", booklet).status() == 201
+    expect customer.post("/orders", order_for_three(["English", "French"])).status() == 201
+    scene(customer, operator)
+  })
+}
+
+// Runs a scene in which `english` is order 1, and its batch has been printed at 140.
+pub fn with_printed_batch(scene: fn(TestClient, TestClient)) {
+  with_server(() => {
+    (customer, operator) = (add_person("ann", "customer"), add_person("otto", "operator"))
+    expect office().post("/products", booklet).status() == 201
+    expect customer.post("/orders", english).json_at("quoted") == "220.00"
+    expect report(operator, 1, "printed", 140).status() == 200
+    scene(customer, operator)
+  })
+}
+
+// The same, once that's been bound at 100 and its reprint, batch 2, has been printed at 25.
+pub fn with_printed_reprint(scene: fn(TestClient, TestClient)) {
+  with_printed_batch((customer, operator) => {
+    expect report(operator, 1, "bound", 100).int_at("next_batch.planned") == 25
+    expect report(operator, 2, "printed", 25).status() == 200
+    scene(customer, operator)
+  })
+}
+
+// Runs a scene in which each version of order 1 has been printed at 250 and bound. With 230 copies,
+// its shares are 110, 100 and 20.
+pub fn with_bound_order(
+  bound: Int = 230,
+  version_names: [Str] = ["English"],
+  scene: fn(TestClient, TestClient),
+) {
+  with_server(() => {
+    (customer, operator) = (add_person("ann", "customer"), add_person("otto", "operator"))
+    expect office().post("/products", booklet).status() == 201
+    expect customer.post("/orders", order_for_three(version_names)).status() == 201
+    for batch in 1..=version_names.size {
+      expect report(operator, batch, "printed", 250).status() == 200
+      expect report(operator, batch, "bound", bound).status() == 200
+    }
+
+    scene(customer, operator)
+  })
+}
+
+// ## Requests that overlap
+
+// Has `request` wait for `locks` in the middle of its transaction, until after `meanwhile` has run.
+pub fn held_up(
+  locks: [sql.Statement],
+  request: concurrent fn() -> Reply,
+  meanwhile: concurrent fn(),
+) -> Reply {
+  (_, reply, _) = tasks.all(
+    () => hold(locks, 1500ms),
+    () => {
+      _ = tasks.sleep(500ms)
+      request()
+    },
+    () => {
+      _ = tasks.sleep(1s)
+      meanwhile()
+    },
+  )
+
+  reply
+}
+
+fn hold(locks: [sql.Statement], time: Duration) {
+  with db.Pool = db.new_pool(), db.Db = test_db.of_scene() {
+    db.transaction_no_retry(tx => {
+      for lock in locks { tx.execute(lock) }
+      _ = tx.one<Int>("select 1")  // The statements before it aren't sent until there's a read.
+      _ = tasks.sleep(time)
+    })
+  }
+}
