@@ -8,7 +8,7 @@ import server/scenarios { Reply, TestClient, as_user }
 import server/test_db
 import ../database
 import ../main
-import ../model
+import ./model
 
 // ## The server
 

@@ -1,5 +1,5 @@
 // A plain model of the shop, written from README.md and NOTES.md. It calls none of the service's
-// code. Its records have the fields of the service's replies, which main.tests compares them with.
+// code. Its records have the fields of the service's replies, for model_driver.tests to compare.
 import json { Json }
 
 pub type Money = Decimal(2)
