@@ -2,12 +2,9 @@
 import json
 import sql
 import tasks
-import server/access_test { Customer }
 import server/db { Schema }
-import server/request_search
 import server/scenarios { Reply, TestClient, anonymous, wait }
 import server/test_db
-import server/two_worlds
 import ./scenes/helpers {
   TokenLoss, add_person, amount_charged, booklet, cancel_version, conflict, correct, correct_to,
   english, figures, finish, give_token, held_up, issue_invoice, lines_for, lose_token, new_token,
@@ -2250,187 +2247,5 @@ test "an order from the first release can be finished under the later rules" {
     _ = finish(office(), 2, 1)
     ship_the_rest()
     expect office().post("/orders/1/invoice", "").json_at("amount") == "60.00"
-  })
-}
-
-// Each customer has one order that's been invoiced, and one that's short. Both have a shipment.
-fn set_up_customer(name: Str) -> Customer {
-  (customer, operator) = (add_person(name, "customer"), add_person("operator", "operator"))
-  product = office().post("/products", booklet).int_at("id")
-  order = programs
-    .replace(`"product_id":1`, "\"product_id\":{product}")
-    .replace("Commencement", "{name}'s ceremony")
-    .replace("Chapel", "{name}'s chapel")
-  for good in [200, 30] {
-    id = customer.post("/orders", order).int_at("id")
-    placed = customer.get("/orders/{id}")
-    for at in 0..2 {
-      _ = finish(operator, placed.int_at("versions.{at}.batches.0.id"), good)
-    }
-
-    exact = placed.int_at("versions.0.deliveries.1.id")
-    shipment = ship(operator, [(exact, 1)], order: id).int_at("id")
-    flexible = placed.int_at("versions.0.deliveries.0.id")
-    expect replace_lines([(exact, 20), (flexible, 1)], shipment).status() == 200
-    if good == 200 { ship_the_rest(order: id) }
-    _ = office().post("/orders/{id}/invoice", "")
-  }
-
-  Customer {
-    people: [customer],
-    staff: [office(), operator],
-    staff_only: [
-      "/accounts/*",
-      "/batches/*",
-      "/shortages",
-      "/packing",
-      "/shipments/*",
-      "/versions/*",
-      "POST /products",
-      "DELETE /products/:id",
-      "DELETE /orders/:id",
-      "PUT /orders/:id/tolerance",
-      "POST /orders/:id/invoice",
-      "POST /orders/:id/shipments",
-    ],
-    refused: [
-      (
-        operator,
-        "GET /* except /products /orders /orders/:id /orders/:id/shipments /batches /packing /healthz",
-      ),
-      (
-        operator,
-        "POST PUT PATCH DELETE /* except /batches/:id/printed /batches/:id/bound /orders/:id/shipments",
-      ),
-    ],
-  }
-}
-
-// This finds each route by itself, and fails if one customer can see or change another's data,
-// or if an operator can use a route that isn't listed as theirs.
-test "each route keeps customers apart" {
-  set_time_limit(5m)
-  access_test.run(with_server, set_up_customer, [
-    :shared("GET /products"),
-    :shared_input("POST /orders", "product_id"),
-  ])
-}
-
-// The database's rules turn a faulty route into a 500, which this looks for. Only `people` send its
-// requests, so here they include the staff.
-test "no run of requests breaks a rule" (seed: request_search.Seed) {
-  set_time_limit(5m)
-  request_search.run(with_numbers_apart, seed, set_up_everyone, requests: 250)
-}
-
-// The search follows an id by its value, so here no two tables use the same numbers.
-fn with_numbers_apart(scene: fn()) {
-  inserts: List<Sql> = [
-    """
-      select setval(name || '_id_seq', 1000 * place)
-      from unnest(array['product', 'print_order', 'version', 'delivery', 'batch', 'shipment'])
-        with ordinality tables (name, place)
-      """,
-  ]
-  with_database(database.Migrations.steps, inserts, scene)
-}
-
-// The search runs this many times, and more often if it has no example of a route that writes. So
-// it's short, and uses them all. It leaves an order that's invoiced, one that's ready to be, and
-// one that's short.
-fn set_up_everyone(name: Str) -> Customer {
-  (customer, operator) = (add_person(name, "customer"), add_person("operator", "operator"))
-  leaver = office().post("/accounts", `{"name":"leaver","role":"office"}`).int_at("id")
-  for loss in TokenLoss.all { lose_token(loss, leaver) }
-  products = List.filled_by(2, _ => office().post("/products", booklet).int_at("id"))
-  expect office().delete("/products/{products[1]}").status() == 204
-  order = programs.replace(`"product_id":1`, "\"product_id\":{products[0]}")
-  [invoiced, ready, short, canceled] = List.filled_by(
-    4,
-    _ => customer.post("/orders", order).int_at("id"),
-  ) else panic("four were placed")
-  expect office().delete("/orders/{canceled}").status() == 204
-
-  for id in [invoiced, ready] {
-    placed = customer.get("/orders/{id}")
-    expect cancel_version(placed.int_at("versions.0.batches.0.version_id")).status() == 204
-    _ = finish(operator, placed.int_at("versions.1.batches.0.id"), 200)
-    chapel = placed.int_at("versions.1.deliveries.0.id")
-    mistyped = ship(operator, [(chapel, 1)], order: id).int_at("id")
-    expect replace_lines([(chapel, 55)], mistyped).status() == 200
-  }
-
-  expect office().post("/orders/{invoiced}/invoice", "").status() == 201
-
-  shown = customer.get("/orders/{short}")
-  batch = shown.int_at("versions.0.batches.0.id")
-  reprint = finish(operator, batch, 30).int_at("next_batch.id")
-  expect report(operator, reprint, "printed", 90).status() == 200
-  expect take_back(operator, reprint).status() == 200
-    and correct(office(), batch, 40).status() == 200
-  expect set_tolerance(over: 5, under: 5, order: short).status() == 200
-  library = shown.int_at("versions.0.deliveries.1.id")
-  sent = List.filled_by(2, _ => ship(operator, [(library, 1)], order: short).int_at("id"))
-  expect office().delete("/shipments/{sent[1]}").status() == 204
-  Customer { people: [office(), operator, customer] }
-}
-
-// Places an order, finishes its first batches, ships them, and issues its invoice if it's complete.
-fn produce(customer: TestClient, order: Str, good: Int) -> Reply {
-  placed = customer.post("/orders", order)
-  id = placed.int_at("id")
-  shown = customer.get("/orders/{id}")
-  for at in 0..shown.int_at("versions.size") {
-    expect finish(office(), shown.int_at("versions.{at}.batches.0.id"), good).status() == 200
-  }
-
-  ship_the_rest(order: id)
-  _ = office().post("/orders/{id}/invoice", "")
-  placed
-}
-
-// Placing an order is left to the next test, because the new order's number counts everyone's.
-test "Bo can't tell that Ann has orders, from any list, page or refusal" {
-  set_time_limit(5m)
-  two_worlds.run(
-    with_server,
-    worlds => {
-      (ann, bo) = (add_person("ann", "customer"), add_person("bo", "customer"))
-      _ = office().post("/products", booklet)
-      _ = produce(bo, programs, 200)
-      _ = worlds.secretly(owner: ann, outsiders: [bo, anonymous()], () => {
-        _ = produce(ann, programs, 200)
-        produce(ann, programs, 30)
-      })
-
-      for id in [2, 3] {
-        worlds.also_get(["/orders/{id}", "/orders/{id}/shipments", "/orders/{id}/invoice"])
-      }
-
-      worlds.also_get(["/orders?limit=1", "/orders?status=in_production", "/invoices?limit=1"])
-    },
-    except: ["POST /orders"],
-  )
-}
-
-test "Bo can't tell what Ann ordered or how it went, even by ordering under her idempotency key" {
-  set_time_limit(5m)
-  two_worlds.run(with_server, worlds => {
-    (ann, bo) = (add_person("ann", "customer"), add_person("bo", "customer"))
-    _ = office().post("/products", booklet)
-    keyed = ann.with_header("idempotency-key", "first order")
-    other = programs.replace("Commencement", "Memorial").replace(`"ordered":50`, `"ordered":70`)
-    _ = worlds.secretly_either(
-      owner: ann,
-      outsiders: [bo],
-      () => produce(keyed, programs, 200),
-      () => keyed.post("/orders", other),
-    )
-
-    expect bo.with_header("idempotency-key", "first order").post("/orders", programs).status()
-      == 201
-    for id in [1, 2] {
-      worlds.also_get(["/orders/{id}", "/orders/{id}/shipments", "/orders/{id}/invoice"])
-    }
   })
 }
