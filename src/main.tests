@@ -2,16 +2,15 @@
 import json
 import sql
 import tasks
-import server/db { Schema }
 import server/scenarios { Reply, TestClient, anonymous, wait }
 import server/test_db
 import ./scenes/helpers {
-  TokenLoss, add_person, amount_charged, booklet, cancel_version, conflict, correct, correct_to,
-  english, figures, finish, give_token, held_up, issue_invoice, lines_for, lose_token, new_token,
-  office, order_for_three, order_of_size, programs, replace_lines, report, set_tolerance, shares,
-  ship, ship_the_rest, shipment_of, short_of, spare_copies, take_back, to_chapel, to_hall,
-  to_library, to_pack, with_bound_order, with_database, with_order, with_printed_batch,
-  with_printed_reprint, with_server, with_token, with_two_versions,
+  TokenLoss, add_person, amount_charged, booklet, came_through, cancel_version, conflict, correct,
+  correct_to, english, figures, finish, give_token, held_up, issue_invoice, lines_for,
+  listed_accounts, lose_token, new_token, office, order_for_three, order_of_size, programs,
+  refusal_of, replace_lines, report, set_tolerance, shares, ship, ship_the_rest, shipment_of,
+  short_of, spare_copies, take_back, to_chapel, to_hall, to_library, to_pack, with_bound_order,
+  with_order, with_printed_batch, with_printed_reprint, with_server, with_token, with_two_versions,
 }
 import ./scenes/model
 
@@ -48,19 +47,6 @@ test "the first account's token is a setting, so the office can't give it anothe
       reply = person.post("/accounts/1/token", "")
       expect reply.status() == 409 and reply.text_at("code") == "token_is_a_setting"
     }
-  })
-}
-
-test "a token that an earlier release stored for the first account stops working" {
-  inserts: List<Sql> = [
-    "insert into account (name, role) values ('olga', 'office')",
-    "update account set token_hash = sha256(convert_to('the stored token of ' || name, 'utf8'))",
-  ]
-  second_release = database.Migrations.steps[..25]
-  with_database(second_release, inserts, () => {
-    expect with_token("admin", "the stored token of admin").get("/orders").status() == 401
-    expect with_token("olga", "the stored token of olga").get("/orders").status() == 200
-    expect refusal_of("update account set token_hash = 'x' where id = 1").contains("one_token_each")
   })
 }
 
@@ -121,25 +107,6 @@ test "the tokens that someone handed out can still be found once their own has e
   })
 }
 
-test "a token from before issuers were recorded still works, and is listed without one" {
-  inserts: List<Sql> = [
-    "insert into account (name, role, token_hash) values ('olga', 'office', sha256('her old stored token'))",
-  ]
-  third_release = database.Migrations.steps[..26]
-  with_database(third_release, inserts, () => {
-    expect with_token("olga", "her old stored token").get("/accounts").json_at("items.1")
-      == `{"id":2,"name":"olga","role":"office","has_token":true}`
-  })
-}
-
-data ListedAccount is json.Json { id: Int, token_issued_by: Int?, token_came_through: List<Int>? }
-
-fn listed_accounts() -> List<ListedAccount> {
-  json.decode<List<ListedAccount>>(office().get("/accounts").json_at("items"))
-}
-
-fn came_through(account: Int) -> List<Int>? { listed_accounts()[account - 1].token_came_through }
-
 // Runs a scene in which accounts 2 to 5 are in the office, and have no tokens.
 fn with_clerks(scene: fn()) {
   with_server(() => {
@@ -169,25 +136,6 @@ test "a token that replaces itself still shows who it came through" {
     expect came_through(3) == [1, 2, 3, 4] and came_through(4) == [1, 2, 3]
     _ = give_token(office(), 3)
     expect came_through(3) == [1] and came_through(4) == [1, 2, 3]
-  })
-}
-
-test "a token from an earlier release came through just its issuer, if it has one" {
-  inserts: List<Sql> = [
-    """
-      insert into account (name, role, token_hash, token_issued_by) values
-        ('olga', 'office', sha256('her old stored token'), null),
-        ('omar', 'office', sha256('his old stored token'), 2),
-        ('opal', 'office', sha256('another stored token'), 3)
-      """,
-  ]
-  sixth_release = database.Migrations.steps[..45]
-  with_database(sixth_release, inserts, () => {
-    expect came_through(2) is none and came_through(3) == [2] and came_through(4) == [3]
-    _ = give_token(with_token("omar", "his old stored token"), 4)
-    expect came_through(4) == [2, 3]
-    _ = give_token(with_token("olga", "her old stored token"), 4)
-    expect came_through(4) == [2]
   })
 }
 
@@ -921,54 +869,6 @@ test "removing a shipment after invoicing moves copies, and leaves the invoice a
   })
 }
 
-// Runs a scene on a database from before shipments, whose two orders have shares of 110, 100
-// and 20. Order 1 is invoiced, and order 2 is complete.
-fn with_older_orders(scene: fn()) {
-  inserts: List<Sql> = [
-    """
-      with orders as (
-        insert into print_order (customer_id, title, over_percent, under_percent, status)
-        values (1, 'Commencement', 10, 10, 'invoiced'), (1, 'Commencement', 10, 10, 'complete')
-      ), versions as (
-        insert into version (order_id, name, product, setup_price, copy_price, waste_percent)
-        select generate_series(1, 2), 'English', 'Booklet', 40, 1.50, 20 returning id
-      ), batches as (
-        insert into batch (version_id, is_reprint, stage, planned, printed, bound)
-        select id, false, 'bound', 275, 250, 230 from versions
-      ), deliveries as (
-        insert into delivery (version_id, position, address, is_exact, least, ordered, most, allotted)
-        select id, sent.* from versions, (values
-          (0, 'Great Hall', false, 90, 100, 110, 110),
-          (1, 'Chapel', false, 90, 100, 110, 100),
-          (2, 'Library', true, 20, 20, 20, 20)) sent
-        order by 1, 2
-      ), lines as (
-        insert into invoice_line (order_id, version_id, version, setup_price, copy_price,
-          free_reprints, ordered, delivered, spare, quoted, adjustment, amount)
-        values (1, 1, 'English', 40, 1.50, 0, 220, 230, 0, 370, 15, 385)
-      )
-      insert into invoice (order_id, customer_id, quoted, adjustment, amount) values (1, 1, 370, 15, 385)
-      """,
-  ]
-  fourth_release = database.Migrations.steps[..32]
-  with_database(fourth_release, inserts, scene)
-}
-
-test "an order that was invoiced before shipments were recorded has gone out, and no other has" {
-  with_older_orders(() => {
-    expect figures("shipped", order: 1) == [110, 100, 20] and to_pack(order: 1) == []
-    expect office().get("/orders/1/shipments").int_at("items.size") == 0
-    expect conflict(ship(office(), [(to_chapel, 1)])) == "not_allotted"
-
-    unshipped: List<(Int, Int)> = [(4, 110), (5, 100), (6, 20)]
-    expect figures("shipped", order: 2) == [0, 0, 0] and to_pack(order: 2) == unshipped
-    ship_the_rest(order: 2)
-    expect office().post("/orders/2/invoice", "").json_at("amount") == "385.00"
-    expect office().delete("/shipments/1").status() == 204
-    expect figures("shipped", order: 2) == [0, 0, 0] and to_pack(order: 2) == unshipped
-  })
-}
-
 // ## Changing a tolerance
 
 test "a looser tolerance withdraws a reprint, and a tighter one raises another" {
@@ -1113,15 +1013,6 @@ test "shipped copies stay where they went, even if a looser tolerance would spre
   })
 }
 
-test "an order from an earlier release can have its tolerance changed, unless it's invoiced" {
-  with_older_orders(() => {
-    expect conflict(set_tolerance(over: 5, under: 0, order: 1)) == "already_invoiced"
-    expect set_tolerance(over: 5, under: 0, order: 2).status() == 200
-    expect figures("least", order: 2) == [100, 100, 20]
-    expect figures("allotted", order: 2) == [105, 105, 20]
-  })
-}
-
 // ## Invoices wait for shipping
 
 test "an invoice waits for its last copy to be shipped, so the packers' count can still be corrected" {
@@ -1159,45 +1050,6 @@ test "an invoice waits for each version of its order, and for no other order" {
     expect conflict(issue_invoice()) == "not_shipped"
     ship_the_rest()
     expect issue_invoice().json_at("amount") == "770.00"
-  })
-}
-
-test "an order that an earlier release invoiced before shipping keeps its invoice, and can be shipped" {
-  inserts: List<Sql> = [
-    """
-      insert into print_order (customer_id, title, over_percent, under_percent, status)
-      values (1, 'Commencement', 10, 10, 'complete')
-      """,
-    """
-      with versions as (
-        insert into version (order_id, name, product, setup_price, copy_price, waste_percent)
-        values (1, 'English', 'Booklet', 40, 1.50, 20) returning id
-      ), batches as (
-        insert into batch (version_id, is_reprint, stage, planned, printed, bound)
-        select id, false, 'bound', 275, 250, 250 from versions
-      ), deliveries as (
-        insert into delivery (version_id, position, address, is_exact, least, ordered, most, allotted)
-        values
-          (1, 0, 'Great Hall', false, 90, 100, 110, 110),
-          (1, 1, 'Chapel', false, 90, 100, 110, 110),
-          (1, 2, 'Library', true, 20, 20, 20, 20)
-      ), lines as (
-        insert into invoice_line (order_id, version_id, version, setup_price, copy_price,
-          free_reprints, ordered, delivered, spare, quoted, adjustment, amount)
-        values (1, 1, 'English', 40, 1.50, 0, 220, 240, 10, 370, 30, 400)
-      ), issued as (
-        insert into invoice (order_id, customer_id, quoted, adjustment, amount) values (1, 1, 370, 30, 400)
-      )
-      update print_order set status = 'invoiced'
-      """,
-  ]
-  sixth_release = database.Migrations.steps[..45]
-  with_database(sixth_release, inserts, () => {
-    issued = office().get("/orders/1/invoice")
-    expect issued.json_at("amount") == "400.00" and conflict(issue_invoice()) == "already_invoiced"
-    expect to_pack() == [(to_hall, 110), (to_chapel, 110), (to_library, 20)]
-    ship_the_rest()
-    expect to_pack() == [] and office().get("/orders/1/invoice").body == issued.body
   })
 }
 
@@ -1947,305 +1799,5 @@ test "two copies of an order under one key get one reply, and another order can'
     replies = simulate(only: [], () => tasks.map_index(2, _ => keyed.post("/orders", programs)))
     for reply in replies { expect reply.body == `{"id":2,"quoted":335.00}` }
     expect keyed.post("/orders", programs.replace("Chapel", "Gym")).text_at("code") == "key_reused"
-  })
-}
-
-// ## What no route may do
-
-fn refusal_of(statement: sql.Statement) -> Text {
-  with db.Pool = db.new_pool(), db.Db = test_db.of_scene() {
-    db.transaction(tx => tx.execute(statement)) catch e { return "{e.detail()}" }
-  }
-
-  "accepted"
-}
-
-test "the database refuses a write that breaks a rule" {
-  with_order((ann, otto) => {
-    _ = finish(otto, 1, 115)
-    _ = finish(otto, 2, 500)
-    expect refusal_of("update delivery set allotted = 56 where id = 3").contains("within_tolerance")
-    expect refusal_of("update delivery set allotted = 96 where id = 1")
-      .contains("version_is_settled")
-    expect refusal_of("update delivery set allotted = 19 where id = 2")
-      .contains("version_is_settled")
-    expect refusal_of(
-      "insert into batch (version_id, is_reprint, planned) values (1, true, 5), (1, true, 5)"
-    ).contains("one_open_batch")
-
-    ship_the_rest()
-    expect office().post("/orders/1/invoice", "").status() == 201
-
-    // With nothing shipped, only the invoice's own rules keep its copies from being taken away.
-    expect office().delete("/shipments/1").status() == 204
-    expect refusal_of("update invoice_line set amount = amount + setup_price").contains("one_setup")
-    expect refusal_of("""
-      with recounted as (update batch set bound = 50 where id = 2)
-      update delivery set allotted = 50 where id = 3
-      """)
-      .contains("billed_as_delivered")
-    expect refusal_of("delete from invoice_line where version_id = 1").contains("invoice_adds_up")
-    expect refusal_of("update invoice set quoted = 0").contains("invoice_is_final")
-    expect refusal_of("update invoice_line set spare = 1").contains("invoice_line_is_final")
-  })
-}
-
-fn set_english_shares(hall: Int, library: Int) -> Text {
-  refusal_of(
-    "update delivery set allotted = ({[hall, library][..]}::int[])[id] where version_id = 1"
-  )
-}
-
-// Each of these writes breaks just one part of the rule.
-test "the database keeps a version's shares and reprint in line with its counts" {
-  with_order((_, otto) => {
-    rule = "version_is_settled"
-    _ = finish(otto, 1, 20)
-    expect set_english_shares(hall: 0, library: 20) == "accepted"
-    expect set_english_shares(hall: 1, library: 20).contains(rule)  // A copy is made up.
-    expect set_english_shares(hall: 0, library: 19).contains(rule)  // A copy is held back.
-
-    // The flexible address is first.
-    expect set_english_shares(hall: 1, library: 19).contains(rule)
-    expect refusal_of("update batch set stage = 'withdrawn' where id = 3").contains(rule)
-
-    _ = finish(otto, 2, 45)
-    expect refusal_of("insert into batch (version_id, is_reprint, planned) values (2, true, 7)")
-      .contains(rule)
-  })
-}
-
-test "the database refuses a shortage that comes from giving another address more than its least" {
-  with_server(() => {
-    _ = office().post("/products", booklet)
-    _ = add_person("ann", "customer").post("/orders", programs.replace("true", "false"))
-    _ = finish(office(), 1, 100)
-    expect set_english_shares(hall: 90, library: 10) == "accepted"
-    expect set_english_shares(hall: 91, library: 9).contains("version_is_settled")
-  })
-}
-
-// Adds a line to shipment 1, as a faulty route might.
-fn add_line(delivery_id: Int, copies: Int) -> Text {
-  refusal_of("""
-    insert into shipment_line (order_id, shipment_id, position, delivery_id, copies)
-    values (1, 1, {delivery_id}, {delivery_id}, {copies})
-    """)
-}
-
-test "the database keeps shipments within their order and its shares, with exact addresses first" {
-  with_bound_order((ann, otto) => {
-    expect ann.post("/orders", english).status() == 201
-    _ = finish(otto, 2, 120)
-    expect ship(otto, [(to_library, 19)]).status() == 201
-    expect add_line(delivery_id: 5, copies: 1).contains("delivery_is_in_order")
-    expect add_line(to_hall, 1).contains("version_is_settled_as_shipped")
-
-    expect refusal_of("update shipment_line set copies = 20") == "accepted"
-    expect add_line(to_chapel, 101).contains("shipped_copies_stay")
-    expect add_line(to_hall, 110) == "accepted" and figures("shipped") == [110, 0, 20]
-    expect refusal_of("update delivery set allotted = 105 where id in (1, 2)")
-      .contains("shipped_copies_stay")
-    expect refusal_of("delete from shipment_line where delivery_id = 3")
-      .contains("version_is_settled_as_shipped")
-
-    // The Great Hall may only keep its overs from the Chapel for as long as they're shipped.
-    expect correct_to(1, printed: 250, bound: 215).int_at("short") == 5
-    expect refusal_of("delete from shipment_line").contains("version_is_settled_as_shipped")
-  })
-}
-
-// Adds a version to order 1, with one address that orders 50.
-fn add_version_with(is_exact: Bool, least: Int, most: Int) -> Text {
-  refusal_of("""
-    with added as (
-      insert into version (order_id, name, product, setup_price, copy_price, waste_percent)
-      values (1, 'French', 'Booklet', 0, 0, 0) returning id
-    ), queued as (
-      insert into batch (version_id, is_reprint, planned) select id, false, 50 from added
-    )
-    insert into delivery (version_id, position, address, is_exact, least, ordered, most)
-    select id, 0, 'Chapel', {is_exact}, {least}, 50, {most} from added
-    """)
-}
-
-test "the database refuses an address whose limits aren't the order's tolerance" {
-  with_server(() => {
-    _ = office().post("/products", booklet)
-    order = programs.replace(`"under_percent":10`, `"under_percent":5`)
-    _ = add_person("ann", "customer").post("/orders", order)
-    expect add_version_with(is_exact: false, least: 48, most: 55) == "accepted"
-    expect add_version_with(is_exact: true, least: 50, most: 50) == "accepted"
-    for (is_exact, least, most) in [
-      (false, 47, 55),
-      (false, 48, 56),
-      (true, 48, 50),
-      (true, 50, 55),
-    ] {
-      expect add_version_with(is_exact, least, most).contains("limits_follow_tolerance")
-    }
-  })
-}
-
-// Lets order 1 go 20% over, as a faulty route might, and raises just these deliveries' `most`.
-fn widen_by_hand(deliveries: [Int]) -> Text {
-  refusal_of("""
-    with widened as (update print_order set over_percent = 20)
-    update delivery set most = ordered * 120 / 100 where id = any({deliveries})
-    """)
-}
-
-test "the database has an order's percentages and all of its flexible addresses change together" {
-  with_order((_, _) => {
-    rule = "limits_follow_tolerance"
-    expect refusal_of("update print_order set over_percent = 20").contains(rule)
-    expect refusal_of("update print_order set under_percent = 20").contains(rule)
-    expect refusal_of("update delivery set most = 120 where id = 1").contains(rule)
-    expect refusal_of("update delivery set least = 80 where id = 1").contains(rule)
-    expect widen_by_hand([1]).contains(rule)        // The second version is left out.
-    expect widen_by_hand([1, 2, 3]).contains(rule)  // The Library is exact.
-    expect refusal_of("""
-      with widened as (update version set order_over_percent = 20 where id = 2)
-      update delivery set most = 60 where id = 3
-      """)
-      .contains("one_tolerance")
-    expect widen_by_hand([1, 3]) == "accepted"
-  })
-}
-
-test "the database keeps an order in production for just as long as it has an open batch" {
-  with_order((_, otto) => {
-    rule = "status_follows_batches"
-    _ = finish(otto, 1, 120)
-    expect refusal_of("update print_order set status = 'complete'").contains(rule)
-    _ = report(otto, 2, "printed", 50)
-    expect refusal_of("update print_order set status = 'complete'").contains(rule)
-    expect refusal_of("""
-      with finished as (update batch set stage = 'bound', bound = 50 where id = 2)
-      update delivery set allotted = 50 where id = 3
-      """)
-      .contains(rule)
-
-    _ = report(otto, 2, "bound", 50)
-    expect refusal_of("update print_order set status = 'in_production'").contains(rule)
-    expect refusal_of("""
-      insert into batch (version_id, is_reprint, planned, stage, printed)
-      values (2, true, 7, 'printed', 7)
-      """)
-      .contains(rule)
-  })
-}
-
-// Deletes a version as a faulty route might.
-fn cancel_by_hand(id: Int) -> Text {
-  refusal_of("""
-    with batches as (delete from batch where version_id = {id}),
-      deliveries as (delete from delivery where version_id = {id})
-    delete from version where id = {id}
-    """)
-}
-
-test "the database keeps a version that's been printed, and an order's last one" {
-  with_two_versions((_, otto) => {
-    _ = report(otto, 2, "printed", 1)
-    expect cancel_by_hand(2).contains("printed_batch_is_kept")
-    _ = report(otto, 2, "printed", 0)
-    expect cancel_by_hand(2) == "accepted"
-    expect refusal_of("""
-      with batches as (delete from batch), deliveries as (delete from delivery),
-        versions as (delete from version)
-      update print_order set status = 'complete'
-      """)
-      .contains("order_has_a_version")
-  })
-}
-
-// Invoices order 1 as a faulty route might, with lines that add up and bill what was delivered.
-fn issue_by_hand(
-  versions: [Int] = [1, 2],
-  setups: Int = 1,
-  markup: Int = 0,
-  status: Str = "invoiced",
-) -> Text {
-  refusal_of("""
-    with terms as (
-      select id, name, setup_price * {setups} as setup, copy_price + {markup} as price,
-        (select sum(allotted) from delivery where version_id = version.id) as copies
-      from version where id = any({versions})
-    ), lines as (
-      insert into invoice_line (order_id, version_id, version, setup_price, copy_price,
-        free_reprints, ordered, delivered, spare, quoted, adjustment, amount)
-      select 1, id, name, setup, price,
-        0, copies, copies, 0, setup + price * copies, 0, setup + price * copies
-      from terms returning amount
-    ), issued as (
-      insert into invoice (order_id, customer_id, quoted, adjustment, amount)
-      select 1, 2, sum(amount), 0, sum(amount) from lines
-    )
-    update print_order set status = {status}
-    """)
-}
-
-test "the database has an invoice bill every version at its own prices, and keeps it" {
-  with_order((ann, otto) => {
-    _ = finish(otto, 1, 120)
-    _ = finish(otto, 2, 50)
-    ship_the_rest()
-    expect issue_by_hand(versions: [1]).contains("each_version_billed_at_its_prices")
-    expect issue_by_hand(setups: 2).contains("each_version_billed_at_its_prices")
-    expect issue_by_hand(markup: 1).contains("each_version_billed_at_its_prices")
-    expect issue_by_hand(status: "complete").contains("status_follows_invoice")
-    expect refusal_of("update print_order set status = 'invoiced'")
-      .contains("status_follows_invoice")
-
-    expect issue_by_hand() == "accepted"
-    expect ann.get("/orders/1/invoice").json_at("amount") == "335.00"
-    expect refusal_of("update version set copy_price = 1")
-      .contains("each_version_billed_at_its_prices")
-    expect refusal_of("""
-      with removed as (delete from invoice) update print_order set status = 'complete'
-      """)
-      .contains("invoice_is_kept")
-    expect refusal_of("""
-      with removed as (delete from invoice_line returning *)
-      insert into invoice_line select * from removed
-      """)
-      .contains("invoice_line_is_kept")
-  })
-}
-
-test "the database refuses a new invoice that bills a copy which hasn't been shipped" {
-  with_order((_, otto) => {
-    _ = finish(otto, 1, 120)
-    _ = finish(otto, 2, 50)
-    for line in [(2, 20), (1, 100), (3, 49), (3, 1)] {
-      expect issue_by_hand().contains("billed_once_shipped")
-      expect ship(otto, [line]).status() == 201
-    }
-
-    expect issue_by_hand() == "accepted"
-  })
-}
-
-test "an order from the first release can be finished under the later rules" {
-  inserts: List<Sql> = [
-    "insert into print_order (customer_id, title, over_percent, under_percent) values (1, 'Thesis', 0, 0)",
-    """
-      with added as (
-        insert into version (order_id, name, product, setup_price, copy_price, waste_percent)
-        values (1, 'Final', 'Thesis', 30, 10, 0)
-      ), queued as (
-        insert into batch (version_id, is_reprint, planned) values (1, false, 3)
-      )
-      insert into delivery (version_id, position, address, is_exact, least, ordered, most)
-      values (1, 0, 'Library', true, 3, 3, 3)
-      """,
-  ]
-  first_release = database.Migrations.steps[..15]
-  with_database(first_release, inserts, () => {
-    expect finish(office(), 1, 2).int_at("next_batch.planned") == 1
-    _ = finish(office(), 2, 1)
-    ship_the_rest()
-    expect office().post("/orders/1/invoice", "").json_at("amount") == "60.00"
   })
 }

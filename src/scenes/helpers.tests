@@ -49,6 +49,20 @@ pub fn lose_token(loss: TokenLoss, account: Int) {
   }
 }
 
+pub data ListedAccount is json.Json {
+  id: Int,
+  token_issued_by: Int?,
+  token_came_through: List<Int>?,
+}
+
+pub fn listed_accounts() -> List<ListedAccount> {
+  json.decode<List<ListedAccount>>(office().get("/accounts").json_at("items"))
+}
+
+pub fn came_through(account: Int) -> List<Int>? {
+  listed_accounts()[account - 1].token_came_through
+}
+
 // ## Products and orders to send
 
 pub const booklet: Str = `{"name":"Booklet","setup_price":40,"copy_price":1.50,"waste_percent":20}`
@@ -291,4 +305,14 @@ fn hold(locks: [sql.Statement], time: Duration) {
       _ = tasks.sleep(time)
     })
   }
+}
+
+// ## Writes that go around the routes
+
+pub fn refusal_of(statement: sql.Statement) -> Text {
+  with db.Pool = db.new_pool(), db.Db = test_db.of_scene() {
+    db.transaction(tx => tx.execute(statement)) catch e { return "{e.detail()}" }
+  }
+
+  "accepted"
 }
