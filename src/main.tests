@@ -2,270 +2,15 @@
 import json
 import tasks
 import server/scenarios { TestClient, wait }
-import server/test_db
 import ./scenes/helpers {
-  add_person, amount_charged, booklet, cancel_version, conflict, correct, correct_to, english,
-  figures, finish, held_up, issue_invoice, lines_for, office, order_for_three, order_of_size,
-  programs, refusal_of, replace_lines, report, set_tolerance, shares, ship, ship_the_rest,
-  shipment_of, short_of, spare_copies, take_back, to_chapel, to_hall, to_library, to_pack,
-  with_bound_order, with_order, with_printed_batch, with_printed_reprint, with_server,
-  with_two_versions,
+  add_person, amount_charged, booklet, conflict, correct, correct_to, english, figures, finish,
+  held_up, issue_invoice, lines_for, office, order_for_three, programs, replace_lines, report,
+  set_tolerance, ship, ship_the_rest, shipment_of, short_of, spare_copies, take_back, to_chapel,
+  to_hall, to_library, to_pack, with_bound_order, with_order, with_printed_batch, with_server,
 }
 import ./scenes/model
 
 with helpers
-
-// ## Orders
-
-test "an order shows what each address accepts, and keeps its prices" {
-  with_order((ann, _) => {
-    expect office().delete("/products/1").status() == 204
-    order = ann.get("/orders/1")
-    expect order.text_at("title") == "Commencement"
-    expect order.json_at("versions.1.copy_price") == "1.50"
-    expect order.json_at("versions.0.deliveries")
-      == `[{"id":1,"address":"Great Hall","is_exact":false,"least":90,"ordered":100,"most":110,"shipped":0,"allotted":0},`
-        + `{"id":2,"address":"Library","is_exact":true,"least":20,"ordered":20,"most":20,"shipped":0,"allotted":0}]`
-  })
-}
-
-test "staff see every order, and a customer only their own" {
-  with_order((ann, otto) => {
-    bo = add_person("bo", "customer")
-    expect bo.get("/orders/1").status() == 404 and bo.get("/orders").int_at("items.size") == 0
-    for person in [ann, otto, office()] {
-      expect person.get("/orders").int_at("items.size") == 1
-      expect person.get("/orders/1").status() == 200
-    }
-
-    expect otto.post("/orders", programs).status() == 403
-  })
-}
-
-test "a bad order is refused whole" {
-  with_order((ann, _) => {
-    for (good, bad) in [
-      (`"Spanish","product_id":1`, `"Spanish","product_id":2`),
-      (`"Spanish"`, `"english"`),
-      (`"ordered":50`, `"ordered":0`),
-      (`"under_percent":10`, `"under_percent":100`),
-      (`"over_percent":10`, `"over_percent":-1`),
-      (`,"is_exact":true`, ""),
-      (`{"address":"Chapel","ordered":50,"is_exact":false}`, ""),
-      ("Chapel", " "),
-      ("Chapel", `Cha\u0000pel`),
-    ] {
-      expect ann.post("/orders", programs.replace(good, bad)).status() == 400
-    }
-
-    expect ann.get("/orders").int_at("items.size") == 1
-  })
-}
-
-test "the office can cancel an order until some of it is printed" {
-  with_order((ann, otto) => {
-    expect ann.delete("/orders/1").status() == 403 and otto.delete("/orders/1").status() == 403
-    expect office().delete("/orders/1").status() == 204
-    expect office().delete("/orders/1").status() == 404
-    expect otto.get("/batches").int_at("items.size") == 0
-
-    expect ann.post("/orders", programs).int_at("id") == 2
-    expect report(otto, 4, "printed", 60).status() == 200
-    expect office().delete("/orders/2").text_at("code") == "already_printed"
-    expect otto.get("/batches").int_at("items.size") == 2
-  })
-}
-
-// Runs a scene in which the customer already has this many orders in production, with one version
-// each.
-fn with_stored_orders(count: Int, addresses: Int, scene: fn(TestClient)) {
-  with_server(() => {
-    customer = add_person("ann", "customer")
-    _ = office().post("/products", booklet)
-    outcome = refusal_of("""
-      with orders as (
-        insert into print_order (customer_id, title, over_percent, under_percent)
-        select 2, 'Thesis', 0, 0 from generate_series(1, {count}) returning id
-      ), versions as (
-        insert into version (order_id, name, product, setup_price, copy_price, waste_percent)
-        select id, 'Final', 'Thesis', 0, 0, 0 from orders returning id
-      ), deliveries as (
-        insert into delivery (version_id, position, address, is_exact, least, ordered, most)
-        select id, generate_series(0, {addresses - 1}), 'Library', true, 1, 1, 1 from versions
-      )
-      insert into batch (version_id, is_reprint, planned) select id, false, {addresses} from versions
-      """)
-    expect outcome == "accepted"
-    scene(customer)
-  })
-}
-
-test "a customer can have 500 orders in production" {
-  with_stored_orders(499, addresses: 1, ann => {
-    expect ann.post("/orders", programs).status() == 201
-    expect ann.post("/orders", programs).text_at("code") == "too_many_orders"
-    expect add_person("bo", "customer").post("/orders", programs).status() == 201
-
-    for batch in [500, 501] { _ = finish(office(), batch, 200) }
-    expect ann.post("/orders", programs).status() == 201
-  })
-}
-
-test "a customer can have 20,000 deliveries in production, and only new orders are refused" {
-  set_time_limit(5m)
-  with_server(() => {
-    (ann, bo) = (add_person("ann", "customer"), add_person("bo", "customer"))
-    _ = office().post("/products", booklet)
-    (small, large) = (order_of_size(1, 1), order_of_size(versions: 20, addresses: 500))
-    expect ann.post("/orders", small).status() == 201
-    _ = finish(office(), 1, 1)
-
-    keyed = ann.with_header("idempotency-key", "the last that fits")
-    expect ann.post("/orders", large).status() == 201
-    first = keyed.post("/orders", large)
-    expect first.status() == 201
-    expect conflict(ann.post("/orders", small)) == "too_many_deliveries"
-    expect ann.get("/orders").int_at("items.size") == 3
-    expect bo.post("/orders", small).status() == 201
-
-    retried = keyed.post("/orders", large)
-    expect retried.status() == 201 and retried.body == first.body
-    expect correct(office(), 1, 0).status() == 200
-    expect ann.get("/orders?status=in_production").int_at("items.size") == 3
-
-    expect office().delete("/orders/2").status() == 204
-    expect ann.post("/orders", small).status() == 201
-  })
-}
-
-test "orders that arrive together can't get past the limit on deliveries" {
-  set_time_limit(5m)
-  with_stored_orders(40, addresses: 499, ann => {
-    // There's room for 40 more.
-    expect conflict(ann.post("/orders", order_of_size(versions: 2, addresses: 21)))
-      == "too_many_deliveries"
-    replies =
-      simulate(only: [], () => tasks.map_index(2, _ => ann.post("/orders", order_of_size(1, 21))))
-    winner = replies.find_where(reply => reply.status() == 201) else panic("one is accepted")
-    expect conflict(replies[1 - winner]) == "too_many_deliveries"
-    expect test_db.rows("select count(*) from delivery") == [["19981"]]
-  })
-}
-
-test "a customer who's already above the limit keeps their orders, and the limit of 500 comes first" {
-  with_stored_orders(500, addresses: 41, ann => {
-    expect conflict(ann.post("/orders", programs)) == "too_many_orders"
-    expect finish(office(), 1, 41).int_at("short") == 0
-    expect conflict(ann.post("/orders", programs)) == "too_many_deliveries"
-    expect ann.get("/orders/500").int_at("versions.0.deliveries.size") == 41
-  })
-}
-
-// ## Batches
-
-test "each version is queued with an allowance for waste" {
-  with_order((ann, otto) => {
-    queue = otto.get("/batches")
-    expect queue.int_at("items.size") == 2 and queue.int_at("items.1.planned") == 63
-    expect queue.json_at("items.0")
-      == `{"id":1,"version_id":1,"is_reprint":false,"stage":"waiting","planned":150,`
-        + `"order_id":1,"title":"Commencement","version":"English","product":"Booklet"}`
-    expect ann.get("/batches").status() == 403
-  })
-}
-
-test "printed copies can be counted again, and aren't promised to anyone" {
-  with_order((ann, otto) => {
-    expect report(otto, 1, "printed", 14).text_at("stage") == "printed"
-    expect report(otto, 1, "printed", 140).status() == 200
-    expect report(otto, 1, "printed", -1).status() == 400
-    expect report(otto, 3, "printed", 1).status() == 404
-    expect report(ann, 1, "printed", 1).status() == 403
-
-    order = ann.get("/orders/1")
-    expect order.int_at("versions.0.batches.0.printed") == 140
-    expect order.int_at("versions.0.deliveries.1.allotted") == 0
-  })
-}
-
-test "a short run within the tolerance is complete" {
-  with_order((ann, otto) => {
-    expect finish(otto, 1, 110).body == `{"good":110,"short":0}`
-    expect ann.get("/orders/1").text_at("status") == "in_production"
-    expect ann.get("/orders?status=complete").int_at("items.size") == 0
-
-    expect finish(otto, 2, 45).status() == 200
-    expect shares(ann.get("/orders/1")) == [90, 20, 45]
-    expect ann.get("/orders?status=complete").int_at("items.size") == 1
-    expect otto.get("/batches").int_at("items.size") == 0
-  })
-}
-
-test "a shortage is reprinted, however many extras the other version has" {
-  with_order((ann, otto) => {
-    expect finish(otto, 2, 500).int_at("short") == 0
-    expect finish(otto, 1, 109).body
-      == `{"good":109,"short":1,"next_batch":`
-        + `{"id":3,"version_id":1,"is_reprint":true,"stage":"waiting","planned":14}}`
-    expect shares(ann.get("/orders/1")) == [89, 20, 55]
-    expect ann.get("/orders/1").text_at("status") == "in_production"
-
-    // A reprint can spoil too.
-    expect finish(otto, 3, 0).int_at("next_batch.planned") == 14
-    expect finish(otto, 4, 13).int_at("short") == 0
-    expect shares(ann.get("/orders/1")) == [102, 20, 55]
-    expect ann.get("/orders/1").text_at("status") == "complete"
-  })
-}
-
-test "a batch is bound once, after it's printed" {
-  with_order((ann, otto) => {
-    expect report(otto, 1, "bound", 15).text_at("code") == "not_printed"
-    expect report(otto, 1, "printed", 20).status() == 200
-    expect report(otto, 1, "bound", 21).text_at("code") == "more_than_printed"
-    expect report(ann, 1, "bound", 15).status() == 403
-
-    first = report(otto, 1, "bound", 15)
-    expect finish(otto, 1, 15).body == first.body
-    expect report(otto, 1, "bound", 16).text_at("code") == "already_bound"
-    expect report(otto, 1, "printed", 30).text_at("code") == "already_bound"
-    expect shares(ann.get("/orders/1")) == [0, 15, 0]
-    expect otto.get("/batches").int_at("items.size") == 2
-  })
-}
-
-test "a count that takes a version past its limit is refused" {
-  with_order((_, otto) => {
-    expect finish(otto, 1, 10).status() == 200
-    expect finish(otto, 3, 999_999_991).text_at("code") == "too_many_copies"
-    expect finish(otto, 3, 999_999_990).int_at("good") == 1_000_000_000
-  })
-}
-
-// ## Shortages
-
-test "an address is on the office's list until it's within the tolerance" {
-  with_order((ann, otto) => {
-    expect office().get("/shortages").int_at("items.size") == 3
-    expect office().get("/shortages?order_id=2").int_at("items.size") == 0
-    expect office().get("/shortages?awaits_reprint=true").int_at("items.size") == 0
-
-    _ = finish(otto, 1, 100)
-    expect office().get("/shortages?order_id=1").int_at("items.size") == 2
-    expect office().get("/shortages?awaits_reprint=true").json_at("items")
-      == `[{"delivery_id":1,"order_id":1,"customer":"ann","title":"Commencement",`
-        + `"version":"English","address":"Great Hall","is_exact":false,"ordered":100,`
-        + `"allotted":80,"short":10,"batch_id":3,"awaits_reprint":true}]`
-
-    next = office().get("/shortages?limit=1").text_at("next")
-    expect office().get("/shortages?after={next}").text_at("items.0.address") == "Chapel"
-
-    _ = finish(otto, 2, 45)
-    _ = finish(otto, 3, 10)
-    expect office().get("/shortages").int_at("items.size") == 0
-    expect ann.get("/shortages").status() == 403 and otto.get("/shortages").status() == 403
-  })
-}
 
 // ## Invoices
 
@@ -340,144 +85,6 @@ test "an invoice is issued once, when the order is complete" {
     expect bo.get("/invoices").int_at("items.size") == 0
     expect bo.get("/orders/1/invoice").status() == 404
     expect otto.get("/invoices").status() == 403 and otto.get("/orders/1/invoice").status() == 403
-  })
-}
-
-// ## Corrections
-
-test "a corrected count resizes or withdraws a reprint that's still waiting" {
-  with_order((ann, otto) => {
-    expect finish(otto, 1, 12).int_at("next_batch.planned") == 135
-    expect correct(otto, 1, 120).status() == 403
-    expect correct(office(), 3, 120).text_at("code") == "not_bound"
-    expect office().put("/batches/1/correction", `{"printed":1,"bound":2}`).text_at("code")
-      == "more_than_printed"
-
-    resized = correct(office(), 1, 100)
-    expect resized.int_at("next_batch.id") == 3 and resized.int_at("next_batch.planned") == 25
-
-    expect correct(office(), 1, 120).body == `{"good":120,"short":0}`
-    expect report(otto, 3, "printed", 25).text_at("code") == "withdrawn"
-    expect shares(ann.get("/orders/1")) == [100, 20, 0]
-    expect ann.get("/orders/1/invoice").int_at("lines.0.free_reprints") == 0
-  })
-}
-
-test "a reprint that's been printed is finished, even if a correction shows that it wasn't needed" {
-  with_order((ann, otto) => {
-    _ = finish(otto, 2, 50)
-    _ = finish(otto, 1, 12)
-    expect report(otto, 3, "printed", 135).status() == 200
-    expect correct(office(), 1, 120).text_at("next_batch.stage") == "printed"
-    expect ann.get("/orders/1").text_at("status") == "in_production"
-
-    expect report(otto, 3, "bound", 130).int_at("good") == 250
-    expect shares(ann.get("/orders/1")) == [110, 20, 50]
-    expect ann.get("/orders/1").text_at("status") == "complete"
-  })
-}
-
-test "a lower count reopens a complete order, but not an invoiced one" {
-  with_order((ann, otto) => {
-    _ = finish(otto, 1, 120)
-    _ = finish(otto, 2, 500)
-    expect correct(office(), 2, 40).int_at("next_batch.planned") == 13
-    expect ann.get("/orders/1").text_at("status") == "in_production"
-    expect office().get("/shortages").text_at("items.0.address") == "Chapel"
-
-    _ = finish(otto, 3, 10)
-    ship_the_rest()
-    expect office().post("/orders/1/invoice", "").json_at("amount") == "335.00"
-    for good in [0, 10, 500] {
-      expect correct(office(), 3, good).text_at("code") == "already_invoiced"
-    }
-  })
-}
-
-// ## Mistaken counts
-
-test "a batch whose count is taken back is waiting again, so its order can be canceled" {
-  with_printed_batch((ann, otto) => {
-    expect conflict(office().delete("/orders/1")) == "already_printed"
-    expect take_back(ann, 1).status() == 403 and take_back(otto, 99).status() == 404
-    for person in [otto, otto, office()] {
-      reply = take_back(person, 1)
-      expect reply.status() == 200
-      expect reply.body
-        == `{"id":1,"version_id":1,"is_reprint":false,"stage":"waiting","planned":150}`
-    }
-
-    expect conflict(report(otto, 1, "bound", 100)) == "not_printed"
-    expect office().delete("/orders/1").status() == 204
-  })
-}
-
-fn expect_hall_30_short(customer: TestClient) {
-  order = customer.get("/orders/1")
-  expect [0, 1].map(at => order.int_at("versions.0.deliveries.{at}.allotted")) == [60, 20]
-  expect order.text_at("status") == "in_production"
-  expect customer.get("/orders/1/invoice").json_at("amount") == "160.00"
-
-  short = office().get("/shortages")
-  expect short.int_at("items.size") == 1 and short.text_at("items.0.address") == "Great Hall"
-  expect short.int_at("items.0.short") == 30 and short.int_at("items.0.batch_id") == 2
-}
-
-test "a reprint that's taken back after a correction is resized, and no share or charge changes" {
-  with_printed_reprint((ann, otto) => {
-    expect correct_to(1, printed: 140, bound: 80).int_at("next_batch.planned") == 25
-    expect_hall_30_short(ann)
-    expect take_back(otto, 2).body
-      == `{"id":2,"version_id":1,"is_reprint":true,"stage":"waiting","planned":50}`
-    expect_hall_30_short(ann)
-  })
-}
-
-test "a reprint that's taken back is withdrawn if a correction has made it needless" {
-  with_printed_reprint((ann, otto) => {
-    expect correct_to(1, printed: 140, bound: 115).status() == 200
-    reply = take_back(otto, 2)
-    expect reply.status() == 200
-    expect reply.body
-      == `{"id":2,"version_id":1,"is_reprint":true,"stage":"withdrawn","planned":25}`
-    expect ann.get("/orders/1").text_at("status") == "complete"
-    expect conflict(take_back(otto, 2)) == "withdrawn"
-    expect conflict(take_back(otto, 1)) == "already_bound"
-
-    ship_the_rest()
-    expect office().post("/orders/1/invoice", "").json_at("amount") == "212.50"
-    expect ann.get("/orders/1/invoice").int_at("lines.0.free_reprints") == 0
-  })
-}
-
-test "an order whose batch was bound by mistake can be canceled once that's corrected to nothing" {
-  with_printed_batch((ann, otto) => {
-    expect report(otto, 1, "bound", 100).status() == 200
-    expect correct_to(1, printed: 1, bound: 0).status() == 200
-    expect conflict(office().delete("/orders/1")) == "already_printed"
-    expect correct_to(1, printed: 0, bound: 0).status() == 200
-    expect office().delete("/orders/1").status() == 204
-
-    expect ann.get("/orders/1").status() == 404
-    for list in ["/batches", "/shortages"] { expect office().get(list).int_at("items.size") == 0 }
-  })
-}
-
-test "a reprint's printed count stops a cancellation too, unless it's 0" {
-  with_printed_reprint((_, otto) => {
-    expect correct_to(1, printed: 0, bound: 0).status() == 200
-    expect conflict(office().delete("/orders/1")) == "already_printed"
-    expect report(otto, 2, "printed", 0).text_at("stage") == "printed"
-    expect office().delete("/orders/1").status() == 204
-  })
-}
-
-test "a withdrawn reprint doesn't stop a cancellation" {
-  with_printed_reprint((_, otto) => {
-    expect correct_to(1, printed: 140, bound: 115).status() == 200
-    expect take_back(otto, 2).text_at("stage") == "withdrawn"
-    expect correct_to(1, printed: 0, bound: 0).status() == 200
-    expect office().delete("/orders/1").status() == 204
   })
 }
 
@@ -858,65 +465,6 @@ test "an invoice waits for each version of its order, and for no other order" {
   })
 }
 
-// ## Canceling a version
-
-test "a version that's been shipped can be billed once the one that was dropped is canceled" {
-  with_two_versions((ann, otto) => {
-    expect report(otto, 1, "printed", 250).status() == 200
-    expect report(otto, 1, "bound", 220).status() == 200
-    expect ship(otto, [(to_hall, 100), (to_chapel, 100), (to_library, 20)]).status() == 201
-    draft = ann.get("/orders/1/invoice")
-    expect draft.json_at("amount") == "410.00" and draft.json_at("quoted") == "740.00"
-
-    expect cancel_version(2).status() == 204
-    expect cancel_version(2).status() == 404
-    order = ann.get("/orders/1")
-    expect order.int_at("versions.size") == 1 and order.text_at("versions.0.name") == "English"
-    expect order.text_at("status") == "complete"
-    for list in ["/batches", "/shortages"] { expect office().get(list).int_at("items.size") == 0 }
-    expect report(otto, 2, "printed", 250).status() == 404
-
-    issued = issue_invoice()
-    expect issued.json_at("amount") == "370.00" and issued.json_at("quoted") == "370.00"
-    expect ann.get("/orders/1/invoice").int_at("lines.size") == 1
-    expect conflict(cancel_version(1)) == "already_printed"
-  })
-}
-
-test "only the office cancels a version, and not one that's printed or is its order's last" {
-  with_two_versions((ann, otto) => {
-    expect ann.post("/orders", english).status() == 201
-    for person in [ann, otto] { expect person.delete("/versions/2").status() == 403 }
-    expect report(otto, 2, "printed", 5).status() == 200
-    expect conflict(cancel_version(2)) == "already_printed"
-
-    expect take_back(otto, 2).status() == 200 and cancel_version(2).status() == 204
-    order = ann.get("/orders/1")
-    expect order.text_at("status") == "in_production"
-    expect conflict(cancel_version(1)) == "last_version" and ann.get("/orders/1").body == order.body
-  })
-}
-
-test "a printed count on any of a version's batches stops its cancellation, unless it's 0" {
-  with_two_versions((_, otto) => {
-    expect finish(otto, 2, 0).int_at("next_batch.id") == 3
-    expect conflict(cancel_version(2)) == "already_printed"
-    expect report(otto, 3, "printed", 1).status() == 200
-    expect correct_to(2, printed: 0, bound: 0).status() == 200
-    expect conflict(cancel_version(2)) == "already_printed"
-    expect report(otto, 3, "printed", 0).status() == 200 and cancel_version(2).status() == 204
-  })
-}
-
-test "a canceled version's deliveries don't count toward its customer's limit" {
-  with_stored_orders(40, addresses: 499, ann => {
-    expect ann.post("/orders", order_of_size(versions: 2, addresses: 20)).status() == 201
-    expect cancel_version(42).status() == 204
-    expect conflict(ann.post("/orders", order_of_size(1, 21))) == "too_many_deliveries"
-    expect ann.post("/orders", order_of_size(1, 20)).status() == 201
-  })
-}
-
 // ## Mending a shipment
 
 // Runs a scene in which shipment 1 has 50, 110 and 20, and the shares are 100, 110 and 20.
@@ -1008,40 +556,6 @@ test "a shipment that's moved to another version settles the one that it leaves"
 
 // ## Several people at once, and failures
 
-// Each try uses up a number, so a gap means that an order was written and then thrown away.
-test "orders that arrive together are each written once, whoever they're from" {
-  with_order((ann, _) => {
-    customers = [ann, add_person("bo", "customer"), ann]
-    replies =
-      simulate(only: [], () => tasks.map_index(3, i => customers[i].post("/orders", programs)))
-    expect replies.map(reply => reply.int_at("id")).sorted() == [2, 3, 4]
-  })
-}
-
-test "when two operators report one batch at once, one count stands and one reprint is raised" {
-  with_order((ann, otto) => {
-    operators = [otto, add_person("opal", "operator")]
-    _ = report(otto, 1, "printed", 100)
-    replies =
-      simulate(only: [], () => tasks.map_index(2, i => report(operators[i], 1, "bound", 60 + i)))
-    winner = replies.find_where(reply => reply.status() == 200) else panic("one is accepted")
-    expect replies[1 - winner].text_at("code") == "already_bound"
-
-    order = ann.get("/orders/1")
-    expect shares(order) == [40 + winner, 20, 0] and order.int_at("versions.0.batches.size") == 2
-  })
-}
-
-test "an order is complete when its last two batches finish at once" {
-  with_order((ann, otto) => {
-    for batch in [1, 2] { _ = report(otto, batch, "printed", 150) }
-    statuses =
-      simulate(only: [], () => tasks.map_index(2, i => report(otto, i + 1, "bound", 150).status()))
-    expect statuses == [200, 200]
-    expect ann.get("/orders/1").text_at("status") == "complete"
-  })
-}
-
 test "of an invoice and a correction that reopens the order, just one goes through" {
   with_order((ann, otto) => {
     _ = finish(otto, 1, 120)
@@ -1059,88 +573,6 @@ test "of an invoice and a correction that reopens the order, just one goes throu
     )
     expect outcome == ([201, 409], "invoiced", "335.00")
       or outcome == ([409, 200], "in_production", "320.00")
-  })
-}
-
-test "of a cancellation and a report of printing, just one goes through" {
-  with_order((_, otto) => {
-    statuses = simulate(only: [], () => tasks.map_index(2, i => {
-      if i == 0 { office().delete("/orders/1") } else { report(otto, 2, "printed", 60) }
-    })).map(reply => reply.status())
-
-    outcome = (statuses, otto.get("/batches").int_at("items.size"))
-    expect outcome == ([204, 404], 0) or outcome == ([409, 200], 2)
-  })
-}
-
-test "when both versions of an order are canceled at once, one of them stays" {
-  with_two_versions((ann, _) => {
-    replies = simulate(only: [], () => tasks.map_index(2, i => cancel_version(i + 1)))
-    winner = replies.find_where(reply => reply.status() == 204) else panic("one is canceled")
-    expect conflict(replies[1 - winner]) == "last_version"
-    expect ann.get("/orders/1").int_at("versions.0.batches.0.version_id") == 2 - winner
-  })
-}
-
-test "of a version's cancellation and a report of its printing, just one goes through" {
-  with_two_versions((ann, otto) => {
-    statuses = simulate(only: [], () => tasks.map_index(2, i => {
-      if i == 0 { cancel_version(2) } else { report(otto, 2, "printed", 60) }
-    })).map(reply => reply.status())
-
-    outcome = (statuses, ann.get("/orders/1").int_at("versions.size"))
-    expect outcome == ([204, 404], 1) or outcome == ([409, 200], 2)
-  })
-}
-
-test "an order is complete when one version is bound just as the other is canceled" {
-  with_two_versions((ann, otto) => {
-    expect report(otto, 1, "printed", 250).status() == 200
-    statuses = simulate(only: [], () => tasks.map_index(2, i => {
-      if i == 0 { cancel_version(2) } else { report(otto, 1, "bound", 220) }
-    })).map(reply => reply.status())
-
-    expect statuses == [204, 200] and ann.get("/orders/1").text_at("status") == "complete"
-  })
-}
-
-test "a reprint that's printed just as a correction makes it needless is either kept or refused" {
-  with_order((ann, otto) => {
-    _ = finish(otto, 2, 50)
-    _ = finish(otto, 1, 12)
-    statuses = simulate(only: [], () => tasks.map_index(2, i => {
-      if i == 0 { correct(office(), 1, 120) } else { report(otto, 3, "printed", 135) }
-    })).map(reply => reply.status())
-
-    order = ann.get("/orders/1")
-    outcome = (statuses, order.text_at("versions.0.batches.1.stage"), order.text_at("status"))
-    expect outcome == ([200, 409], "withdrawn", "complete")
-      or outcome == ([200, 200], "printed", "in_production")
-  })
-}
-
-test "of binding a batch and taking back its count, just one goes through" {
-  with_printed_batch((ann, otto) => {
-    statuses = simulate(only: [], () => tasks.map_index(2, i => {
-      if i == 0 { take_back(office(), 1) } else { report(otto, 1, "bound", 120) }
-    })).map(reply => reply.status())
-
-    order = ann.get("/orders/1")
-    outcome = (statuses, order.text_at("versions.0.batches.0.stage"), order.text_at("status"))
-    expect outcome == ([200, 409], "waiting", "in_production")
-      or outcome == ([409, 200], "bound", "complete")
-  })
-}
-
-test "a reprint that's taken back just as a correction makes it needless is withdrawn" {
-  with_printed_reprint((ann, otto) => {
-    statuses = simulate(only: [], () => tasks.map_index(2, i => {
-      if i == 0 { take_back(otto, 2) } else { correct(office(), 1, 115) }
-    })).map(reply => reply.status())
-
-    order = ann.get("/orders/1")
-    expect statuses == [200, 200] and order.text_at("status") == "complete"
-    expect order.text_at("versions.0.batches.1.stage") == "withdrawn"
   })
 }
 
@@ -1374,36 +806,5 @@ test "whatever fails, an invoice is issued whole or not at all, and only once" {
     expect office().post("/orders/1/invoice", "").status() == if is_issued { 409 } else { 201 }
     expect ann.get("/orders/1/invoice").json_at("lines") == draft.json_at("lines")
     expect ann.get("/invoices").json_at("items.0.amount") == "342.50"
-  })
-}
-
-test "whatever fails, a report that's sent again is counted once" {
-  set_time_limit(5m)
-  with_order((ann, otto) => {
-    _ = report(otto, 1, "printed", 100)
-    first = simulate(() => report(otto, 1, "bound", 60))
-    if first.end is :status(200) { expect shares(ann.get("/orders/1")) == [40, 20, 0] }
-
-    expect report(otto, 1, "bound", 60).int_at("next_batch.planned") == 75
-    order = ann.get("/orders/1")
-    expect shares(order) == [40, 20, 0] and order.int_at("versions.0.batches.size") == 2
-  })
-}
-
-test "an order that's sent again under its key is placed once, even if a reply is lost" {
-  with_order((ann, _) => {
-    keyed = ann.with_header("idempotency-key", "second order")
-    _ = simulate(only: [:lost_reply], () => keyed.post("/orders", programs))
-    expect keyed.post("/orders", programs).status() == 201
-    expect ann.get("/orders").int_at("items.size") == 2
-  })
-}
-
-test "two copies of an order under one key get one reply, and another order can't use that key" {
-  with_order((ann, _) => {
-    keyed = ann.with_header("idempotency-key", "second order")
-    replies = simulate(only: [], () => tasks.map_index(2, _ => keyed.post("/orders", programs)))
-    for reply in replies { expect reply.body == `{"id":2,"quoted":335.00}` }
-    expect keyed.post("/orders", programs.replace("Chapel", "Gym")).text_at("code") == "key_reused"
   })
 }

@@ -274,6 +274,30 @@ pub fn with_bound_order(
   })
 }
 
+// Runs a scene in which the customer already has this many orders in production, with one version
+// each.
+pub fn with_stored_orders(count: Int, addresses: Int, scene: fn(TestClient)) {
+  with_server(() => {
+    customer = add_person("ann", "customer")
+    _ = office().post("/products", booklet)
+    outcome = refusal_of("""
+      with orders as (
+        insert into print_order (customer_id, title, over_percent, under_percent)
+        select 2, 'Thesis', 0, 0 from generate_series(1, {count}) returning id
+      ), versions as (
+        insert into version (order_id, name, product, setup_price, copy_price, waste_percent)
+        select id, 'Final', 'Thesis', 0, 0, 0 from orders returning id
+      ), deliveries as (
+        insert into delivery (version_id, position, address, is_exact, least, ordered, most)
+        select id, generate_series(0, {addresses - 1}), 'Library', true, 1, 1, 1 from versions
+      )
+      insert into batch (version_id, is_reprint, planned) select id, false, {addresses} from versions
+      """)
+    expect outcome == "accepted"
+    scene(customer)
+  })
+}
+
 // ## Requests that overlap
 
 // Has `request` wait for `locks` in the middle of its transaction, until after `meanwhile` has run.

@@ -1,0 +1,159 @@
+// Canceling an order, or one of its versions.
+import tasks
+import ./helpers {
+  cancel_version, conflict, correct_to, english, finish, issue_invoice, office, order_of_size,
+  programs, report, ship, take_back, to_chapel, to_hall, to_library, with_order, with_printed_batch,
+  with_printed_reprint, with_stored_orders, with_two_versions,
+}
+
+with helpers
+
+// ## An order
+
+test "the office can cancel an order until some of it is printed" {
+  with_order((ann, otto) => {
+    expect ann.delete("/orders/1").status() == 403 and otto.delete("/orders/1").status() == 403
+    expect office().delete("/orders/1").status() == 204
+    expect office().delete("/orders/1").status() == 404
+    expect otto.get("/batches").int_at("items.size") == 0
+
+    expect ann.post("/orders", programs).int_at("id") == 2
+    expect report(otto, 4, "printed", 60).status() == 200
+    expect office().delete("/orders/2").text_at("code") == "already_printed"
+    expect otto.get("/batches").int_at("items.size") == 2
+  })
+}
+
+test "an order whose batch was bound by mistake can be canceled once that's corrected to nothing" {
+  with_printed_batch((ann, otto) => {
+    expect report(otto, 1, "bound", 100).status() == 200
+    expect correct_to(1, printed: 1, bound: 0).status() == 200
+    expect conflict(office().delete("/orders/1")) == "already_printed"
+    expect correct_to(1, printed: 0, bound: 0).status() == 200
+    expect office().delete("/orders/1").status() == 204
+
+    expect ann.get("/orders/1").status() == 404
+    for list in ["/batches", "/shortages"] { expect office().get(list).int_at("items.size") == 0 }
+  })
+}
+
+test "a reprint's printed count stops a cancellation too, unless it's 0" {
+  with_printed_reprint((_, otto) => {
+    expect correct_to(1, printed: 0, bound: 0).status() == 200
+    expect conflict(office().delete("/orders/1")) == "already_printed"
+    expect report(otto, 2, "printed", 0).text_at("stage") == "printed"
+    expect office().delete("/orders/1").status() == 204
+  })
+}
+
+test "a withdrawn reprint doesn't stop a cancellation" {
+  with_printed_reprint((_, otto) => {
+    expect correct_to(1, printed: 140, bound: 115).status() == 200
+    expect take_back(otto, 2).text_at("stage") == "withdrawn"
+    expect correct_to(1, printed: 0, bound: 0).status() == 200
+    expect office().delete("/orders/1").status() == 204
+  })
+}
+
+// ## A version
+
+test "a version that's been shipped can be billed once the one that was dropped is canceled" {
+  with_two_versions((ann, otto) => {
+    expect report(otto, 1, "printed", 250).status() == 200
+    expect report(otto, 1, "bound", 220).status() == 200
+    expect ship(otto, [(to_hall, 100), (to_chapel, 100), (to_library, 20)]).status() == 201
+    draft = ann.get("/orders/1/invoice")
+    expect draft.json_at("amount") == "410.00" and draft.json_at("quoted") == "740.00"
+
+    expect cancel_version(2).status() == 204
+    expect cancel_version(2).status() == 404
+    order = ann.get("/orders/1")
+    expect order.int_at("versions.size") == 1 and order.text_at("versions.0.name") == "English"
+    expect order.text_at("status") == "complete"
+    for list in ["/batches", "/shortages"] { expect office().get(list).int_at("items.size") == 0 }
+    expect report(otto, 2, "printed", 250).status() == 404
+
+    issued = issue_invoice()
+    expect issued.json_at("amount") == "370.00" and issued.json_at("quoted") == "370.00"
+    expect ann.get("/orders/1/invoice").int_at("lines.size") == 1
+    expect conflict(cancel_version(1)) == "already_printed"
+  })
+}
+
+test "only the office cancels a version, and not one that's printed or is its order's last" {
+  with_two_versions((ann, otto) => {
+    expect ann.post("/orders", english).status() == 201
+    for person in [ann, otto] { expect person.delete("/versions/2").status() == 403 }
+    expect report(otto, 2, "printed", 5).status() == 200
+    expect conflict(cancel_version(2)) == "already_printed"
+
+    expect take_back(otto, 2).status() == 200 and cancel_version(2).status() == 204
+    order = ann.get("/orders/1")
+    expect order.text_at("status") == "in_production"
+    expect conflict(cancel_version(1)) == "last_version" and ann.get("/orders/1").body == order.body
+  })
+}
+
+test "a printed count on any of a version's batches stops its cancellation, unless it's 0" {
+  with_two_versions((_, otto) => {
+    expect finish(otto, 2, 0).int_at("next_batch.id") == 3
+    expect conflict(cancel_version(2)) == "already_printed"
+    expect report(otto, 3, "printed", 1).status() == 200
+    expect correct_to(2, printed: 0, bound: 0).status() == 200
+    expect conflict(cancel_version(2)) == "already_printed"
+    expect report(otto, 3, "printed", 0).status() == 200 and cancel_version(2).status() == 204
+  })
+}
+
+test "a canceled version's deliveries don't count toward its customer's limit" {
+  with_stored_orders(40, addresses: 499, ann => {
+    expect ann.post("/orders", order_of_size(versions: 2, addresses: 20)).status() == 201
+    expect cancel_version(42).status() == 204
+    expect conflict(ann.post("/orders", order_of_size(1, 21))) == "too_many_deliveries"
+    expect ann.post("/orders", order_of_size(1, 20)).status() == 201
+  })
+}
+
+// ## Races
+
+test "of a cancellation and a report of printing, just one goes through" {
+  with_order((_, otto) => {
+    statuses = simulate(only: [], () => tasks.map_index(2, i => {
+      if i == 0 { office().delete("/orders/1") } else { report(otto, 2, "printed", 60) }
+    })).map(reply => reply.status())
+
+    outcome = (statuses, otto.get("/batches").int_at("items.size"))
+    expect outcome == ([204, 404], 0) or outcome == ([409, 200], 2)
+  })
+}
+
+test "when both versions of an order are canceled at once, one of them stays" {
+  with_two_versions((ann, _) => {
+    replies = simulate(only: [], () => tasks.map_index(2, i => cancel_version(i + 1)))
+    winner = replies.find_where(reply => reply.status() == 204) else panic("one is canceled")
+    expect conflict(replies[1 - winner]) == "last_version"
+    expect ann.get("/orders/1").int_at("versions.0.batches.0.version_id") == 2 - winner
+  })
+}
+
+test "of a version's cancellation and a report of its printing, just one goes through" {
+  with_two_versions((ann, otto) => {
+    statuses = simulate(only: [], () => tasks.map_index(2, i => {
+      if i == 0 { cancel_version(2) } else { report(otto, 2, "printed", 60) }
+    })).map(reply => reply.status())
+
+    outcome = (statuses, ann.get("/orders/1").int_at("versions.size"))
+    expect outcome == ([204, 404], 1) or outcome == ([409, 200], 2)
+  })
+}
+
+test "an order is complete when one version is bound just as the other is canceled" {
+  with_two_versions((ann, otto) => {
+    expect report(otto, 1, "printed", 250).status() == 200
+    statuses = simulate(only: [], () => tasks.map_index(2, i => {
+      if i == 0 { cancel_version(2) } else { report(otto, 1, "bound", 220) }
+    })).map(reply => reply.status())
+
+    expect statuses == [204, 200] and ann.get("/orders/1").text_at("status") == "complete"
+  })
+}

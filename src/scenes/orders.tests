@@ -1,0 +1,147 @@
+// Placing an order, and looking at it.
+import tasks
+import server/test_db
+import ./helpers {
+  add_person, booklet, conflict, correct, finish, office, order_of_size, programs, with_order,
+  with_server, with_stored_orders,
+}
+
+with helpers
+
+test "an order shows what each address accepts, and keeps its prices" {
+  with_order((ann, _) => {
+    expect office().delete("/products/1").status() == 204
+    order = ann.get("/orders/1")
+    expect order.text_at("title") == "Commencement"
+    expect order.json_at("versions.1.copy_price") == "1.50"
+    expect order.json_at("versions.0.deliveries")
+      == `[{"id":1,"address":"Great Hall","is_exact":false,"least":90,"ordered":100,"most":110,"shipped":0,"allotted":0},`
+        + `{"id":2,"address":"Library","is_exact":true,"least":20,"ordered":20,"most":20,"shipped":0,"allotted":0}]`
+  })
+}
+
+test "staff see every order, and a customer only their own" {
+  with_order((ann, otto) => {
+    bo = add_person("bo", "customer")
+    expect bo.get("/orders/1").status() == 404 and bo.get("/orders").int_at("items.size") == 0
+    for person in [ann, otto, office()] {
+      expect person.get("/orders").int_at("items.size") == 1
+      expect person.get("/orders/1").status() == 200
+    }
+
+    expect otto.post("/orders", programs).status() == 403
+  })
+}
+
+test "a bad order is refused whole" {
+  with_order((ann, _) => {
+    for (good, bad) in [
+      (`"Spanish","product_id":1`, `"Spanish","product_id":2`),
+      (`"Spanish"`, `"english"`),
+      (`"ordered":50`, `"ordered":0`),
+      (`"under_percent":10`, `"under_percent":100`),
+      (`"over_percent":10`, `"over_percent":-1`),
+      (`,"is_exact":true`, ""),
+      (`{"address":"Chapel","ordered":50,"is_exact":false}`, ""),
+      ("Chapel", " "),
+      ("Chapel", `Cha\u0000pel`),
+    ] {
+      expect ann.post("/orders", programs.replace(good, bad)).status() == 400
+    }
+
+    expect ann.get("/orders").int_at("items.size") == 1
+  })
+}
+
+// ## A customer's limits
+
+test "a customer can have 500 orders in production" {
+  with_stored_orders(499, addresses: 1, ann => {
+    expect ann.post("/orders", programs).status() == 201
+    expect ann.post("/orders", programs).text_at("code") == "too_many_orders"
+    expect add_person("bo", "customer").post("/orders", programs).status() == 201
+
+    for batch in [500, 501] { _ = finish(office(), batch, 200) }
+    expect ann.post("/orders", programs).status() == 201
+  })
+}
+
+test "a customer can have 20,000 deliveries in production, and only new orders are refused" {
+  set_time_limit(5m)
+  with_server(() => {
+    (ann, bo) = (add_person("ann", "customer"), add_person("bo", "customer"))
+    _ = office().post("/products", booklet)
+    (small, large) = (order_of_size(1, 1), order_of_size(versions: 20, addresses: 500))
+    expect ann.post("/orders", small).status() == 201
+    _ = finish(office(), 1, 1)
+
+    keyed = ann.with_header("idempotency-key", "the last that fits")
+    expect ann.post("/orders", large).status() == 201
+    first = keyed.post("/orders", large)
+    expect first.status() == 201
+    expect conflict(ann.post("/orders", small)) == "too_many_deliveries"
+    expect ann.get("/orders").int_at("items.size") == 3
+    expect bo.post("/orders", small).status() == 201
+
+    retried = keyed.post("/orders", large)
+    expect retried.status() == 201 and retried.body == first.body
+    expect correct(office(), 1, 0).status() == 200
+    expect ann.get("/orders?status=in_production").int_at("items.size") == 3
+
+    expect office().delete("/orders/2").status() == 204
+    expect ann.post("/orders", small).status() == 201
+  })
+}
+
+test "orders that arrive together can't get past the limit on deliveries" {
+  set_time_limit(5m)
+  with_stored_orders(40, addresses: 499, ann => {
+    // There's room for 40 more.
+    expect conflict(ann.post("/orders", order_of_size(versions: 2, addresses: 21)))
+      == "too_many_deliveries"
+    replies =
+      simulate(only: [], () => tasks.map_index(2, _ => ann.post("/orders", order_of_size(1, 21))))
+    winner = replies.find_where(reply => reply.status() == 201) else panic("one is accepted")
+    expect conflict(replies[1 - winner]) == "too_many_deliveries"
+    expect test_db.rows("select count(*) from delivery") == [["19981"]]
+  })
+}
+
+test "a customer who's already above the limit keeps their orders, and the limit of 500 comes first" {
+  with_stored_orders(500, addresses: 41, ann => {
+    expect conflict(ann.post("/orders", programs)) == "too_many_orders"
+    expect finish(office(), 1, 41).int_at("short") == 0
+    expect conflict(ann.post("/orders", programs)) == "too_many_deliveries"
+    expect ann.get("/orders/500").int_at("versions.0.deliveries.size") == 41
+  })
+}
+
+// ## Races and retries
+
+// Each try uses up a number, so a gap means that an order was written and then thrown away.
+test "orders that arrive together are each written once, whoever they're from" {
+  with_order((ann, _) => {
+    customers = [ann, add_person("bo", "customer"), ann]
+    replies =
+      simulate(only: [], () => tasks.map_index(3, i => customers[i].post("/orders", programs)))
+    expect replies.map(reply => reply.int_at("id")).sorted() == [2, 3, 4]
+  })
+}
+
+test "an order that's sent again under its key is placed once, even if a reply is lost" {
+  with_order((ann, _) => {
+    keyed = ann.with_header("idempotency-key", "second order")
+    _ = simulate(only: [:lost_reply], () => keyed.post("/orders", programs))
+    expect keyed.post("/orders", programs).status() == 201
+    expect ann.get("/orders").int_at("items.size") == 2
+  })
+}
+
+test "two copies of an order under one key get one reply, and another order can't use that key" {
+  with_order((ann, _) => {
+    keyed = ann.with_header("idempotency-key", "second order")
+    replies = simulate(only: [], () => tasks.map_index(2, _ => keyed.post("/orders", programs)))
+    for reply in replies { expect reply.body == `{"id":2,"quoted":335.00}` }
+    expect keyed.post("/orders", programs.replace("Chapel", "Gym")).text_at("code") == "key_reused"
+  })
+}
