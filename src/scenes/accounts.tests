@@ -1,10 +1,11 @@
 // Accounts, and the tokens that the office hands out and ends.
+import json
 import sql
 import tasks
 import server/scenarios { Reply, TestClient, anonymous }
 import ./helpers {
   TokenLoss, add_person, booklet, came_through, conflict, english, finish, give_token, held_up,
-  listed_accounts, lose_token, new_token, office, programs, ship, shipment_of, with_order,
+  listed_accounts, lose_token, new_token, office, place, programs, ship, shipment_of, with_order,
   with_server, with_token,
 }
 
@@ -78,7 +79,7 @@ test "an ended token is shut out, its orders go on, and a new one lets the accou
     }
 
     _ = office().post("/products", booklet)
-    expect registrar.post("/orders", english).status() == 201
+    expect place(registrar, english).status() == 201
     for _ in 0..2 { expect office().delete("/accounts/3/token").status() == 204 }
     expect registrar.get("/orders/1").status() == 401
     expect desk.get("/accounts").json_at("items.2")
@@ -209,16 +210,17 @@ test "a stolen token can't get itself a new one by holding a request open while 
 
 test "no route saves anything for a token that was replaced or ended while its request was on the way" {
   loss = each(TokenLoss.all)
-  with_order((ann, otto) => {
+  with_order(programs, (ann, otto) => {
     _ = add_person("olga", "office")
     for batch in [1, 2] { _ = finish(otto, batch, 200) }
     (customer, operator, clerk) = (2, 3, 4)
+    order = json.encode(programs)
     everything = shipment_of([(1, 105), (2, 20), (3, 52)])
     for (account, method, path, body, status) in [
-      (customer, "POST", "/orders", programs, 201),
+      (customer, "POST", "/orders", order[..], 201),
       (clerk, "DELETE", "/versions/4", `{}`, 204),
       (clerk, "DELETE", "/orders/2", `{}`, 204),
-      (customer, "POST", "/orders", programs, 201),
+      (customer, "POST", "/orders", order[..], 201),
       (operator, "PUT", "/batches/5/printed", `{"good":9}`, 200),
       (operator, "DELETE", "/batches/5/printed", `{}`, 200),
       (operator, "PUT", "/batches/5/printed", `{"good":9}`, 200),
@@ -243,7 +245,7 @@ test "no route saves anything for a token that was replaced or ended while its r
 
 test "a change isn't saved if its token is replaced or ended in the middle of its transaction" {
   loss = each(TokenLoss.all)
-  with_order((_, otto) => {
+  with_order(programs, (_, otto) => {
     _ = add_person("olga", "office")
     for batch in [1, 2] { _ = finish(otto, batch, 200) }
     expect ship(otto, [(2, 1)]).int_at("id") == 1

@@ -5,8 +5,8 @@ import server/db { Schema }
 import server/request_search
 import ../database
 import ./helpers {
-  TokenLoss, add_person, booklet, cancel_version, correct, finish, lose_token, office, programs,
-  replace_lines, report, set_tolerance, ship, take_back, with_database,
+  TokenLoss, add_person, booklet, cancel_version, correct, finish, lose_token, office, place,
+  programs, replace_lines, report, set_tolerance, ship, take_back, with_database,
 }
 
 with helpers
@@ -39,11 +39,9 @@ fn set_up_everyone(name: Str) -> Customer {
   for loss in TokenLoss.all { lose_token(loss, leaver) }
   products = List.filled_by(2, _ => office().post("/products", booklet).int_at("id"))
   expect office().delete("/products/{products[1]}").status() == 204
-  order = programs.replace(`"product_id":1`, "\"product_id\":{products[0]}")
-  [invoiced, ready, short, canceled] = List.filled_by(
-    4,
-    _ => customer.post("/orders", order).int_at("id"),
-  ) else panic("four were placed")
+  order = programs.for_product(products[0])
+  [invoiced, ready, short, canceled] =
+    List.filled_by(4, _ => place(customer, order).int_at("id")) else panic("four were placed")
   expect office().delete("/orders/{canceled}").status() == 204
 
   for id in [invoiced, ready] {

@@ -2,8 +2,8 @@
 import tasks
 import server/scenarios { TestClient }
 import ./helpers {
-  add_person, conflict, correct, correct_to, finish, office, report, shares, ship_the_rest,
-  take_back, with_order, with_printed_batch, with_printed_reprint,
+  add_person, conflict, correct, correct_to, finish, office, programs, report, shares,
+  ship_the_rest, take_back, with_order, with_printed_batch, with_printed_reprint,
 }
 
 with helpers
@@ -11,7 +11,7 @@ with helpers
 // ## Printing and binding
 
 test "each version is queued with an allowance for waste" {
-  with_order((ann, otto) => {
+  with_order(programs, (ann, otto) => {
     queue = otto.get("/batches")
     expect queue.int_at("items.size") == 2 and queue.int_at("items.1.planned") == 63
     expect queue.json_at("items.0")
@@ -22,7 +22,7 @@ test "each version is queued with an allowance for waste" {
 }
 
 test "printed copies can be counted again, and aren't promised to anyone" {
-  with_order((ann, otto) => {
+  with_order(programs, (ann, otto) => {
     expect report(otto, 1, "printed", 14).text_at("stage") == "printed"
     expect report(otto, 1, "printed", 140).status() == 200
     expect report(otto, 1, "printed", -1).status() == 400
@@ -36,7 +36,7 @@ test "printed copies can be counted again, and aren't promised to anyone" {
 }
 
 test "a short run within the tolerance is complete" {
-  with_order((ann, otto) => {
+  with_order(programs, (ann, otto) => {
     expect finish(otto, 1, 110).body == `{"good":110,"short":0}`
     expect ann.get("/orders/1").text_at("status") == "in_production"
     expect ann.get("/orders?status=complete").int_at("items.size") == 0
@@ -49,7 +49,7 @@ test "a short run within the tolerance is complete" {
 }
 
 test "a shortage is reprinted, however many extras the other version has" {
-  with_order((ann, otto) => {
+  with_order(programs, (ann, otto) => {
     expect finish(otto, 2, 500).int_at("short") == 0
     expect finish(otto, 1, 109).body
       == `{"good":109,"short":1,"next_batch":`
@@ -66,7 +66,7 @@ test "a shortage is reprinted, however many extras the other version has" {
 }
 
 test "a batch is bound once, after it's printed" {
-  with_order((ann, otto) => {
+  with_order(programs, (ann, otto) => {
     expect report(otto, 1, "bound", 15).text_at("code") == "not_printed"
     expect report(otto, 1, "printed", 20).status() == 200
     expect report(otto, 1, "bound", 21).text_at("code") == "more_than_printed"
@@ -82,7 +82,7 @@ test "a batch is bound once, after it's printed" {
 }
 
 test "a count that takes a version past its limit is refused" {
-  with_order((_, otto) => {
+  with_order(programs, (_, otto) => {
     expect finish(otto, 1, 10).status() == 200
     expect finish(otto, 3, 999_999_991).text_at("code") == "too_many_copies"
     expect finish(otto, 3, 999_999_990).int_at("good") == 1_000_000_000
@@ -92,7 +92,7 @@ test "a count that takes a version past its limit is refused" {
 // ## Shortages
 
 test "an address is on the office's list until it's within the tolerance" {
-  with_order((ann, otto) => {
+  with_order(programs, (ann, otto) => {
     expect office().get("/shortages").int_at("items.size") == 3
     expect office().get("/shortages?order_id=2").int_at("items.size") == 0
     expect office().get("/shortages?awaits_reprint=true").int_at("items.size") == 0
@@ -117,7 +117,7 @@ test "an address is on the office's list until it's within the tolerance" {
 // ## Corrections
 
 test "a corrected count resizes or withdraws a reprint that's still waiting" {
-  with_order((ann, otto) => {
+  with_order(programs, (ann, otto) => {
     expect finish(otto, 1, 12).int_at("next_batch.planned") == 135
     expect correct(otto, 1, 120).status() == 403
     expect correct(office(), 3, 120).text_at("code") == "not_bound"
@@ -135,7 +135,7 @@ test "a corrected count resizes or withdraws a reprint that's still waiting" {
 }
 
 test "a reprint that's been printed is finished, even if a correction shows that it wasn't needed" {
-  with_order((ann, otto) => {
+  with_order(programs, (ann, otto) => {
     _ = finish(otto, 2, 50)
     _ = finish(otto, 1, 12)
     expect report(otto, 3, "printed", 135).status() == 200
@@ -149,7 +149,7 @@ test "a reprint that's been printed is finished, even if a correction shows that
 }
 
 test "a lower count reopens a complete order, but not an invoiced one" {
-  with_order((ann, otto) => {
+  with_order(programs, (ann, otto) => {
     _ = finish(otto, 1, 120)
     _ = finish(otto, 2, 500)
     expect correct(office(), 2, 40).int_at("next_batch.planned") == 13
@@ -224,7 +224,7 @@ test "a reprint that's taken back is withdrawn if a correction has made it needl
 // ## Races and failures
 
 test "when two operators report one batch at once, one count stands and one reprint is raised" {
-  with_order((ann, otto) => {
+  with_order(programs, (ann, otto) => {
     operators = [otto, add_person("opal", "operator")]
     _ = report(otto, 1, "printed", 100)
     replies =
@@ -238,7 +238,7 @@ test "when two operators report one batch at once, one count stands and one repr
 }
 
 test "an order is complete when its last two batches finish at once" {
-  with_order((ann, otto) => {
+  with_order(programs, (ann, otto) => {
     for batch in [1, 2] { _ = report(otto, batch, "printed", 150) }
     statuses =
       simulate(only: [], () => tasks.map_index(2, i => report(otto, i + 1, "bound", 150).status()))
@@ -248,7 +248,7 @@ test "an order is complete when its last two batches finish at once" {
 }
 
 test "a reprint that's printed just as a correction makes it needless is either kept or refused" {
-  with_order((ann, otto) => {
+  with_order(programs, (ann, otto) => {
     _ = finish(otto, 2, 50)
     _ = finish(otto, 1, 12)
     statuses = simulate(only: [], () => tasks.map_index(2, i => {
@@ -289,7 +289,7 @@ test "a reprint that's taken back just as a correction makes it needless is with
 
 test "whatever fails, a report that's sent again is counted once" {
   set_time_limit(5m)
-  with_order((ann, otto) => {
+  with_order(programs, (ann, otto) => {
     _ = report(otto, 1, "printed", 100)
     first = simulate(() => report(otto, 1, "bound", 60))
     if first.end is :status(200) { expect shares(ann.get("/orders/1")) == [40, 20, 0] }

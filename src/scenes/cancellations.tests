@@ -2,8 +2,8 @@
 import tasks
 import ./helpers {
   cancel_version, conflict, correct_to, english, finish, issue_invoice, office, order_of_size,
-  programs, report, ship, take_back, to_chapel, to_hall, to_library, with_order, with_printed_batch,
-  with_printed_reprint, with_stored_orders, with_two_versions,
+  place, programs, report, ship, take_back, to_chapel, to_hall, to_library, two_versions,
+  with_order, with_printed_batch, with_printed_reprint, with_stored_orders,
 }
 
 with helpers
@@ -11,13 +11,13 @@ with helpers
 // ## An order
 
 test "the office can cancel an order until some of it is printed" {
-  with_order((ann, otto) => {
+  with_order(programs, (ann, otto) => {
     expect ann.delete("/orders/1").status() == 403 and otto.delete("/orders/1").status() == 403
     expect office().delete("/orders/1").status() == 204
     expect office().delete("/orders/1").status() == 404
     expect otto.get("/batches").int_at("items.size") == 0
 
-    expect ann.post("/orders", programs).int_at("id") == 2
+    expect place(ann, programs).int_at("id") == 2
     expect report(otto, 4, "printed", 60).status() == 200
     expect office().delete("/orders/2").text_at("code") == "already_printed"
     expect otto.get("/batches").int_at("items.size") == 2
@@ -58,7 +58,7 @@ test "a withdrawn reprint doesn't stop a cancellation" {
 // ## A version
 
 test "a version that's been shipped can be billed once the one that was dropped is canceled" {
-  with_two_versions((ann, otto) => {
+  with_order(two_versions, (ann, otto) => {
     expect report(otto, 1, "printed", 250).status() == 200
     expect report(otto, 1, "bound", 220).status() == 200
     expect ship(otto, [(to_hall, 100), (to_chapel, 100), (to_library, 20)]).status() == 201
@@ -81,8 +81,8 @@ test "a version that's been shipped can be billed once the one that was dropped 
 }
 
 test "only the office cancels a version, and not one that's printed or is its order's last" {
-  with_two_versions((ann, otto) => {
-    expect ann.post("/orders", english).status() == 201
+  with_order(two_versions, (ann, otto) => {
+    expect place(ann, english).status() == 201
     for person in [ann, otto] { expect person.delete("/versions/2").status() == 403 }
     expect report(otto, 2, "printed", 5).status() == 200
     expect conflict(cancel_version(2)) == "already_printed"
@@ -95,7 +95,7 @@ test "only the office cancels a version, and not one that's printed or is its or
 }
 
 test "a printed count on any of a version's batches stops its cancellation, unless it's 0" {
-  with_two_versions((_, otto) => {
+  with_order(two_versions, (_, otto) => {
     expect finish(otto, 2, 0).int_at("next_batch.id") == 3
     expect conflict(cancel_version(2)) == "already_printed"
     expect report(otto, 3, "printed", 1).status() == 200
@@ -107,17 +107,17 @@ test "a printed count on any of a version's batches stops its cancellation, unle
 
 test "a canceled version's deliveries don't count toward its customer's limit" {
   with_stored_orders(40, addresses: 499, ann => {
-    expect ann.post("/orders", order_of_size(versions: 2, addresses: 20)).status() == 201
+    expect place(ann, order_of_size(versions: 2, addresses: 20)).status() == 201
     expect cancel_version(42).status() == 204
-    expect conflict(ann.post("/orders", order_of_size(1, 21))) == "too_many_deliveries"
-    expect ann.post("/orders", order_of_size(1, 20)).status() == 201
+    expect conflict(place(ann, order_of_size(1, 21))) == "too_many_deliveries"
+    expect place(ann, order_of_size(1, 20)).status() == 201
   })
 }
 
 // ## Races
 
 test "of a cancellation and a report of printing, just one goes through" {
-  with_order((_, otto) => {
+  with_order(programs, (_, otto) => {
     statuses = simulate(only: [], () => tasks.map_index(2, i => {
       if i == 0 { office().delete("/orders/1") } else { report(otto, 2, "printed", 60) }
     })).map(reply => reply.status())
@@ -128,7 +128,7 @@ test "of a cancellation and a report of printing, just one goes through" {
 }
 
 test "when both versions of an order are canceled at once, one of them stays" {
-  with_two_versions((ann, _) => {
+  with_order(two_versions, (ann, _) => {
     replies = simulate(only: [], () => tasks.map_index(2, i => cancel_version(i + 1)))
     winner = replies.find_where(reply => reply.status() == 204) else panic("one is canceled")
     expect conflict(replies[1 - winner]) == "last_version"
@@ -137,7 +137,7 @@ test "when both versions of an order are canceled at once, one of them stays" {
 }
 
 test "of a version's cancellation and a report of its printing, just one goes through" {
-  with_two_versions((ann, otto) => {
+  with_order(two_versions, (ann, otto) => {
     statuses = simulate(only: [], () => tasks.map_index(2, i => {
       if i == 0 { cancel_version(2) } else { report(otto, 2, "printed", 60) }
     })).map(reply => reply.status())
@@ -148,7 +148,7 @@ test "of a version's cancellation and a report of its printing, just one goes th
 }
 
 test "an order is complete when one version is bound just as the other is canceled" {
-  with_two_versions((ann, otto) => {
+  with_order(two_versions, (ann, otto) => {
     expect report(otto, 1, "printed", 250).status() == 200
     statuses = simulate(only: [], () => tasks.map_index(2, i => {
       if i == 0 { cancel_version(2) } else { report(otto, 1, "bound", 220) }

@@ -1,14 +1,13 @@
 // The database refuses what a faulty route might write.
 import ./helpers {
-  add_person, booklet, correct_to, english, figures, finish, office, programs, refusal_of, report,
-  ship, ship_the_rest, to_chapel, to_hall, to_library, with_bound_order, with_order, with_server,
-  with_two_versions,
+  SentOrder, correct_to, english, figures, finish, office, place, programs, refusal_of, report,
+  ship, ship_the_rest, to_chapel, to_hall, to_library, two_versions, with_bound_order, with_order,
 }
 
 with helpers
 
 test "the database refuses a write that breaks a rule" {
-  with_order((ann, otto) => {
+  with_order(programs, (ann, otto) => {
     _ = finish(otto, 1, 115)
     _ = finish(otto, 2, 500)
     expect refusal_of("update delivery set allotted = 56 where id = 3").contains("within_tolerance")
@@ -45,7 +44,7 @@ fn set_english_shares(hall: Int, library: Int) -> Text {
 
 // Each of these writes breaks just one part of the rule.
 test "the database keeps a version's shares and reprint in line with its counts" {
-  with_order((_, otto) => {
+  with_order(programs, (_, otto) => {
     rule = "version_is_settled"
     _ = finish(otto, 1, 20)
     expect set_english_shares(hall: 0, library: 20) == "accepted"
@@ -63,9 +62,9 @@ test "the database keeps a version's shares and reprint in line with its counts"
 }
 
 test "the database refuses a shortage that comes from giving another address more than its least" {
-  with_server(() => {
-    _ = office().post("/products", booklet)
-    _ = add_person("ann", "customer").post("/orders", programs.replace("true", "false"))
+  var all_flexible = programs
+  all_flexible.versions[0].deliveries[1].is_exact = false
+  with_order(all_flexible, (_, _) => {
     _ = finish(office(), 1, 100)
     expect set_english_shares(hall: 90, library: 10) == "accepted"
     expect set_english_shares(hall: 91, library: 9).contains("version_is_settled")
@@ -82,7 +81,7 @@ fn add_line(delivery_id: Int, copies: Int) -> Text {
 
 test "the database keeps shipments within their order and its shares, with exact addresses first" {
   with_bound_order((ann, otto) => {
-    expect ann.post("/orders", english).status() == 201
+    expect place(ann, english).status() == 201
     _ = finish(otto, 2, 120)
     expect ship(otto, [(to_library, 19)]).status() == 201
     expect add_line(delivery_id: 5, copies: 1).contains("delivery_is_in_order")
@@ -117,10 +116,7 @@ fn add_version_with(is_exact: Bool, least: Int, most: Int) -> Text {
 }
 
 test "the database refuses an address whose limits aren't the order's tolerance" {
-  with_server(() => {
-    _ = office().post("/products", booklet)
-    order = programs.replace(`"under_percent":10`, `"under_percent":5`)
-    _ = add_person("ann", "customer").post("/orders", order)
+  with_order(SentOrder { ..programs, under_percent: 5 }, (_, _) => {
     expect add_version_with(is_exact: false, least: 48, most: 55) == "accepted"
     expect add_version_with(is_exact: true, least: 50, most: 50) == "accepted"
     for (is_exact, least, most) in [
@@ -143,7 +139,7 @@ fn widen_by_hand(deliveries: [Int]) -> Text {
 }
 
 test "the database has an order's percentages and all of its flexible addresses change together" {
-  with_order((_, _) => {
+  with_order(programs, (_, _) => {
     rule = "limits_follow_tolerance"
     expect refusal_of("update print_order set over_percent = 20").contains(rule)
     expect refusal_of("update print_order set under_percent = 20").contains(rule)
@@ -161,7 +157,7 @@ test "the database has an order's percentages and all of its flexible addresses 
 }
 
 test "the database keeps an order in production for just as long as it has an open batch" {
-  with_order((_, otto) => {
+  with_order(programs, (_, otto) => {
     rule = "status_follows_batches"
     _ = finish(otto, 1, 120)
     expect refusal_of("update print_order set status = 'complete'").contains(rule)
@@ -193,7 +189,7 @@ fn cancel_by_hand(id: Int) -> Text {
 }
 
 test "the database keeps a version that's been printed, and an order's last one" {
-  with_two_versions((_, otto) => {
+  with_order(two_versions, (_, otto) => {
     _ = report(otto, 2, "printed", 1)
     expect cancel_by_hand(2).contains("printed_batch_is_kept")
     _ = report(otto, 2, "printed", 0)
@@ -234,7 +230,7 @@ fn issue_by_hand(
 }
 
 test "the database has an invoice bill every version at its own prices, and keeps it" {
-  with_order((ann, otto) => {
+  with_order(programs, (ann, otto) => {
     _ = finish(otto, 1, 120)
     _ = finish(otto, 2, 50)
     ship_the_rest()
@@ -262,7 +258,7 @@ test "the database has an invoice bill every version at its own prices, and keep
 }
 
 test "the database refuses a new invoice that bills a copy which hasn't been shipped" {
-  with_order((_, otto) => {
+  with_order(programs, (_, otto) => {
     _ = finish(otto, 1, 120)
     _ = finish(otto, 2, 50)
     for line in [(2, 20), (1, 100), (3, 49), (3, 1)] {

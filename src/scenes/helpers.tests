@@ -70,47 +70,56 @@ pub const booklet: Str = `{"name":"Booklet","setup_price":40,"copy_price":1.50,"
 pub data SentDelivery is json.Json { address: Text, ordered: Int, is_exact: Bool }
 pub data SentVersion is json.Json { name: Text, product_id: Int, deliveries: List<SentDelivery> }
 
-// README.md's order, whose first batch is planned at 150.
-pub const english: Str = `{"title":"Commencement","over_percent":10,"under_percent":10,"versions":[`
-  + `{"name":"English","product_id":1,"deliveries":[`
-  + `{"address":"Great Hall","ordered":100,"is_exact":false},`
-  + `{"address":"Library","ordered":20,"is_exact":true}]}]}`
-
-// English needs 110 to 130 copies, and Spanish 45 to 55.
-pub const programs: Str =
-  `{"title":"Commencement","over_percent":10,"under_percent":10,"versions":[`
-    + `{"name":"English","product_id":1,"deliveries":[`
-    + `{"address":"Great Hall","ordered":100,"is_exact":false},`
-    + `{"address":"Library","ordered":20,"is_exact":true}]},`
-    + `{"name":"Spanish","product_id":1,"deliveries":[`
-    + `{"address":"Chapel","ordered":50,"is_exact":false}]}]}`
-
-pub fn order_for_three(version_names: [Str]) -> Text {
-  deliveries = [("Great Hall", 100, false), ("Chapel", 100, false), ("Library", 20, true)].map(
-    ((address, ordered, is_exact)) => SentDelivery { address, ordered, is_exact }
-  )
-  json.object()
-    .put("title", "Commencement")
-    .put("over_percent", 10)
-    .put("under_percent", 10)
-    .put("versions", version_names.map(name => SentVersion { name, product_id: 1, deliveries }))
-    .finish()
+pub data SentOrder is json.Json {
+  title: Text = "Commencement",
+  over_percent: Int = 10,
+  under_percent: Int = 10,
+  versions: List<SentVersion>,
 }
 
-// The numbers of the first version's deliveries. Each later version's are 3 higher.
+pub fn SentOrder.for_product(take self, id: Int) -> SentOrder {
+  for edit version in @versions { version.product_id = id }
+  self
+}
+
+const great_hall = SentDelivery { address: "Great Hall", ordered: 100, is_exact: false }
+const chapel = SentDelivery { address: "Chapel", ordered: 100, is_exact: false }
+const library = SentDelivery { address: "Library", ordered: 20, is_exact: true }
+
+fn version_for(name: Str, deliveries: [SentDelivery]) -> SentVersion {
+  SentVersion { name, product_id: 1, deliveries }
+}
+
+// README.md's order, whose first batch is planned at 150.
+pub const english = SentOrder { versions: [version_for("English", [great_hall, library])] }
+
+// English needs 110 to 130 copies, and Spanish 45 to 55.
+pub const programs = SentOrder {
+  versions: [
+    version_for("English", [great_hall, library]),
+    version_for("Spanish", [SentDelivery { ..chapel, ordered: 50 }]),
+  ],
+}
+
+// Each version's first batch is planned at 275.
+fn order_for_three(version_names: [Str]) -> SentOrder {
+  SentOrder {
+    versions: version_names.map(name => version_for(name, [great_hall, chapel, library])),
+  }
+}
+
+pub const one_version = order_for_three(["English"])
+pub const two_versions = order_for_three(["English", "French"])
+
+// The numbers of the English deliveries in those two orders. The French ones are 3 higher.
 pub const to_hall = 1
 pub const to_chapel = 2
 pub const to_library = 3
 
-pub fn order_of_size(versions: Int, addresses: Int) -> Text {
+pub fn order_of_size(versions: Int, addresses: Int) -> SentOrder {
   deliveries = List.filled(addresses, SentDelivery { address: "Hall", ordered: 1, is_exact: true })
-  sent = List.filled_by(versions, at => SentVersion { name: "{at}", product_id: 1, deliveries })
-  json.object()
-    .put("title", "Mailing")
-    .put("over_percent", 0)
-    .put("under_percent", 0)
-    .put("versions", sent)
-    .finish()
+  sent = List.filled_by(versions, at => version_for("{at}", deliveries))
+  SentOrder { title: "Mailing", over_percent: 0, under_percent: 0, versions: sent }
 }
 
 // ## Reading the answers
@@ -157,6 +166,10 @@ pub fn to_pack(order: Int = 1) -> List<(Int, Int)> {
 
 // ## Requests
 
+pub fn place(customer: TestClient, order: SentOrder) -> Reply {
+  customer.post("/orders", json.encode(order))
+}
+
 pub fn report(operator: TestClient, batch: Int, stage: Str, good: Int) -> Reply {
   operator.put("/batches/{batch}/{stage}", json.object().put("good", good).finish())
 }
@@ -194,10 +207,6 @@ pub fn shipment_of(lines: [(Int, Int)]) -> Text {
   json.object().put("lines", sent).finish()
 }
 
-pub fn lines_for(hall: Int, chapel: Int, library: Int) -> List<(Int, Int)> {
-  [(to_hall, hall), (to_chapel, chapel), (to_library, library)]
-}
-
 pub fn ship(client: TestClient, lines: [(Int, Int)], order: Int = 1) -> Reply {
   client.post("/orders/{order}/shipments", shipment_of(lines))
 }
@@ -214,32 +223,27 @@ pub fn issue_invoice() -> Reply { office().post("/orders/1/invoice", "") }
 
 // ## Set-ups
 
-// Runs a scene in which the customer has placed `programs`, as order 1.
-pub fn with_order(scene: fn(TestClient, TestClient)) {
+// Runs a scene with a customer (Ann, account 2) and an operator (Otto, 3), which it's given in that
+// order. The booklet is product 1.
+pub fn with_shop(scene: fn(TestClient, TestClient)) {
   with_server(() => {
     (customer, operator) = (add_person("ann", "customer"), add_person("otto", "operator"))
     expect office().post("/products", booklet).status() == 201
-    expect customer.post("/orders", programs).json_at("quoted") == "335.00"
     scene(customer, operator)
   })
 }
 
-// Runs a scene in which order 1 has English (version 1) and French (2), and neither is printed.
-pub fn with_two_versions(scene: fn(TestClient, TestClient)) {
-  with_server(() => {
-    (customer, operator) = (add_person("ann", "customer"), add_person("otto", "operator"))
-    expect office().post("/products", booklet).status() == 201
-    expect customer.post("/orders", order_for_three(["English", "French"])).status() == 201
+// The same, once Ann has placed order 1.
+pub fn with_order(order: SentOrder, scene: fn(TestClient, TestClient)) {
+  with_shop((customer, operator) => {
+    expect place(customer, order).status() == 201
     scene(customer, operator)
   })
 }
 
 // Runs a scene in which `english` is order 1, and its batch has been printed at 140.
 pub fn with_printed_batch(scene: fn(TestClient, TestClient)) {
-  with_server(() => {
-    (customer, operator) = (add_person("ann", "customer"), add_person("otto", "operator"))
-    expect office().post("/products", booklet).status() == 201
-    expect customer.post("/orders", english).json_at("quoted") == "220.00"
+  with_order(english, (customer, operator) => {
     expect report(operator, 1, "printed", 140).status() == 200
     scene(customer, operator)
   })
@@ -257,15 +261,12 @@ pub fn with_printed_reprint(scene: fn(TestClient, TestClient)) {
 // Runs a scene in which each version of order 1 has been printed at 250 and bound. With 230 copies,
 // its shares are 110, 100 and 20.
 pub fn with_bound_order(
+  order: SentOrder = one_version,
   bound: Int = 230,
-  version_names: [Str] = ["English"],
   scene: fn(TestClient, TestClient),
 ) {
-  with_server(() => {
-    (customer, operator) = (add_person("ann", "customer"), add_person("otto", "operator"))
-    expect office().post("/products", booklet).status() == 201
-    expect customer.post("/orders", order_for_three(version_names)).status() == 201
-    for batch in 1..=version_names.size {
+  with_order(order, (customer, operator) => {
+    for batch in 1..=order.versions.size {
       expect report(operator, batch, "printed", 250).status() == 200
       expect report(operator, batch, "bound", bound).status() == 200
     }
@@ -277,9 +278,7 @@ pub fn with_bound_order(
 // Runs a scene in which the customer already has this many orders in production, with one version
 // each.
 pub fn with_stored_orders(count: Int, addresses: Int, scene: fn(TestClient)) {
-  with_server(() => {
-    customer = add_person("ann", "customer")
-    _ = office().post("/products", booklet)
+  with_shop((customer, _) => {
     outcome = refusal_of("""
       with orders as (
         insert into print_order (customer_id, title, over_percent, under_percent)

@@ -3,8 +3,8 @@ import tasks
 import server/scenarios { wait }
 import ./helpers {
   add_person, amount_charged, booklet, conflict, correct, correct_to, english, figures, finish,
-  held_up, issue_invoice, office, programs, report, set_tolerance, ship, ship_the_rest, to_chapel,
-  to_hall, to_library, to_pack, with_bound_order, with_order, with_server,
+  held_up, issue_invoice, office, place, programs, report, set_tolerance, ship, ship_the_rest,
+  to_chapel, to_hall, to_library, to_pack, two_versions, with_bound_order, with_order, with_server,
 }
 
 with helpers
@@ -12,7 +12,7 @@ with helpers
 // ## Charges
 
 test "an invoice credits unders, charges overs within the tolerance, and no reprint's setup" {
-  with_order((ann, otto) => {
+  with_order(programs, (ann, otto) => {
     _ = finish(otto, 1, 100)
     _ = finish(otto, 2, 500)
     _ = finish(otto, 3, 4)
@@ -43,8 +43,9 @@ test "each version is planned and charged by its own product" {
     for product in [hardback, booklet] { _ = office().post("/products", product) }
 
     // English is version 1 and product 2, so one number can't stand in for the other.
-    mixed = programs.replace(`"English","product_id":1`, `"English","product_id":2`)
-    expect ann.post("/orders", mixed).json_at("quoted") == "907.50"
+    var mixed = programs
+    mixed.versions[0].product_id = 2
+    expect place(ann, mixed).json_at("quoted") == "907.50"
     queue = otto.get("/batches")
     expect queue.text_at("items.0.product") == "Booklet" and queue.int_at("items.0.planned") == 150
     expect queue.text_at("items.1.product") == "Hardback" and queue.int_at("items.1.planned") == 100
@@ -66,7 +67,7 @@ test "each version is planned and charged by its own product" {
 // ## Issuing
 
 test "an invoice is issued once, when the order is complete" {
-  with_order((ann, otto) => {
+  with_order(programs, (ann, otto) => {
     _ = finish(otto, 1, 120)
     expect office().post("/orders/1/invoice", "").text_at("code") == "not_complete"
     _ = finish(otto, 2, 50)
@@ -115,8 +116,8 @@ test "an invoice waits for the spares that a looser tolerance has shared out" {
 
 test "an invoice waits for each version of its order, and for no other order" {
   first = each(0, 3)
-  with_bound_order(version_names: ["English", "French"], (ann, otto) => {
-    expect ann.post("/orders", english).status() == 201
+  with_bound_order(two_versions, (ann, otto) => {
+    expect place(ann, english).status() == 201
     _ = finish(otto, 3, 120)
     expect ship(otto, to_pack()[first..first + 3]).status() == 201
     expect conflict(issue_invoice()) == "not_shipped"
@@ -128,7 +129,7 @@ test "an invoice waits for each version of its order, and for no other order" {
 // ## Races and failures
 
 test "of an invoice and a correction that reopens the order, just one goes through" {
-  with_order((ann, otto) => {
+  with_order(programs, (ann, otto) => {
     _ = finish(otto, 1, 120)
     _ = finish(otto, 2, 50)
     statuses = simulate(only: [], () => tasks.map_index(2, i => {
@@ -182,7 +183,7 @@ test "an invoice waits if copies come to be unshipped in the middle of its trans
 
 test "whatever fails, an invoice is issued whole or not at all, and only once" {
   set_time_limit(5m)
-  with_order((ann, otto) => {
+  with_order(programs, (ann, otto) => {
     _ = finish(otto, 1, 120)
     _ = finish(otto, 2, 55)
     ship_the_rest()

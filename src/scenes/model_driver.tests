@@ -2,8 +2,8 @@
 import json
 import server/scenarios { Reply, TestClient }
 import ./helpers {
-  SentDelivery, SentVersion, add_person, cancel_version, conflict, correct, correct_to, office,
-  replace_lines, report, set_tolerance, ship, take_back, with_server,
+  SentDelivery, SentOrder, SentVersion, add_person, cancel_version, conflict, correct, correct_to,
+  office, place, replace_lines, report, set_tolerance, ship, take_back, with_server,
 }
 import ./model { Shop }
 
@@ -80,13 +80,14 @@ fn Trial.place(edit self, drawn: DrawnOrder) {
     batches: [],
   }))
 
-  body = json.object()
-    .put("title", "Drawn")
-    .put("over_percent", drawn.over)
-    .put("under_percent", drawn.under)
-    .put("versions", sent)
-    .finish()
-  placed = @customers[customer_id].post("/orders", body)
+  body = SentOrder {
+    title: "Drawn",
+    over_percent: drawn.over,
+    under_percent: drawn.under,
+    versions: sent,
+  }
+
+  placed = place(@customers[customer_id], body)
   expect placed.int_at("id") == order.id and placed.json_at("quoted") == "{order.invoice().quoted}"
 }
 

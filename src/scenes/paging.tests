@@ -1,7 +1,9 @@
 // Following `next` through each list.
 import json
 import server/scenarios { TestClient }
-import ./helpers { add_person, booklet, english, finish, office, ship, ship_the_rest, with_server }
+import ./helpers {
+  add_person, booklet, english, finish, office, place, ship, ship_the_rest, with_server,
+}
 
 with helpers
 
@@ -34,7 +36,7 @@ fn with_long_lists(scene: fn(TestClient, TestClient)) {
     (otto, olga) = (add_person("otto", "operator"), add_person("olga", "office"))
     for _ in 0..3 { _ = olga.post("/products", booklet) }
     for _ in 0..6 {
-      for customer in [ann, bo] { expect customer.post("/orders", english).status() == 201 }
+      for customer in [ann, bo] { expect place(customer, english).status() == 201 }
     }
 
     for id in [5, 2, 6, 1, 4, 3] {

@@ -3,7 +3,8 @@ import server/access_test { Customer }
 import server/scenarios { Reply, TestClient, anonymous }
 import server/two_worlds
 import ./helpers {
-  add_person, booklet, finish, office, programs, replace_lines, ship, ship_the_rest, with_server,
+  SentOrder, add_person, booklet, finish, office, place, programs, replace_lines, ship,
+  ship_the_rest, with_server,
 }
 
 with helpers
@@ -12,12 +13,10 @@ with helpers
 fn set_up_customer(name: Str) -> Customer {
   (customer, operator) = (add_person(name, "customer"), add_person("operator", "operator"))
   product = office().post("/products", booklet).int_at("id")
-  order = programs
-    .replace(`"product_id":1`, "\"product_id\":{product}")
-    .replace("Commencement", "{name}'s ceremony")
-    .replace("Chapel", "{name}'s chapel")
+  var order = SentOrder { ..programs.for_product(product), title: "{name}'s ceremony" }
+  order.versions[1].deliveries[0].address = "{name}'s chapel"
   for good in [200, 30] {
-    id = customer.post("/orders", order).int_at("id")
+    id = place(customer, order).int_at("id")
     placed = customer.get("/orders/{id}")
     for at in 0..2 {
       _ = finish(operator, placed.int_at("versions.{at}.batches.0.id"), good)
@@ -72,8 +71,8 @@ test "each route keeps customers apart" {
 }
 
 // Places an order, finishes its first batches, ships them, and issues its invoice if it's complete.
-fn produce(customer: TestClient, order: Str, good: Int) -> Reply {
-  placed = customer.post("/orders", order)
+fn produce(customer: TestClient, order: SentOrder, good: Int) -> Reply {
+  placed = place(customer, order)
   id = placed.int_at("id")
   shown = customer.get("/orders/{id}")
   for at in 0..shown.int_at("versions.size") {
@@ -115,16 +114,16 @@ test "Bo can't tell what Ann ordered or how it went, even by ordering under her 
     (ann, bo) = (add_person("ann", "customer"), add_person("bo", "customer"))
     _ = office().post("/products", booklet)
     keyed = ann.with_header("idempotency-key", "first order")
-    other = programs.replace("Commencement", "Memorial").replace(`"ordered":50`, `"ordered":70`)
+    var other = SentOrder { ..programs, title: "Memorial" }
+    other.versions[1].deliveries[0].ordered = 70
     _ = worlds.secretly_either(
       owner: ann,
       outsiders: [bo],
       () => produce(keyed, programs, 200),
-      () => keyed.post("/orders", other),
+      () => place(keyed, other),
     )
 
-    expect bo.with_header("idempotency-key", "first order").post("/orders", programs).status()
-      == 201
+    expect place(bo.with_header("idempotency-key", "first order"), programs).status() == 201
     for id in [1, 2] {
       worlds.also_get(["/orders/{id}", "/orders/{id}/shipments", "/orders/{id}/invoice"])
     }

@@ -2,9 +2,9 @@
 import tasks
 import server/scenarios { TestClient }
 import ./helpers {
-  add_person, amount_charged, conflict, correct_to, english, figures, finish, issue_invoice,
-  lines_for, office, programs, replace_lines, report, ship, ship_the_rest, shipment_of, take_back,
-  to_chapel, to_hall, to_library, to_pack, with_bound_order,
+  add_person, amount_charged, conflict, correct_to, english, figures, finish, issue_invoice, office,
+  place, programs, replace_lines, report, ship, ship_the_rest, shipment_of, take_back, to_chapel,
+  to_hall, to_library, to_pack, two_versions, with_bound_order,
 }
 
 with helpers
@@ -16,7 +16,7 @@ test "the packing list has what's allotted, even for a flexible address that has
     expect to_pack() == [(to_hall, 110), (to_chapel, 100), (to_library, 20)]
     expect ann.get("/packing").status() == 403
 
-    expect ann.post("/orders", programs).status() == 201 and to_pack(order: 2) == []
+    expect place(ann, programs).status() == 201 and to_pack(order: 2) == []
     _ = finish(otto, 2, 15)
     expect otto.get("/packing").int_at("items.size") == 4
     expect otto.get("/packing?order_id=2").json_at("items")
@@ -97,14 +97,14 @@ test "an order can be shipped in part while it waits for its reprint" {
 }
 
 test "each check covers all of a shipment's lines before the next, and a refusal saves none" {
-  with_bound_order(version_names: ["English", "French"], (ann, otto) => {
+  with_bound_order(two_versions, (ann, otto) => {
     first = ship(otto, [(to_library, 20), (to_hall, 110)])
     expect first.status() == 201 and first.int_at("lines.0.delivery_id") == to_library
     expect conflict(ship(otto, [(to_chapel, 100), (to_chapel + 3, 100)])) == "exact_first"
     expect conflict(ship(otto, [(to_chapel + 3, 100), (to_chapel, 101)])) == "not_allotted"
 
     bo = add_person("bo", "customer")
-    expect bo.post("/orders", english).status() == 201
+    expect place(bo, english).status() == 201
     expect ship(otto, []).status() == 400 and ship(otto, [(to_chapel, 0)]).status() == 400
     too_long = ship(otto, List.filled_by(501, at => (at + 1, 1)))
     expect too_long.status() == 400 and too_long.body.contains("500")
@@ -173,7 +173,7 @@ test "an exact address's shipment is removed last, and the order can then be can
 }
 
 test "removing a shipment settles each of its versions, but leaves a printed reprint alone" {
-  with_bound_order(version_names: ["English", "French"], (_, otto) => {
+  with_bound_order(two_versions, (_, otto) => {
     lines = [(to_hall, 110), (to_library, 20), (to_hall + 3, 110), (to_library + 3, 20)]
     expect ship(otto, lines).status() == 201
     for batch in [1, 2] {
@@ -206,6 +206,10 @@ test "removing a shipment after invoicing moves copies, and leaves the invoice a
 
 // ## Replacing its lines
 
+fn lines_for(hall: Int, chapel: Int, library: Int) -> List<(Int, Int)> {
+  [(to_hall, hall), (to_chapel, chapel), (to_library, library)]
+}
+
 // Runs a scene in which shipment 1 has 50, 110 and 20, and the shares are 100, 110 and 20.
 fn with_mistyped_shipment(scene: fn(TestClient, TestClient)) {
   with_bound_order(bound: 250, (customer, operator) => {
@@ -232,7 +236,7 @@ test "a mistyped shipment is mended in one step, so its other lines keep their c
 
 test "only the office replaces a shipment's lines, which are checked as a new one's are" {
   with_mistyped_shipment((ann, otto) => {
-    expect ann.post("/orders", english).status() == 201
+    expect place(ann, english).status() == 201
     before = ann.get("/orders/1/shipments").body
     for hall in [101, Int.max_value()] {
       for library in [20, 19] {
@@ -280,7 +284,7 @@ test "a shipment can be mended after invoicing, and what it frees can be shipped
 }
 
 test "a shipment that's moved to another version settles the one that it leaves" {
-  with_bound_order(version_names: ["English", "French"], (ann, otto) => {
+  with_bound_order(two_versions, (ann, otto) => {
     expect ship(otto, [(to_hall, 110), (to_library, 20)]).status() == 201
     expect correct_to(1, printed: 250, bound: 215).int_at("short") == 5
 

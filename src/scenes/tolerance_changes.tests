@@ -3,9 +3,9 @@ import json
 import tasks
 import server/scenarios { wait }
 import ./helpers {
-  add_person, amount_charged, booklet, conflict, correct_to, figures, finish, office,
-  order_for_three, report, set_tolerance, ship, ship_the_rest, short_of, spare_copies, take_back,
-  to_chapel, to_hall, to_library, to_pack, with_bound_order, with_printed_batch, with_server,
+  amount_charged, conflict, correct_to, figures, finish, office, place, report, set_tolerance, ship,
+  ship_the_rest, short_of, spare_copies, take_back, to_chapel, to_hall, to_library, to_pack,
+  two_versions, with_bound_order, with_order, with_printed_batch,
 }
 import ./model
 
@@ -68,13 +68,8 @@ test "a reprint that's been printed stays open when a looser tolerance makes it 
 }
 
 test "a change of tolerance reaches every version of its order, and no other order" {
-  with_server(() => {
-    (ann, otto) = (add_person("ann", "customer"), add_person("otto", "operator"))
-    _ = office().post("/products", booklet)
-    for _ in 0..2 {
-      expect ann.post("/orders", order_for_three(["English", "French"])).status() == 201
-    }
-
+  with_order(two_versions, (ann, otto) => {
+    expect place(ann, two_versions).status() == 201
     for batch in [1, 3] {
       expect report(otto, batch, "printed", 250).status() == 200
       expect report(otto, batch, "bound", 190).status() == 200
@@ -131,7 +126,7 @@ test "only the office changes a tolerance, to two valid percentages, and only un
 }
 
 test "a tolerance can't go below what an address has been shipped, in any version" {
-  with_bound_order(version_names: ["English", "French"], (ann, otto) => {
+  with_bound_order(two_versions, (ann, otto) => {
     expect ship(otto, [(to_hall + 3, 105), (to_library + 3, 20)]).status() == 201
     before = ann.get("/orders/1").body
     expect conflict(set_tolerance(over: 4, under: 15)) == "already_shipped"
@@ -156,7 +151,7 @@ test "shipped copies stay where they went, even if a looser tolerance would spre
 // ## Races, failures and retries
 
 test "when two tolerances arrive at once, every version has the one that stands" {
-  with_bound_order(bound: 190, version_names: ["English", "French"], (ann, _) => {
+  with_bound_order(two_versions, bound: 190, (ann, _) => {
     statuses = simulate(only: [], () => tasks.map_index(2, i => {
       if i == 0 { set_tolerance(over: 20, under: 10) } else { set_tolerance(over: 10, under: 15) }
     })).map(reply => reply.status())
@@ -205,7 +200,7 @@ test "a batch that's bound as the tolerance is loosened leaves no reprint waitin
 
 test "whatever fails, a tolerance is changed in all versions or none, and raises its reprints once" {
   set_time_limit(5m)
-  with_bound_order(bound: 200, version_names: ["English", "French"], (ann, otto) => {
+  with_bound_order(two_versions, bound: 200, (ann, otto) => {
     before = ann.get("/orders/1").body
     first = simulate(() => set_tolerance(over: 10, under: 5))
     wait(1m)  // A write goes on after its connection is lost, so this lets it end.
