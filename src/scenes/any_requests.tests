@@ -5,8 +5,8 @@ import server/db { Schema }
 import server/request_search
 import ../database
 import ./helpers {
-  TokenLoss, add_person, booklet, cancel_version, correct, finish, lose_token, office, place,
-  programs, replace_lines, report, set_tolerance, ship, take_back, with_database,
+  TokenLoss, add_person, booklet, cancel_version, correct, finish, issue_invoice, lose_token,
+  office, place, programs, replace_lines, report, set_tolerance, ship, take_back, with_database,
 }
 
 with helpers
@@ -53,14 +53,14 @@ fn set_up_everyone(name: Str) -> Customer {
     expect replace_lines([(chapel, 55)], mistyped).status() == 200
   }
 
-  expect office().post("/orders/{invoiced}/invoice", "").status() == 201
+  expect issue_invoice(order: invoiced).status() == 201
 
   shown = customer.get("/orders/{short}")
   batch = shown.int_at("versions.0.batches.0.id")
   reprint = finish(operator, batch, 30).int_at("next_batch.id")
   expect report(operator, reprint, "printed", 90).status() == 200
   expect take_back(operator, reprint).status() == 200
-    and correct(office(), batch, 40).status() == 200
+    and correct(batch, printed: 45, bound: 40).status() == 200
   expect set_tolerance(over: 5, under: 5, order: short).status() == 200
   library = shown.int_at("versions.0.deliveries.1.id")
   sent = List.filled_by(2, _ => ship(operator, [(library, 1)], order: short).int_at("id"))

@@ -2,7 +2,7 @@
 import tasks
 import server/scenarios { TestClient }
 import ./helpers {
-  add_person, conflict, correct, correct_to, finish, office, programs, report, shares,
+  add_person, conflict, correct, figures, finish, issue_invoice, office, programs, report,
   ship_the_rest, take_back, with_order, with_printed_batch, with_printed_reprint,
 }
 
@@ -42,7 +42,7 @@ test "a short run within the tolerance is complete" {
     expect ann.get("/orders?status=complete").int_at("items.size") == 0
 
     expect finish(otto, 2, 45).status() == 200
-    expect shares(ann.get("/orders/1")) == [90, 20, 45]
+    expect figures("allotted", seen_by: ann) == [90, 20, 45]
     expect ann.get("/orders?status=complete").int_at("items.size") == 1
     expect otto.get("/batches").int_at("items.size") == 0
   })
@@ -54,13 +54,13 @@ test "a shortage is reprinted, however many extras the other version has" {
     expect finish(otto, 1, 109).body
       == `{"good":109,"short":1,"next_batch":`
         + `{"id":3,"version_id":1,"is_reprint":true,"stage":"waiting","planned":14}}`
-    expect shares(ann.get("/orders/1")) == [89, 20, 55]
+    expect figures("allotted", seen_by: ann) == [89, 20, 55]
     expect ann.get("/orders/1").text_at("status") == "in_production"
 
     // A reprint can spoil too.
     expect finish(otto, 3, 0).int_at("next_batch.planned") == 14
     expect finish(otto, 4, 13).int_at("short") == 0
-    expect shares(ann.get("/orders/1")) == [102, 20, 55]
+    expect figures("allotted", seen_by: ann) == [102, 20, 55]
     expect ann.get("/orders/1").text_at("status") == "complete"
   })
 }
@@ -76,7 +76,7 @@ test "a batch is bound once, after it's printed" {
     expect finish(otto, 1, 15).body == first.body
     expect report(otto, 1, "bound", 16).text_at("code") == "already_bound"
     expect report(otto, 1, "printed", 30).text_at("code") == "already_bound"
-    expect shares(ann.get("/orders/1")) == [0, 15, 0]
+    expect figures("allotted", seen_by: ann) == [0, 15, 0]
     expect otto.get("/batches").int_at("items.size") == 2
   })
 }
@@ -119,17 +119,17 @@ test "an address is on the office's list until it's within the tolerance" {
 test "a corrected count resizes or withdraws a reprint that's still waiting" {
   with_order(programs, (ann, otto) => {
     expect finish(otto, 1, 12).int_at("next_batch.planned") == 135
-    expect correct(otto, 1, 120).status() == 403
-    expect correct(office(), 3, 120).text_at("code") == "not_bound"
+    expect otto.put("/batches/1/correction", `{"printed":125,"bound":120}`).status() == 403
+    expect correct(3, printed: 125, bound: 120).text_at("code") == "not_bound"
     expect office().put("/batches/1/correction", `{"printed":1,"bound":2}`).text_at("code")
       == "more_than_printed"
 
-    resized = correct(office(), 1, 100)
+    resized = correct(1, printed: 105, bound: 100)
     expect resized.int_at("next_batch.id") == 3 and resized.int_at("next_batch.planned") == 25
 
-    expect correct(office(), 1, 120).body == `{"good":120,"short":0}`
+    expect correct(1, printed: 125, bound: 120).body == `{"good":120,"short":0}`
     expect report(otto, 3, "printed", 25).text_at("code") == "withdrawn"
-    expect shares(ann.get("/orders/1")) == [100, 20, 0]
+    expect figures("allotted", seen_by: ann) == [100, 20, 0]
     expect ann.get("/orders/1/invoice").int_at("lines.0.free_reprints") == 0
   })
 }
@@ -139,11 +139,11 @@ test "a reprint that's been printed is finished, even if a correction shows that
     _ = finish(otto, 2, 50)
     _ = finish(otto, 1, 12)
     expect report(otto, 3, "printed", 135).status() == 200
-    expect correct(office(), 1, 120).text_at("next_batch.stage") == "printed"
+    expect correct(1, printed: 125, bound: 120).text_at("next_batch.stage") == "printed"
     expect ann.get("/orders/1").text_at("status") == "in_production"
 
     expect report(otto, 3, "bound", 130).int_at("good") == 250
-    expect shares(ann.get("/orders/1")) == [110, 20, 50]
+    expect figures("allotted", seen_by: ann) == [110, 20, 50]
     expect ann.get("/orders/1").text_at("status") == "complete"
   })
 }
@@ -152,15 +152,15 @@ test "a lower count reopens a complete order, but not an invoiced one" {
   with_order(programs, (ann, otto) => {
     _ = finish(otto, 1, 120)
     _ = finish(otto, 2, 500)
-    expect correct(office(), 2, 40).int_at("next_batch.planned") == 13
+    expect correct(2, printed: 45, bound: 40).int_at("next_batch.planned") == 13
     expect ann.get("/orders/1").text_at("status") == "in_production"
     expect office().get("/shortages").text_at("items.0.address") == "Chapel"
 
     _ = finish(otto, 3, 10)
     ship_the_rest()
-    expect office().post("/orders/1/invoice", "").json_at("amount") == "335.00"
+    expect issue_invoice().json_at("amount") == "335.00"
     for good in [0, 10, 500] {
-      expect correct(office(), 3, good).text_at("code") == "already_invoiced"
+      expect correct(3, printed: good + 5, bound: good).text_at("code") == "already_invoiced"
     }
   })
 }
@@ -184,9 +184,8 @@ test "a batch whose count is taken back is waiting again, so its order can be ca
 }
 
 fn expect_hall_30_short(customer: TestClient) {
-  order = customer.get("/orders/1")
-  expect [0, 1].map(at => order.int_at("versions.0.deliveries.{at}.allotted")) == [60, 20]
-  expect order.text_at("status") == "in_production"
+  expect figures("allotted", seen_by: customer) == [60, 20]
+  expect customer.get("/orders/1").text_at("status") == "in_production"
   expect customer.get("/orders/1/invoice").json_at("amount") == "160.00"
 
   short = office().get("/shortages")
@@ -196,7 +195,7 @@ fn expect_hall_30_short(customer: TestClient) {
 
 test "a reprint that's taken back after a correction is resized, and no share or charge changes" {
   with_printed_reprint((ann, otto) => {
-    expect correct_to(1, printed: 140, bound: 80).int_at("next_batch.planned") == 25
+    expect correct(1, printed: 140, bound: 80).int_at("next_batch.planned") == 25
     expect_hall_30_short(ann)
     expect take_back(otto, 2).body
       == `{"id":2,"version_id":1,"is_reprint":true,"stage":"waiting","planned":50}`
@@ -206,7 +205,7 @@ test "a reprint that's taken back after a correction is resized, and no share or
 
 test "a reprint that's taken back is withdrawn if a correction has made it needless" {
   with_printed_reprint((ann, otto) => {
-    expect correct_to(1, printed: 140, bound: 115).status() == 200
+    expect correct(1, printed: 140, bound: 115).status() == 200
     reply = take_back(otto, 2)
     expect reply.status() == 200
     expect reply.body
@@ -216,7 +215,7 @@ test "a reprint that's taken back is withdrawn if a correction has made it needl
     expect conflict(take_back(otto, 1)) == "already_bound"
 
     ship_the_rest()
-    expect office().post("/orders/1/invoice", "").json_at("amount") == "212.50"
+    expect issue_invoice().json_at("amount") == "212.50"
     expect ann.get("/orders/1/invoice").int_at("lines.0.free_reprints") == 0
   })
 }
@@ -232,8 +231,8 @@ test "when two operators report one batch at once, one count stands and one repr
     winner = replies.find_where(reply => reply.status() == 200) else panic("one is accepted")
     expect replies[1 - winner].text_at("code") == "already_bound"
 
-    order = ann.get("/orders/1")
-    expect shares(order) == [40 + winner, 20, 0] and order.int_at("versions.0.batches.size") == 2
+    expect figures("allotted", seen_by: ann) == [40 + winner, 20, 0]
+    expect ann.get("/orders/1").int_at("versions.0.batches.size") == 2
   })
 }
 
@@ -252,7 +251,7 @@ test "a reprint that's printed just as a correction makes it needless is either 
     _ = finish(otto, 2, 50)
     _ = finish(otto, 1, 12)
     statuses = simulate(only: [], () => tasks.map_index(2, i => {
-      if i == 0 { correct(office(), 1, 120) } else { report(otto, 3, "printed", 135) }
+      if i == 0 { correct(1, printed: 125, bound: 120) } else { report(otto, 3, "printed", 135) }
     })).map(reply => reply.status())
 
     order = ann.get("/orders/1")
@@ -278,7 +277,7 @@ test "of binding a batch and taking back its count, just one goes through" {
 test "a reprint that's taken back just as a correction makes it needless is withdrawn" {
   with_printed_reprint((ann, otto) => {
     statuses = simulate(only: [], () => tasks.map_index(2, i => {
-      if i == 0 { take_back(otto, 2) } else { correct(office(), 1, 115) }
+      if i == 0 { take_back(otto, 2) } else { correct(1, printed: 120, bound: 115) }
     })).map(reply => reply.status())
 
     order = ann.get("/orders/1")
@@ -292,10 +291,10 @@ test "whatever fails, a report that's sent again is counted once" {
   with_order(programs, (ann, otto) => {
     _ = report(otto, 1, "printed", 100)
     first = simulate(() => report(otto, 1, "bound", 60))
-    if first.end is :status(200) { expect shares(ann.get("/orders/1")) == [40, 20, 0] }
+    if first.end is :status(200) { expect figures("allotted", seen_by: ann) == [40, 20, 0] }
 
     expect report(otto, 1, "bound", 60).int_at("next_batch.planned") == 75
-    order = ann.get("/orders/1")
-    expect shares(order) == [40, 20, 0] and order.int_at("versions.0.batches.size") == 2
+    expect figures("allotted", seen_by: ann) == [40, 20, 0]
+    expect ann.get("/orders/1").int_at("versions.0.batches.size") == 2
   })
 }

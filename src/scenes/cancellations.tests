@@ -1,9 +1,9 @@
 // Canceling an order, or one of its versions.
 import tasks
 import ./helpers {
-  cancel_version, conflict, correct_to, english, finish, issue_invoice, office, order_of_size,
-  place, programs, report, ship, take_back, to_chapel, to_hall, to_library, two_versions,
-  with_order, with_printed_batch, with_printed_reprint, with_stored_orders,
+  cancel_version, conflict, correct, english, finish, issue_invoice, office, order_of_size, place,
+  programs, report, ship, take_back, to_chapel, to_hall, to_library, two_versions, with_order,
+  with_printed_batch, with_printed_reprint, with_stored_orders,
 }
 
 with helpers
@@ -27,9 +27,9 @@ test "the office can cancel an order until some of it is printed" {
 test "an order whose batch was bound by mistake can be canceled once that's corrected to nothing" {
   with_printed_batch((ann, otto) => {
     expect report(otto, 1, "bound", 100).status() == 200
-    expect correct_to(1, printed: 1, bound: 0).status() == 200
+    expect correct(1, printed: 1, bound: 0).status() == 200
     expect conflict(office().delete("/orders/1")) == "already_printed"
-    expect correct_to(1, printed: 0, bound: 0).status() == 200
+    expect correct(1, printed: 0, bound: 0).status() == 200
     expect office().delete("/orders/1").status() == 204
 
     expect ann.get("/orders/1").status() == 404
@@ -39,7 +39,7 @@ test "an order whose batch was bound by mistake can be canceled once that's corr
 
 test "a reprint's printed count stops a cancellation too, unless it's 0" {
   with_printed_reprint((_, otto) => {
-    expect correct_to(1, printed: 0, bound: 0).status() == 200
+    expect correct(1, printed: 0, bound: 0).status() == 200
     expect conflict(office().delete("/orders/1")) == "already_printed"
     expect report(otto, 2, "printed", 0).text_at("stage") == "printed"
     expect office().delete("/orders/1").status() == 204
@@ -48,9 +48,9 @@ test "a reprint's printed count stops a cancellation too, unless it's 0" {
 
 test "a withdrawn reprint doesn't stop a cancellation" {
   with_printed_reprint((_, otto) => {
-    expect correct_to(1, printed: 140, bound: 115).status() == 200
+    expect correct(1, printed: 140, bound: 115).status() == 200
     expect take_back(otto, 2).text_at("stage") == "withdrawn"
-    expect correct_to(1, printed: 0, bound: 0).status() == 200
+    expect correct(1, printed: 0, bound: 0).status() == 200
     expect office().delete("/orders/1").status() == 204
   })
 }
@@ -99,7 +99,7 @@ test "a printed count on any of a version's batches stops its cancellation, unle
     expect finish(otto, 2, 0).int_at("next_batch.id") == 3
     expect conflict(cancel_version(2)) == "already_printed"
     expect report(otto, 3, "printed", 1).status() == 200
-    expect correct_to(2, printed: 0, bound: 0).status() == 200
+    expect correct(2, printed: 0, bound: 0).status() == 200
     expect conflict(cancel_version(2)) == "already_printed"
     expect report(otto, 3, "printed", 0).status() == 200 and cancel_version(2).status() == 204
   })

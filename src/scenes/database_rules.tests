@@ -1,7 +1,8 @@
 // The database refuses what a faulty route might write.
 import ./helpers {
-  SentOrder, correct_to, english, figures, finish, office, place, programs, refusal_of, report,
-  ship, ship_the_rest, to_chapel, to_hall, to_library, two_versions, with_bound_order, with_order,
+  SentOrder, correct, english, figures, finish, issue_invoice, office, place, programs, refusal_of,
+  report, ship, ship_the_rest, to_chapel, to_hall, to_library, two_versions, with_bound_order,
+  with_order,
 }
 
 with helpers
@@ -20,7 +21,7 @@ test "the database refuses a write that breaks a rule" {
     ).contains("one_open_batch")
 
     ship_the_rest()
-    expect office().post("/orders/1/invoice", "").status() == 201
+    expect issue_invoice().status() == 201
 
     // With nothing shipped, only the invoice's own rules keep its copies from being taken away.
     expect office().delete("/shipments/1").status() == 204
@@ -96,7 +97,7 @@ test "the database keeps shipments within their order and its shares, with exact
       .contains("version_is_settled_as_shipped")
 
     // The Great Hall may only keep its overs from the Chapel for as long as they're shipped.
-    expect correct_to(1, printed: 250, bound: 215).int_at("short") == 5
+    expect correct(1, printed: 250, bound: 215).int_at("short") == 5
     expect refusal_of("delete from shipment_line").contains("version_is_settled_as_shipped")
   })
 }

@@ -130,20 +130,17 @@ pub fn conflict(reply: Reply) -> Text {
   reply.text_at("code")
 }
 
-// What the Great Hall, the Library and the Chapel have.
-pub fn shares(order: Reply) -> List<Int> {
-  ["0.deliveries.0", "0.deliveries.1", "1.deliveries.0"].map(
-    at => order.int_at("versions.{at}.allotted")
-  )
-}
+// One field of each of an order's deliveries, in the order that they were listed.
+pub fn figures(field: Str, order: Int = 1, seen_by: TestClient = office()) -> List<Int> {
+  shown = seen_by.get("/orders/{order}")
+  var found = List<Int>()
+  for version in 0..shown.int_at("versions.size") {
+    for at in 0..shown.int_at("versions.{version}.deliveries.size") {
+      found.push(shown.int_at("versions.{version}.deliveries.{at}.{field}"))
+    }
+  }
 
-// One field of each delivery of an order's first version.
-pub fn figures(field: Str, order: Int = 1) -> List<Int> {
-  shown = office().get("/orders/{order}")
-  List.filled_by(
-    shown.int_at("versions.0.deliveries.size"),
-    at => shown.int_at("versions.0.deliveries.{at}.{field}"),
-  )
+  found
 }
 
 pub fn amount_charged() -> Text { office().get("/orders/1/invoice").json_at("amount") }
@@ -184,12 +181,7 @@ pub fn take_back(client: TestClient, batch: Int) -> Reply {
   client.delete("/batches/{batch}/printed")
 }
 
-pub fn correct(client: TestClient, batch: Int, good: Int) -> Reply {
-  counts = json.object().put("printed", good + 5).put("bound", good).finish()
-  client.put("/batches/{batch}/correction", counts)
-}
-
-pub fn correct_to(batch: Int, printed: Int, bound: Int) -> Reply {
+pub fn correct(batch: Int, printed: Int, bound: Int) -> Reply {
   counts = json.object().put("printed", printed).put("bound", bound).finish()
   office().put("/batches/{batch}/correction", counts)
 }
@@ -219,7 +211,7 @@ pub fn replace_lines(lines: [(Int, Int)], shipment: Int = 1) -> Reply {
   office().put("/shipments/{shipment}", shipment_of(lines))
 }
 
-pub fn issue_invoice() -> Reply { office().post("/orders/1/invoice", "") }
+pub fn issue_invoice(order: Int = 1) -> Reply { office().post("/orders/{order}/invoice", "") }
 
 // ## Set-ups
 

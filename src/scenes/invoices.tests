@@ -2,9 +2,9 @@
 import tasks
 import server/scenarios { wait }
 import ./helpers {
-  add_person, amount_charged, booklet, conflict, correct, correct_to, english, figures, finish,
-  held_up, issue_invoice, office, place, programs, report, set_tolerance, ship, ship_the_rest,
-  to_chapel, to_hall, to_library, to_pack, two_versions, with_bound_order, with_order, with_server,
+  add_person, amount_charged, booklet, conflict, correct, english, figures, finish, held_up,
+  issue_invoice, office, place, programs, report, set_tolerance, ship, ship_the_rest, to_chapel,
+  to_hall, to_library, to_pack, two_versions, with_bound_order, with_order, with_server,
 }
 
 with helpers
@@ -28,7 +28,7 @@ test "an invoice credits unders, charges overs within the tolerance, and no repr
         + `"quoted":115.00,"adjustment":7.50,"amount":122.50}]}`
 
     ship_the_rest()
-    expect office().post("/orders/1/invoice", "").json_at("amount") == "330.50"
+    expect issue_invoice().json_at("amount") == "330.50"
     issued = ann.get("/orders/1/invoice")
     expect issued.json_at("lines") == draft.json_at("lines")
     expect issued.text_at("issued_at").starts_with("2027-03-01")
@@ -57,7 +57,7 @@ test "each version is planned and charged by its own product" {
     _ = finish(otto, 4, 18)
     ship_the_rest()
 
-    expect office().post("/orders/1/invoice", "").json_at("amount") == "889.00"
+    expect issue_invoice().json_at("amount") == "889.00"
     invoice = ann.get("/orders/1/invoice")
     expect invoice.json_at("lines.0.amount") == "226.00"
     expect invoice.json_at("lines.1.amount") == "663.00"
@@ -69,16 +69,16 @@ test "each version is planned and charged by its own product" {
 test "an invoice is issued once, when the order is complete" {
   with_order(programs, (ann, otto) => {
     _ = finish(otto, 1, 120)
-    expect office().post("/orders/1/invoice", "").text_at("code") == "not_complete"
+    expect issue_invoice().text_at("code") == "not_complete"
     _ = finish(otto, 2, 50)
     ship_the_rest()
     for person in [ann, otto] { expect person.post("/orders/1/invoice", "").status() == 403 }
-    expect office().post("/orders/1/invoice", "").status() == 201
+    expect issue_invoice().status() == 201
 
     // A late retry of a report doesn't reopen the order.
     expect finish(otto, 2, 50).status() == 200
     expect ann.get("/orders/1").text_at("status") == "invoiced"
-    expect office().post("/orders/1/invoice", "").text_at("code") == "already_invoiced"
+    expect issue_invoice().text_at("code") == "already_invoiced"
 
     bo = add_person("bo", "customer")
     expect ann.get("/invoices").int_at("items.size") == 1
@@ -92,7 +92,7 @@ test "an invoice waits for its last copy to be shipped, so the packers' count ca
   with_bound_order(bound: 250, (ann, otto) => {
     expect conflict(issue_invoice()) == "not_shipped"
     expect amount_charged() == "400.00" and ann.get("/invoices").int_at("items.size") == 0
-    expect correct_to(1, printed: 250, bound: 190).int_at("next_batch.planned") == 38
+    expect correct(1, printed: 250, bound: 190).int_at("next_batch.planned") == 38
     expect figures("allotted") == [90, 80, 20] and conflict(issue_invoice()) == "not_complete"
 
     expect report(otto, 2, "printed", 38).status() == 200
@@ -133,9 +133,9 @@ test "of an invoice and a correction that reopens the order, just one goes throu
     _ = finish(otto, 1, 120)
     _ = finish(otto, 2, 50)
     statuses = simulate(only: [], () => tasks.map_index(2, i => {
-      if i == 1 { return correct(office(), 2, 40) }
+      if i == 1 { return correct(2, printed: 45, bound: 40) }
       _ = ship(otto, [(1, 100), (2, 20), (3, 50)])
-      office().post("/orders/1/invoice", "")
+      issue_invoice()
     })).map(reply => reply.status())
 
     outcome = (
@@ -153,7 +153,7 @@ test "an invoice that's issued as the tolerance changes is for the tolerance tha
   with_bound_order(bound: 250, (ann, otto) => {
     expect ship(otto, [(to_hall, shipped), (to_chapel, shipped), (to_library, 20)]).status() == 201
     statuses = simulate(only: [], () => tasks.map_index(2, i => {
-      if i == 0 { office().post("/orders/1/invoice", "") } else { set_tolerance(over, under: 10) }
+      if i == 0 { issue_invoice() } else { set_tolerance(over, under: 10) }
     })).map(reply => reply.status())
 
     outcome = (statuses, ann.get("/orders/1").int_at("over_percent"), amount_charged())
@@ -173,9 +173,11 @@ test "an invoice waits if copies come to be unshipped in the middle of its trans
   ])
   with_bound_order((_, _) => {
     ship_the_rest()
-    reply = held_up(["lock table invoice in share mode"], issue_invoice, () => {
-      expect office().call(method, path, body).status() == status
-    })
+    reply = held_up(
+      ["lock table invoice in share mode"],
+      () => issue_invoice(),
+      () => { expect office().call(method, path, body).status() == status },
+    )
 
     expect conflict(reply) == "not_shipped"
   })
@@ -188,12 +190,12 @@ test "whatever fails, an invoice is issued whole or not at all, and only once" {
     _ = finish(otto, 2, 55)
     ship_the_rest()
     draft = ann.get("/orders/1/invoice")
-    first = simulate(() => office().post("/orders/1/invoice", ""))
+    first = simulate(() => issue_invoice())
     wait(1m)  // A write goes on after its connection is lost, so this lets it end.
     is_issued = ann.get("/invoices").int_at("items.size") == 1
     if first.end is :status(201) { expect is_issued }
 
-    expect office().post("/orders/1/invoice", "").status() == if is_issued { 409 } else { 201 }
+    expect issue_invoice().status() == if is_issued { 409 } else { 201 }
     expect ann.get("/orders/1/invoice").json_at("lines") == draft.json_at("lines")
     expect ann.get("/invoices").json_at("items.0.amount") == "342.50"
   })

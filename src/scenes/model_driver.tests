@@ -2,8 +2,8 @@
 import json
 import server/scenarios { Reply, TestClient }
 import ./helpers {
-  SentDelivery, SentOrder, SentVersion, add_person, cancel_version, conflict, correct, correct_to,
-  office, place, replace_lines, report, set_tolerance, ship, take_back, with_server,
+  SentDelivery, SentOrder, SentVersion, add_person, cancel_version, conflict, correct,
+  issue_invoice, office, place, replace_lines, report, set_tolerance, ship, take_back, with_server,
 }
 import ./model { Shop }
 
@@ -116,7 +116,7 @@ fn Trial.send(edit self, id: Int, sent: model.Report) {
   reply = match sent {
     :printed(good) => report(@operator, id, "printed", good)
     :bound(good) => report(@operator, id, "bound", good)
-    :correction(printed, bound) => correct_to(id, printed, bound)
+    :correction(printed, bound) => correct(id, printed, bound)
     :taken_back => take_back(@operator, id)
   }
 
@@ -244,7 +244,7 @@ fn Trial.act(edit self, action: Action) {
       @send(id, :correction(printed: @copies(id, count) + 1, bound: @copies(id, count)))
     }
     :issue(pick) => if pick_from(order_ids, pick) is some(id) {
-      expect_outcome(office().post("/orders/{id}/invoice", ""), @shop.issue(id), accepted: 201)
+      expect_outcome(issue_invoice(order: id), @shop.issue(id), accepted: 201)
     }
     :ship_and_issue(pick) => {
       @send_shipment(pick, (_, _) => :all)

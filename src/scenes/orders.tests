@@ -92,7 +92,7 @@ test "a customer can have 20,000 deliveries in production, and only new orders a
 
     retried = place(keyed, large)
     expect retried.status() == 201 and retried.body == first.body
-    expect correct(office(), 1, 0).status() == 200
+    expect correct(1, printed: 5, bound: 0).status() == 200
     expect ann.get("/orders?status=in_production").int_at("items.size") == 3
 
     expect office().delete("/orders/2").status() == 204

@@ -3,8 +3,8 @@ import server/access_test { Customer }
 import server/scenarios { Reply, TestClient, anonymous }
 import server/two_worlds
 import ./helpers {
-  SentOrder, add_person, booklet, finish, office, place, programs, replace_lines, ship,
-  ship_the_rest, with_server,
+  SentOrder, add_person, booklet, finish, issue_invoice, office, place, programs, replace_lines,
+  ship, ship_the_rest, with_server,
 }
 
 with helpers
@@ -27,7 +27,7 @@ fn set_up_customer(name: Str) -> Customer {
     flexible = placed.int_at("versions.0.deliveries.0.id")
     expect replace_lines([(exact, 20), (flexible, 1)], shipment).status() == 200
     if good == 200 { ship_the_rest(order: id) }
-    _ = office().post("/orders/{id}/invoice", "")
+    _ = issue_invoice(order: id)
   }
 
   Customer {
@@ -80,7 +80,7 @@ fn produce(customer: TestClient, order: SentOrder, good: Int) -> Reply {
   }
 
   ship_the_rest(order: id)
-  _ = office().post("/orders/{id}/invoice", "")
+  _ = issue_invoice(order: id)
   placed
 }
 

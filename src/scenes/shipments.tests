@@ -2,7 +2,7 @@
 import tasks
 import server/scenarios { TestClient }
 import ./helpers {
-  add_person, amount_charged, conflict, correct_to, english, figures, finish, issue_invoice, office,
+  add_person, amount_charged, conflict, correct, english, figures, finish, issue_invoice, office,
   place, programs, replace_lines, report, ship, ship_the_rest, shipment_of, take_back, to_chapel,
   to_hall, to_library, to_pack, two_versions, with_bound_order,
 }
@@ -56,11 +56,11 @@ test "a shipment stays within the shares, serves exact addresses first, and is r
 test "a correction leaves shipped copies where they went, and an address that's now short gets a reprint" {
   with_bound_order((ann, otto) => {
     expect ship(otto, [(to_hall, 110), (to_library, 20)]).status() == 201
-    expect conflict(correct_to(1, printed: 128, bound: 129)) == "more_than_printed"
-    expect conflict(correct_to(1, printed: 250, bound: 129)) == "already_shipped"
+    expect conflict(correct(1, printed: 128, bound: 129)) == "more_than_printed"
+    expect conflict(correct(1, printed: 250, bound: 129)) == "already_shipped"
     expect ann.get("/orders/1").int_at("versions.0.batches.0.bound") == 230
 
-    corrected = correct_to(1, printed: 250, bound: 215)
+    corrected = correct(1, printed: 250, bound: 215)
     expect corrected.int_at("short") == 5 and corrected.int_at("next_batch.planned") == 19
     expect figures("allotted") == [110, 85, 20] and amount_charged() == "362.50"
     expect ann.get("/orders/1").text_at("status") == "in_production"
@@ -74,9 +74,9 @@ test "a correction leaves shipped copies where they went, and an address that's 
     expect report(otto, 2, "bound", 18).status() == 200
     expect figures("allotted") == [110, 103, 20]
     expect ship(otto, [(to_chapel, 103)]).status() == 201 and to_pack() == []
-    expect office().post("/orders/1/invoice", "").json_at("amount") == "389.50"
+    expect issue_invoice().json_at("amount") == "389.50"
     expect ann.get("/orders/1/invoice").int_at("lines.0.free_reprints") == 1
-    expect conflict(correct_to(1, printed: 250, bound: 0)) == "already_invoiced"
+    expect conflict(correct(1, printed: 250, bound: 0)) == "already_invoiced"
   })
 }
 
@@ -119,8 +119,7 @@ test "each check covers all of a shipment's lines before the next, and a refusal
 
     expect ship(otto, [(to_chapel, 1)], order: 99).status() == 404
     expect ship(ann, [(to_chapel, 1)]).status() == 403
-    expect figures("shipped") == [110, 0, 20]
-    expect ann.get("/orders/1").int_at("versions.1.deliveries.1.shipped") == 0
+    expect figures("shipped", seen_by: ann) == [110, 0, 20, 0, 0, 0]
     for person in [ann, otto, office()] {
       expect person.get("/orders/1/shipments").json_at("items") == "[{first.body}]"
     }
@@ -137,7 +136,7 @@ test "removing a shipment shares its copies out again, and withdraws a reprint t
     (keyed, lines) =
       (otto.with_header("idempotency-key", "first van"), [(to_hall, 110), (to_library, 20)])
     first = ship(keyed, lines)
-    expect correct_to(1, printed: 250, bound: 215).int_at("short") == 5
+    expect correct(1, printed: 250, bound: 215).int_at("short") == 5
     for person in [ann, otto] { expect person.delete("/shipments/1").status() == 403 }
     expect office().delete("/shipments/1").status() == 204
     expect office().delete("/shipments/1").status() == 404
@@ -158,16 +157,16 @@ test "an exact address's shipment is removed last, and the order can then be can
     expect ship(otto, [(to_library, 20)]).int_at("id") == 1
     expect ship(otto, [(to_chapel, 50)]).int_at("id") == 2
     expect conflict(office().delete("/shipments/1")) == "exact_first"
-    expect correct_to(1, printed: 250, bound: 70).int_at("next_batch.planned") == 188
+    expect correct(1, printed: 250, bound: 70).int_at("next_batch.planned") == 188
     expect figures("allotted") == [0, 50, 20]
 
     expect office().delete("/shipments/2").status() == 204
     expect figures("allotted") == [50, 0, 20]
     expect otto.get("/batches").int_at("items.0.planned") == 188
-    expect conflict(correct_to(1, printed: 0, bound: 0)) == "already_shipped"
+    expect conflict(correct(1, printed: 0, bound: 0)) == "already_shipped"
 
     expect office().delete("/shipments/1").status() == 204
-    expect correct_to(1, printed: 0, bound: 0).status() == 200
+    expect correct(1, printed: 0, bound: 0).status() == 200
     expect office().delete("/orders/1").status() == 204
   })
 }
@@ -177,12 +176,12 @@ test "removing a shipment settles each of its versions, but leaves a printed rep
     lines = [(to_hall, 110), (to_library, 20), (to_hall + 3, 110), (to_library + 3, 20)]
     expect ship(otto, lines).status() == 201
     for batch in [1, 2] {
-      expect correct_to(batch, printed: 250, bound: 180).int_at("next_batch.planned") == 63
+      expect correct(batch, printed: 250, bound: 180).int_at("next_batch.planned") == 63
     }
 
     expect report(otto, 3, "printed", 63).status() == 200
     expect office().delete("/shipments/1").status() == 204
-    expect figures("allotted") == [90, 70, 20]
+    expect figures("allotted") == [90, 70, 20, 90, 70, 20]
     expect [0, 1].map(at => otto.get("/batches").int_at("items.{at}.planned")) == [63, 50]
     expect take_back(otto, 3).int_at("planned") == 50
   })
@@ -191,10 +190,10 @@ test "removing a shipment settles each of its versions, but leaves a printed rep
 test "removing a shipment after invoicing moves copies, and leaves the invoice as it was" {
   with_bound_order((ann, otto) => {
     expect ship(otto, [(to_hall, 110), (to_library, 20)]).status() == 201
-    expect correct_to(1, printed: 250, bound: 220).body == `{"good":220,"short":0}`
+    expect correct(1, printed: 250, bound: 220).body == `{"good":220,"short":0}`
     expect figures("allotted") == [110, 90, 20]
     ship_the_rest()
-    expect office().post("/orders/1/invoice", "").status() == 201
+    expect issue_invoice().status() == 201
     issued = ann.get("/orders/1/invoice")
 
     for id in [2, 1] { expect office().delete("/shipments/{id}").status() == 204 }
@@ -214,7 +213,7 @@ fn lines_for(hall: Int, chapel: Int, library: Int) -> List<(Int, Int)> {
 fn with_mistyped_shipment(scene: fn(TestClient, TestClient)) {
   with_bound_order(bound: 250, (customer, operator) => {
     expect ship(operator, lines_for(50, 110, 20)).status() == 201
-    expect correct_to(1, printed: 250, bound: 230).status() == 200
+    expect correct(1, printed: 250, bound: 230).status() == 200
     expect figures("allotted") == [100, 110, 20] and amount_charged() == "385.00"
     scene(customer, operator)
   })
@@ -286,12 +285,12 @@ test "a shipment can be mended after invoicing, and what it frees can be shipped
 test "a shipment that's moved to another version settles the one that it leaves" {
   with_bound_order(two_versions, (ann, otto) => {
     expect ship(otto, [(to_hall, 110), (to_library, 20)]).status() == 201
-    expect correct_to(1, printed: 250, bound: 215).int_at("short") == 5
+    expect correct(1, printed: 250, bound: 215).int_at("short") == 5
 
     expect replace_lines([(to_hall + 3, 110), (to_library + 3, 20)]).status() == 200
-    expect figures("allotted") == [100, 95, 20] and figures("shipped") == [0, 0, 0]
+    expect figures("allotted") == [100, 95, 20, 110, 100, 20]
+    expect figures("shipped", seen_by: ann) == [0, 0, 0, 110, 0, 20]
     order = ann.get("/orders/1")
-    expect order.int_at("versions.1.deliveries.0.shipped") == 110
     expect order.text_at("versions.0.batches.1.stage") == "withdrawn"
     expect order.text_at("status") == "complete"
   })
@@ -316,7 +315,7 @@ test "of a shipment and a correction that takes some of its copies away, just on
       only: [],
       () => tasks.all(
         () => ship(otto, [(to_hall, 110), (to_chapel, 100), (to_library, 20)]),
-        () => correct_to(1, printed: 250, bound: 215),
+        () => correct(1, printed: 250, bound: 215),
       ),
     )
 

@@ -3,9 +3,9 @@ import json
 import tasks
 import server/scenarios { wait }
 import ./helpers {
-  amount_charged, conflict, correct_to, figures, finish, office, place, report, set_tolerance, ship,
-  ship_the_rest, short_of, spare_copies, take_back, to_chapel, to_hall, to_library, to_pack,
-  two_versions, with_bound_order, with_order, with_printed_batch,
+  amount_charged, conflict, correct, figures, finish, issue_invoice, office, place, report,
+  set_tolerance, ship, ship_the_rest, short_of, spare_copies, take_back, to_chapel, to_hall,
+  to_library, to_pack, two_versions, with_bound_order, with_order, with_printed_batch,
 }
 import ./model
 
@@ -35,7 +35,7 @@ test "a looser tolerance withdraws a reprint, and a tighter one raises another" 
     expect office().delete("/products/1").status() == 204
     _ = finish(otto, 3, 30)
     ship_the_rest()
-    expect office().post("/orders/1/invoice", "").json_at("amount") == "370.00"
+    expect issue_invoice().json_at("amount") == "370.00"
   })
 }
 
@@ -52,7 +52,7 @@ test "spares are shared out or taken back as the tolerance for overs changes" {
     expect set_tolerance(over: 0, under: 10).status() == 200
     expect figures("allotted") == [100, 100, 20] and spare_copies() == 30
     ship_the_rest()
-    issued = office().post("/orders/1/invoice", "")
+    issued = issue_invoice()
     expect issued.json_at("amount") == "370.00" and issued.json_at("quoted") == "370.00"
   })
 }
@@ -115,7 +115,7 @@ test "only the office changes a tolerance, to two valid percentages, and only un
     expect ann.get("/orders/1").body == before
 
     ship_the_rest()
-    expect office().post("/orders/1/invoice", "").status() == 201
+    expect issue_invoice().status() == 201
     invoiced = ann.get("/orders/1").body
     for (over, under) in [(10, 10), (100, 99), (0, 0)] {
       expect conflict(set_tolerance(over, under)) == "already_invoiced"
@@ -221,7 +221,7 @@ test "a late retry under its key doesn't bring back an earlier tolerance" {
     retried = keyed.put("/orders/1/tolerance", body)
     expect retried.status() == 200 and retried.body == later.body
 
-    expect correct_to(1, printed: 0, bound: 0).status() == 200
+    expect correct(1, printed: 0, bound: 0).status() == 200
     expect office().delete("/orders/1").status() == 204
     expect conflict(keyed.put("/orders/1/tolerance", body)) == "already_done"
   })

@@ -76,7 +76,7 @@ test "an order from the first release can be finished under the later rules" {
     expect finish(office(), 1, 2).int_at("next_batch.planned") == 1
     _ = finish(office(), 2, 1)
     ship_the_rest()
-    expect office().post("/orders/1/invoice", "").json_at("amount") == "60.00"
+    expect issue_invoice().json_at("amount") == "60.00"
   })
 }
 
@@ -122,7 +122,7 @@ test "an order that was invoiced before shipments were recorded has gone out, an
     unshipped: List<(Int, Int)> = [(4, 110), (5, 100), (6, 20)]
     expect figures("shipped", order: 2) == [0, 0, 0] and to_pack(order: 2) == unshipped
     ship_the_rest(order: 2)
-    expect office().post("/orders/2/invoice", "").json_at("amount") == "385.00"
+    expect issue_invoice(order: 2).json_at("amount") == "385.00"
     expect office().delete("/shipments/1").status() == 204
     expect figures("shipped", order: 2) == [0, 0, 0] and to_pack(order: 2) == unshipped
   })
