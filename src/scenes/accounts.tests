@@ -4,9 +4,9 @@ import sql
 import tasks
 import server/scenarios { Reply, TestClient, anonymous }
 import ./helpers {
-  TokenLoss, add_person, booklet, came_through, conflict, english, finish, give_token, held_up,
-  listed_accounts, lose_token, new_token, office, place, programs, ship, shipment_of, with_order,
-  with_server, with_token,
+  TokenLoss, add_person, at_once, booklet, came_through, conflict, english, finish, give_token,
+  held_up, listed_accounts, lose_token, new_token, office, place, programs, ship, shipment_of,
+  statuses, with_order, with_server, with_token,
 }
 
 with helpers
@@ -278,11 +278,8 @@ test "a change isn't saved if its token is replaced or ended in the middle of it
 test "when two in the office end each other's tokens at once, just one of them keeps theirs" {
   with_server(() => {
     clerks = [add_person("olga", "office"), add_person("omar", "office")]
-    statuses = simulate(only: [], () => tasks.map_index(2, i => {
-      clerks[i].delete("/accounts/{3 - i}/token").status()
-    }))
-
-    outcome = (statuses, clerks.map(clerk => clerk.get("/accounts").status()))
+    replies = at_once(2, i => clerks[i].delete("/accounts/{3 - i}/token"))
+    outcome = (statuses(replies), clerks.map(clerk => clerk.get("/accounts").status()))
     expect outcome == ([204, 401], [200, 401]) or outcome == ([401, 204], [401, 200])
   })
 }

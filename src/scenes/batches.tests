@@ -1,9 +1,8 @@
 // Reporting a batch's good copies, and the reprints and shortages that follow.
-import tasks
 import server/scenarios { TestClient }
 import ./helpers {
-  add_person, conflict, correct, figures, finish, issue_invoice, office, programs, report,
-  ship_the_rest, take_back, with_order, with_printed_batch, with_printed_reprint,
+  add_person, at_once, conflict, correct, figures, finish, issue_invoice, office, programs, race,
+  report, ship_the_rest, statuses, take_back, with_order, with_printed_batch, with_printed_reprint,
 }
 
 with helpers
@@ -226,8 +225,7 @@ test "when two operators report one batch at once, one count stands and one repr
   with_order(programs, (ann, otto) => {
     operators = [otto, add_person("opal", "operator")]
     _ = report(otto, 1, "printed", 100)
-    replies =
-      simulate(only: [], () => tasks.map_index(2, i => report(operators[i], 1, "bound", 60 + i)))
+    replies = at_once(2, i => report(operators[i], 1, "bound", 60 + i))
     winner = replies.find_where(reply => reply.status() == 200) else panic("one is accepted")
     expect replies[1 - winner].text_at("code") == "already_bound"
 
@@ -239,9 +237,8 @@ test "when two operators report one batch at once, one count stands and one repr
 test "an order is complete when its last two batches finish at once" {
   with_order(programs, (ann, otto) => {
     for batch in [1, 2] { _ = report(otto, batch, "printed", 150) }
-    statuses =
-      simulate(only: [], () => tasks.map_index(2, i => report(otto, i + 1, "bound", 150).status()))
-    expect statuses == [200, 200]
+    replies = at_once(2, i => report(otto, i + 1, "bound", 150))
+    expect statuses(replies) == [200, 200]
     expect ann.get("/orders/1").text_at("status") == "complete"
   })
 }
@@ -250,12 +247,11 @@ test "a reprint that's printed just as a correction makes it needless is either 
   with_order(programs, (ann, otto) => {
     _ = finish(otto, 2, 50)
     _ = finish(otto, 1, 12)
-    statuses = simulate(only: [], () => tasks.map_index(2, i => {
-      if i == 0 { correct(1, printed: 125, bound: 120) } else { report(otto, 3, "printed", 135) }
-    })).map(reply => reply.status())
-
+    replies =
+      race(() => correct(1, printed: 125, bound: 120), () => report(otto, 3, "printed", 135))
     order = ann.get("/orders/1")
-    outcome = (statuses, order.text_at("versions.0.batches.1.stage"), order.text_at("status"))
+    outcome =
+      (statuses(replies), order.text_at("versions.0.batches.1.stage"), order.text_at("status"))
     expect outcome == ([200, 409], "withdrawn", "complete")
       or outcome == ([200, 200], "printed", "in_production")
   })
@@ -263,12 +259,10 @@ test "a reprint that's printed just as a correction makes it needless is either 
 
 test "of binding a batch and taking back its count, just one goes through" {
   with_printed_batch((ann, otto) => {
-    statuses = simulate(only: [], () => tasks.map_index(2, i => {
-      if i == 0 { take_back(office(), 1) } else { report(otto, 1, "bound", 120) }
-    })).map(reply => reply.status())
-
+    replies = race(() => take_back(office(), 1), () => report(otto, 1, "bound", 120))
     order = ann.get("/orders/1")
-    outcome = (statuses, order.text_at("versions.0.batches.0.stage"), order.text_at("status"))
+    outcome =
+      (statuses(replies), order.text_at("versions.0.batches.0.stage"), order.text_at("status"))
     expect outcome == ([200, 409], "waiting", "in_production")
       or outcome == ([409, 200], "bound", "complete")
   })
@@ -276,12 +270,9 @@ test "of binding a batch and taking back its count, just one goes through" {
 
 test "a reprint that's taken back just as a correction makes it needless is withdrawn" {
   with_printed_reprint((ann, otto) => {
-    statuses = simulate(only: [], () => tasks.map_index(2, i => {
-      if i == 0 { take_back(otto, 2) } else { correct(1, printed: 120, bound: 115) }
-    })).map(reply => reply.status())
-
+    replies = race(() => take_back(otto, 2), () => correct(1, printed: 120, bound: 115))
     order = ann.get("/orders/1")
-    expect statuses == [200, 200] and order.text_at("status") == "complete"
+    expect statuses(replies) == [200, 200] and order.text_at("status") == "complete"
     expect order.text_at("versions.0.batches.1.stage") == "withdrawn"
   })
 }

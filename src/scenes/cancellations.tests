@@ -1,9 +1,8 @@
 // Canceling an order, or one of its versions.
-import tasks
 import ./helpers {
-  cancel_version, conflict, correct, english, finish, issue_invoice, office, order_of_size, place,
-  programs, report, ship, take_back, to_chapel, to_hall, to_library, two_versions, with_order,
-  with_printed_batch, with_printed_reprint, with_stored_orders,
+  at_once, cancel_version, conflict, correct, english, finish, issue_invoice, office, order_of_size,
+  place, programs, race, report, ship, statuses, take_back, to_chapel, to_hall, to_library,
+  two_versions, with_order, with_printed_batch, with_printed_reprint, with_stored_orders,
 }
 
 with helpers
@@ -118,18 +117,15 @@ test "a canceled version's deliveries don't count toward its customer's limit" {
 
 test "of a cancellation and a report of printing, just one goes through" {
   with_order(programs, (_, otto) => {
-    statuses = simulate(only: [], () => tasks.map_index(2, i => {
-      if i == 0 { office().delete("/orders/1") } else { report(otto, 2, "printed", 60) }
-    })).map(reply => reply.status())
-
-    outcome = (statuses, otto.get("/batches").int_at("items.size"))
+    replies = race(() => office().delete("/orders/1"), () => report(otto, 2, "printed", 60))
+    outcome = (statuses(replies), otto.get("/batches").int_at("items.size"))
     expect outcome == ([204, 404], 0) or outcome == ([409, 200], 2)
   })
 }
 
 test "when both versions of an order are canceled at once, one of them stays" {
   with_order(two_versions, (ann, _) => {
-    replies = simulate(only: [], () => tasks.map_index(2, i => cancel_version(i + 1)))
+    replies = at_once(2, i => cancel_version(i + 1))
     winner = replies.find_where(reply => reply.status() == 204) else panic("one is canceled")
     expect conflict(replies[1 - winner]) == "last_version"
     expect ann.get("/orders/1").int_at("versions.0.batches.0.version_id") == 2 - winner
@@ -138,11 +134,8 @@ test "when both versions of an order are canceled at once, one of them stays" {
 
 test "of a version's cancellation and a report of its printing, just one goes through" {
   with_order(two_versions, (ann, otto) => {
-    statuses = simulate(only: [], () => tasks.map_index(2, i => {
-      if i == 0 { cancel_version(2) } else { report(otto, 2, "printed", 60) }
-    })).map(reply => reply.status())
-
-    outcome = (statuses, ann.get("/orders/1").int_at("versions.size"))
+    replies = race(() => cancel_version(2), () => report(otto, 2, "printed", 60))
+    outcome = (statuses(replies), ann.get("/orders/1").int_at("versions.size"))
     expect outcome == ([204, 404], 1) or outcome == ([409, 200], 2)
   })
 }
@@ -150,10 +143,7 @@ test "of a version's cancellation and a report of its printing, just one goes th
 test "an order is complete when one version is bound just as the other is canceled" {
   with_order(two_versions, (ann, otto) => {
     expect report(otto, 1, "printed", 250).status() == 200
-    statuses = simulate(only: [], () => tasks.map_index(2, i => {
-      if i == 0 { cancel_version(2) } else { report(otto, 1, "bound", 220) }
-    })).map(reply => reply.status())
-
-    expect statuses == [204, 200] and ann.get("/orders/1").text_at("status") == "complete"
+    replies = race(() => cancel_version(2), () => report(otto, 1, "bound", 220))
+    expect statuses(replies) == [204, 200] and ann.get("/orders/1").text_at("status") == "complete"
   })
 }

@@ -130,6 +130,8 @@ pub fn conflict(reply: Reply) -> Text {
   reply.text_at("code")
 }
 
+pub fn statuses(replies: [Reply]) -> List<Int> { replies.map(reply => Int(reply.status())) }
+
 // One field of each of an order's deliveries, in the order that they were listed.
 pub fn figures(field: Str, order: Int = 1, seen_by: TestClient = office()) -> List<Int> {
   shown = seen_by.get("/orders/{order}")
@@ -290,6 +292,17 @@ pub fn with_stored_orders(count: Int, addresses: Int, scene: fn(TestClient)) {
 }
 
 // ## Requests that overlap
+
+// Sends `count` requests together, and tries the test with the server's tasks in many orders.
+pub fn at_once(count: Int, request: concurrent fn(Int) -> Reply) -> List<Reply> {
+  simulate(only: [], () => tasks.map_index(count, request))
+}
+
+// The same, for two different requests.
+pub fn race(first: concurrent fn() -> Reply, second: concurrent fn() -> Reply) -> [Reply; 2] {
+  replies = at_once(2, i => if i == 0 { first() } else { second() })
+  [replies[0], replies[1]]
+}
 
 // Has `request` wait for `locks` in the middle of its transaction, until after `meanwhile` has run.
 pub fn held_up(

@@ -1,10 +1,10 @@
 // What an invoice charges, and when it can be issued.
-import tasks
 import server/scenarios { wait }
 import ./helpers {
   add_person, amount_charged, booklet, conflict, correct, english, figures, finish, held_up,
-  issue_invoice, office, place, programs, report, set_tolerance, ship, ship_the_rest, to_chapel,
-  to_hall, to_library, to_pack, two_versions, with_bound_order, with_order, with_server,
+  issue_invoice, office, place, programs, race, report, set_tolerance, ship, ship_the_rest,
+  statuses, to_chapel, to_hall, to_library, to_pack, two_versions, with_bound_order, with_order,
+  with_server,
 }
 
 with helpers
@@ -132,14 +132,16 @@ test "of an invoice and a correction that reopens the order, just one goes throu
   with_order(programs, (ann, otto) => {
     _ = finish(otto, 1, 120)
     _ = finish(otto, 2, 50)
-    statuses = simulate(only: [], () => tasks.map_index(2, i => {
-      if i == 1 { return correct(2, printed: 45, bound: 40) }
-      _ = ship(otto, [(1, 100), (2, 20), (3, 50)])
-      issue_invoice()
-    })).map(reply => reply.status())
+    replies = race(
+      () => {
+        _ = ship(otto, [(1, 100), (2, 20), (3, 50)])
+        issue_invoice()
+      },
+      () => correct(2, printed: 45, bound: 40),
+    )
 
     outcome = (
-      statuses,
+      statuses(replies),
       ann.get("/orders/1").text_at("status"),
       ann.get("/orders/1/invoice").json_at("amount"),
     )
@@ -152,11 +154,8 @@ test "an invoice that's issued as the tolerance changes is for the tolerance tha
   (shipped, over) = each((100, 0), (110, 20))
   with_bound_order(bound: 250, (ann, otto) => {
     expect ship(otto, [(to_hall, shipped), (to_chapel, shipped), (to_library, 20)]).status() == 201
-    statuses = simulate(only: [], () => tasks.map_index(2, i => {
-      if i == 0 { issue_invoice() } else { set_tolerance(over, under: 10) }
-    })).map(reply => reply.status())
-
-    outcome = (statuses, ann.get("/orders/1").int_at("over_percent"), amount_charged())
+    replies = race(() => issue_invoice(), () => set_tolerance(over, under: 10))
+    outcome = (statuses(replies), ann.get("/orders/1").int_at("over_percent"), amount_charged())
     if over == 0 {
       expect outcome == ([409, 200], 0, "370.00") or outcome == ([201, 200], 0, "370.00")
     } else {

@@ -1,9 +1,8 @@
 // Placing an order, and looking at it.
 import json
-import tasks
 import server/test_db
 import ./helpers {
-  add_person, conflict, correct, english, finish, office, order_of_size, place, programs,
+  add_person, at_once, conflict, correct, english, finish, office, order_of_size, place, programs,
   with_order, with_shop, with_stored_orders,
 }
 
@@ -105,7 +104,7 @@ test "orders that arrive together can't get past the limit on deliveries" {
   with_stored_orders(40, addresses: 499, ann => {
     // There's room for 40 more.
     expect conflict(place(ann, order_of_size(versions: 2, addresses: 21))) == "too_many_deliveries"
-    replies = simulate(only: [], () => tasks.map_index(2, _ => place(ann, order_of_size(1, 21))))
+    replies = at_once(2, _ => place(ann, order_of_size(1, 21)))
     winner = replies.find_where(reply => reply.status() == 201) else panic("one is accepted")
     expect conflict(replies[1 - winner]) == "too_many_deliveries"
     expect test_db.rows("select count(*) from delivery") == [["19981"]]
@@ -127,7 +126,7 @@ test "a customer who's already above the limit keeps their orders, and the limit
 test "orders that arrive together are each written once, whoever they're from" {
   with_order(programs, (ann, _) => {
     customers = [ann, add_person("bo", "customer"), ann]
-    replies = simulate(only: [], () => tasks.map_index(3, i => place(customers[i], programs)))
+    replies = at_once(3, i => place(customers[i], programs))
     expect replies.map(reply => reply.int_at("id")).sorted() == [2, 3, 4]
   })
 }
@@ -144,7 +143,7 @@ test "an order that's sent again under its key is placed once, even if a reply i
 test "two copies of an order under one key get one reply, and another order can't use that key" {
   with_order(programs, (ann, _) => {
     keyed = ann.with_header("idempotency-key", "second order")
-    replies = simulate(only: [], () => tasks.map_index(2, _ => place(keyed, programs)))
+    replies = at_once(2, _ => place(keyed, programs))
     for reply in replies { expect reply.body == `{"id":2,"quoted":335.00}` }
 
     var other = programs

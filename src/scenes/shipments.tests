@@ -1,10 +1,9 @@
 // Packing and shipping, and mending what was recorded.
-import tasks
 import server/scenarios { TestClient }
 import ./helpers {
-  add_person, amount_charged, conflict, correct, english, figures, finish, issue_invoice, office,
-  place, programs, replace_lines, report, ship, ship_the_rest, shipment_of, take_back, to_chapel,
-  to_hall, to_library, to_pack, two_versions, with_bound_order,
+  add_person, amount_charged, at_once, conflict, correct, english, figures, finish, issue_invoice,
+  office, place, programs, race, replace_lines, report, ship, ship_the_rest, shipment_of, statuses,
+  take_back, to_chapel, to_hall, to_library, to_pack, two_versions, with_bound_order,
 }
 
 with helpers
@@ -302,7 +301,7 @@ test "of ten shipments that each take most of a share, just one goes through" {
   set_time_limit(5m)
   with_bound_order((_, otto) => {
     expect ship(otto, [(to_library, 20)]).status() == 201
-    replies = simulate(only: [], () => tasks.map_index(10, _ => ship(otto, [(to_hall, 60)])))
+    replies = at_once(10, _ => ship(otto, [(to_hall, 60)]))
     refused = replies.filter(reply => reply.status() != 201)
     expect refused.size == 9 and refused.all(reply => conflict(reply) == "not_allotted")
     expect figures("shipped") == [60, 0, 20]
@@ -311,12 +310,9 @@ test "of ten shipments that each take most of a share, just one goes through" {
 
 test "of a shipment and a correction that takes some of its copies away, just one goes through" {
   with_bound_order((_, otto) => {
-    (shipped, corrected) = simulate(
-      only: [],
-      () => tasks.all(
-        () => ship(otto, [(to_hall, 110), (to_chapel, 100), (to_library, 20)]),
-        () => correct(1, printed: 250, bound: 215),
-      ),
+    [shipped, corrected] = race(
+      () => ship(otto, [(to_hall, 110), (to_chapel, 100), (to_library, 20)]),
+      () => correct(1, printed: 250, bound: 215),
     )
 
     if shipped.status() == 201 {
@@ -332,11 +328,8 @@ test "of a shipment and a correction that takes some of its copies away, just on
 test "of a flexible address's shipment and the removal of the exact one's, just one goes through" {
   with_bound_order((_, otto) => {
     expect ship(otto, [(to_library, 20)]).status() == 201
-    statuses = simulate(only: [], () => tasks.map_index(2, i => {
-      if i == 0 { ship(otto, [(to_chapel, 50)]) } else { office().delete("/shipments/1") }
-    })).map(reply => reply.status())
-
-    outcome = (statuses, figures("shipped"))
+    replies = race(() => ship(otto, [(to_chapel, 50)]), () => office().delete("/shipments/1"))
+    outcome = (statuses(replies), figures("shipped"))
     expect outcome == ([201, 409], [0, 50, 20]) or outcome == ([409, 204], [0, 0, 0])
   })
 }
@@ -344,41 +337,34 @@ test "of a flexible address's shipment and the removal of the exact one's, just 
 test "a shipment that's removed twice at once is taken off its totals once" {
   with_bound_order((_, otto) => {
     for _ in 0..2 { expect ship(otto, [(to_library, 10)]).status() == 201 }
-    statuses =
-      simulate(only: [], () => tasks.map_index(2, _ => office().delete("/shipments/1").status()))
-    expect statuses.sorted() == [204, 404] and figures("shipped") == [0, 0, 10]
+    replies = at_once(2, _ => office().delete("/shipments/1"))
+    expect statuses(replies).sorted() == [204, 404] and figures("shipped") == [0, 0, 10]
   })
 }
 
 test "when a shipment's lines are replaced twice at once, its totals are those of the lines that stand" {
   with_mistyped_shipment((ann, _) => {
-    statuses = simulate(only: [], () => tasks.map_index(2, i => {
-      replace_lines(lines_for(5 + i, 110, 20)).status()
-    }))
-
+    replies = at_once(2, i => replace_lines(lines_for(5 + i, 110, 20)))
     hall = ann.get("/orders/1/shipments").int_at("items.0.lines.0.copies")
-    expect statuses == [200, 200] and [5, 6].has(hall) and figures("shipped") == [hall, 110, 20]
+    expect statuses(replies) == [200, 200]
+      and [5, 6].has(hall)
+      and figures("shipped") == [hall, 110, 20]
   })
 }
 
 test "a shipment that's removed just as its lines are replaced leaves nothing shipped" {
   with_mistyped_shipment((_, _) => {
-    statuses = simulate(only: [], () => tasks.map_index(2, i => {
-      if i == 0 { replace_lines(lines_for(5, 110, 20)) } else { office().delete("/shipments/1") }
-    })).map(reply => reply.status())
-
-    expect statuses == [200, 204] or statuses == [404, 204]
+    replies =
+      race(() => replace_lines(lines_for(5, 110, 20)), () => office().delete("/shipments/1"))
+    expect statuses(replies) == [200, 204] or statuses(replies) == [404, 204]
     expect figures("shipped") == [0, 0, 0]
   })
 }
 
 test "of a replacement and a new shipment that want the same copies, just one goes through" {
   with_mistyped_shipment((_, otto) => {
-    statuses = simulate(only: [], () => tasks.map_index(2, i => {
-      if i == 0 { replace_lines(lines_for(80, 110, 20)) } else { ship(otto, [(to_hall, 40)]) }
-    })).map(reply => reply.status())
-
-    outcome = (statuses, figures("shipped"))
+    replies = race(() => replace_lines(lines_for(80, 110, 20)), () => ship(otto, [(to_hall, 40)]))
+    outcome = (statuses(replies), figures("shipped"))
     expect outcome == ([200, 409], [80, 110, 20]) or outcome == ([409, 201], [90, 110, 20])
   })
 }

@@ -1,11 +1,10 @@
 // Changing an order's tolerance.
 import json
-import tasks
 import server/scenarios { wait }
 import ./helpers {
-  amount_charged, conflict, correct, figures, finish, issue_invoice, office, place, report,
-  set_tolerance, ship, ship_the_rest, short_of, spare_copies, take_back, to_chapel, to_hall,
-  to_library, to_pack, two_versions, with_bound_order, with_order, with_printed_batch,
+  amount_charged, conflict, correct, figures, finish, issue_invoice, office, place, race, report,
+  set_tolerance, ship, ship_the_rest, short_of, spare_copies, statuses, take_back, to_chapel,
+  to_hall, to_library, to_pack, two_versions, with_bound_order, with_order, with_printed_batch,
 }
 import ./model
 
@@ -152,11 +151,9 @@ test "shipped copies stay where they went, even if a looser tolerance would spre
 
 test "when two tolerances arrive at once, every version has the one that stands" {
   with_bound_order(two_versions, bound: 190, (ann, _) => {
-    statuses = simulate(only: [], () => tasks.map_index(2, i => {
-      if i == 0 { set_tolerance(over: 20, under: 10) } else { set_tolerance(over: 10, under: 15) }
-    })).map(reply => reply.status())
-
-    expect statuses == [200, 200]
+    replies =
+      race(() => set_tolerance(over: 20, under: 10), () => set_tolerance(over: 10, under: 15))
+    expect statuses(replies) == [200, 200]
     order = json.decode<model.Order>(ann.get("/orders/1").body)
     for version in order.versions {
       hall = version.deliveries[0]
@@ -168,12 +165,9 @@ test "when two tolerances arrive at once, every version has the one that stands"
 
 test "of a shipment of overs and a tolerance that has no room for them, just one goes through" {
   with_bound_order((_, otto) => {
-    (shipped, changed) = simulate(
-      only: [],
-      () => tasks.all(
-        () => ship(otto, [(to_hall, 110), (to_library, 20)]),
-        () => set_tolerance(over: 0, under: 10),
-      ),
+    [shipped, changed] = race(
+      () => ship(otto, [(to_hall, 110), (to_library, 20)]),
+      () => set_tolerance(over: 0, under: 10),
     )
 
     if shipped.status() == 201 {
@@ -188,11 +182,8 @@ test "of a shipment of overs and a tolerance that has no room for them, just one
 
 test "a batch that's bound as the tolerance is loosened leaves no reprint waiting" {
   with_printed_batch((ann, otto) => {
-    statuses = simulate(only: [], () => tasks.map_index(2, i => {
-      if i == 0 { report(otto, 1, "bound", 105) } else { set_tolerance(over: 10, under: 15) }
-    })).map(reply => reply.status())
-
-    expect statuses == [200, 200] and figures("allotted") == [85, 20]
+    replies = race(() => report(otto, 1, "bound", 105), () => set_tolerance(over: 10, under: 15))
+    expect statuses(replies) == [200, 200] and figures("allotted") == [85, 20]
     expect ann.get("/orders/1").text_at("status") == "complete"
     expect otto.get("/batches").int_at("items.size") == 0
   })
