@@ -1,7 +1,7 @@
 // Generated and scripted runs of the whole service, beside the model.
 import ./helpers
 import ./model_driver {
-  Actions, DrawnDeliveries, DrawnDelivery, DrawnOrder, DrawnVersion, DrawnVersions,
+  Actions, DrawnDeliveries, DrawnDelivery, DrawnOrder, DrawnVersion, DrawnVersions, Few, ProductId,
   compare_with_model,
 }
 
@@ -15,13 +15,20 @@ test "orders, batches, shortages and invoices agree with a model" (
   compare_with_model(first, actions)
 }
 
+// ## Scripted runs
 // Generated runs seldom go through all of this.
+
+fn exact(ordered: Few) -> DrawnDelivery { DrawnDelivery { ordered, is_exact: true } }
+fn flexible(ordered: Few) -> DrawnDelivery { DrawnDelivery { ordered, is_exact: false } }
+
+// It has a version for each product, and allows 40% over and 15% under.
+fn anns_order(products: [ProductId], deliveries: DrawnDeliveries) -> DrawnOrder {
+  versions: DrawnVersions = products.map(product_id => DrawnVersion { product_id, deliveries })
+  DrawnOrder { is_anns: true, over: 40, under: 15, versions }
+}
+
 test "a run that corrects first batches and reprints at every stage agrees with the model" {
-  deliveries: DrawnDeliveries = [(30, false), (7, true), (19, false), (4, true)].map(
-    ((ordered, is_exact)) => DrawnDelivery { ordered, is_exact }
-  )
-  drawn: DrawnVersions = [2, 1].map(product_id => DrawnVersion { product_id, deliveries })
-  first = DrawnOrder { is_anns: true, over: 40, under: 15, versions: drawn }
+  first = anns_order(products: [2, 1], deliveries: [flexible(30), exact(7), flexible(19), exact(4)])
   compare_with_model(first, [
     :place(DrawnOrder { ..first, is_anns: false, over: 0, under: 60 }),
     :finish_open(:near(:exact, -1)),
@@ -46,10 +53,8 @@ test "a run that corrects first batches and reprints at every stage agrees with 
 }
 
 test "a run that takes back counts at every stage agrees with the model" {
-  deliveries: DrawnDeliveries =
-    [(30, false), (7, true)].map(((ordered, is_exact)) => DrawnDelivery { ordered, is_exact })
-  drawn: DrawnVersions = [2, 1].map(product_id => DrawnVersion { product_id, deliveries })
-  compare_with_model(DrawnOrder { is_anns: true, over: 40, under: 15, versions: drawn }, [
+  first = anns_order(products: [2, 1], deliveries: [flexible(30), exact(7)])
+  compare_with_model(first, [
     :take_back(0),
     :print_open(:just(40)),
     :take_back(1),
@@ -74,11 +79,8 @@ test "a run that takes back counts at every stage agrees with the model" {
 }
 
 test "a run that ships and removes shipments at every stage agrees with the model" {
-  deliveries: DrawnDeliveries = [(30, false), (19, false), (7, true), (4, true)].map(
-    ((ordered, is_exact)) => DrawnDelivery { ordered, is_exact }
-  )
-  drawn: DrawnVersions = [2, 1].map(product_id => DrawnVersion { product_id, deliveries })
-  compare_with_model(DrawnOrder { is_anns: true, over: 40, under: 15, versions: drawn }, [
+  first = anns_order(products: [2, 1], deliveries: [flexible(30), flexible(19), exact(7), exact(4)])
+  compare_with_model(first, [
     :finish_open(:near(:most, 2)),
     :ship(0, exact: :half, flexible: [:all]),
     :ship(0, exact: :half, flexible: [:half, :one_too_many]),
@@ -104,11 +106,8 @@ test "a run that ships and removes shipments at every stage agrees with the mode
 }
 
 test "a run that changes the tolerance at every stage agrees with the model" {
-  deliveries: DrawnDeliveries = [(30, false), (19, false), (7, true), (1, false)].map(
-    ((ordered, is_exact)) => DrawnDelivery { ordered, is_exact }
-  )
-  drawn: DrawnVersions = [2, 1].map(product_id => DrawnVersion { product_id, deliveries })
-  first = DrawnOrder { is_anns: true, over: 40, under: 15, versions: drawn }
+  first =
+    anns_order(products: [2, 1], deliveries: [flexible(30), flexible(19), exact(7), flexible(1)])
   compare_with_model(first, [
     :place(DrawnOrder { ..first, is_anns: false }),
     :set_tolerance(0, 100, 99),  // The first batches keep their sizes.
@@ -134,10 +133,7 @@ test "a run that changes the tolerance at every stage agrees with the model" {
 }
 
 test "a run that cancels versions at every stage agrees with the model" {
-  deliveries: DrawnDeliveries =
-    [(30, false), (7, true)].map(((ordered, is_exact)) => DrawnDelivery { ordered, is_exact })
-  drawn: DrawnVersions = [2, 1, 3].map(product_id => DrawnVersion { product_id, deliveries })
-  first = DrawnOrder { is_anns: true, over: 40, under: 15, versions: drawn }
+  first = anns_order(products: [2, 1, 3], deliveries: [flexible(30), exact(7)])
   compare_with_model(first, [
     :place(DrawnOrder { ..first, is_anns: false }),
     :cancel_version(order: 1, version: 1),
@@ -161,11 +157,9 @@ test "a run that cancels versions at every stage agrees with the model" {
 }
 
 test "a run that mends shipments at every stage agrees with the model" {
-  deliveries: DrawnDeliveries = [(30, false), (19, false), (7, true), (4, false)].map(
-    ((ordered, is_exact)) => DrawnDelivery { ordered, is_exact }
-  )
-  drawn: DrawnVersions = [2, 1].map(product_id => DrawnVersion { product_id, deliveries })
-  compare_with_model(DrawnOrder { is_anns: true, over: 40, under: 15, versions: drawn }, [
+  first =
+    anns_order(products: [2, 1], deliveries: [flexible(30), flexible(19), exact(7), flexible(4)])
+  compare_with_model(first, [
     :finish_open(:near(:most, 2)),
     :ship_unevenly(0),
     :correct(0, :near(:least, 0)),  // The overs that were shipped leave the first address short.
