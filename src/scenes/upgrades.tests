@@ -10,6 +10,21 @@ import ./helpers {
 
 with helpers
 
+// How many of the migrations each had. The last two are the same release.
+table Release               | migrations: Size {
+  first                     | 15
+  before_one_token_each     | 25
+  before_token_issuers      | 26
+  before_shipments          | 32
+  before_invoices_waited    | 45
+  before_tokens_were_traced | 45
+}
+
+// `inserts` are the rows that the release saved.
+fn upgrading_from(release: Release, inserts: [Sql], scene: fn()) {
+  with_database(database.Migrations.steps[..release.migrations], inserts, scene)
+}
+
 // ## Tokens
 
 test "a token that an earlier release stored for the first account stops working" {
@@ -17,8 +32,7 @@ test "a token that an earlier release stored for the first account stops working
     "insert into account (name, role) values ('olga', 'office')",
     "update account set token_hash = sha256(convert_to('the stored token of ' || name, 'utf8'))",
   ]
-  second_release = database.Migrations.steps[..25]
-  with_database(second_release, inserts, () => {
+  upgrading_from(:before_one_token_each, inserts, () => {
     expect with_token("admin", "the stored token of admin").get("/orders").status() == 401
     expect with_token("olga", "the stored token of olga").get("/orders").status() == 200
     expect refusal_of("update account set token_hash = 'x' where id = 1").contains("one_token_each")
@@ -29,8 +43,7 @@ test "a token from before issuers were recorded still works, and is listed witho
   inserts: List<Sql> = [
     "insert into account (name, role, token_hash) values ('olga', 'office', sha256('her old stored token'))",
   ]
-  third_release = database.Migrations.steps[..26]
-  with_database(third_release, inserts, () => {
+  upgrading_from(:before_token_issuers, inserts, () => {
     expect with_token("olga", "her old stored token").get("/accounts").json_at("items.1")
       == `{"id":2,"name":"olga","role":"office","has_token":true}`
   })
@@ -45,8 +58,7 @@ test "a token from an earlier release came through just its issuer, if it has on
         ('opal', 'office', sha256('another stored token'), 3)
       """,
   ]
-  sixth_release = database.Migrations.steps[..45]
-  with_database(sixth_release, inserts, () => {
+  upgrading_from(:before_tokens_were_traced, inserts, () => {
     expect came_through(2) is none and came_through(3) == [2] and came_through(4) == [3]
     _ = give_token(with_token("omar", "his old stored token"), 4)
     expect came_through(4) == [2, 3]
@@ -71,8 +83,7 @@ test "an order from the first release can be finished under the later rules" {
       values (1, 0, 'Library', true, 3, 3, 3)
       """,
   ]
-  first_release = database.Migrations.steps[..15]
-  with_database(first_release, inserts, () => {
+  upgrading_from(:first, inserts, () => {
     expect finish(office(), 1, 2).int_at("next_batch.planned") == 1
     _ = finish(office(), 2, 1)
     ship_the_rest()
@@ -109,8 +120,7 @@ fn with_older_orders(scene: fn()) {
       insert into invoice (order_id, customer_id, quoted, adjustment, amount) values (1, 1, 370, 15, 385)
       """,
   ]
-  fourth_release = database.Migrations.steps[..32]
-  with_database(fourth_release, inserts, scene)
+  upgrading_from(:before_shipments, inserts, scene)
 }
 
 test "an order that was invoiced before shipments were recorded has gone out, and no other has" {
@@ -166,8 +176,7 @@ test "an order that an earlier release invoiced before shipping keeps its invoic
       update print_order set status = 'invoiced'
       """,
   ]
-  sixth_release = database.Migrations.steps[..45]
-  with_database(sixth_release, inserts, () => {
+  upgrading_from(:before_invoices_waited, inserts, () => {
     issued = office().get("/orders/1/invoice")
     expect issued.json_at("amount") == "400.00" and conflict(issue_invoice()) == "already_invoiced"
     expect to_pack() == [(to_hall, 110), (to_chapel, 110), (to_library, 20)]
