@@ -20,6 +20,25 @@ pub fn with_database(migrations: [db.Step], inserts: [Sql], scene: fn()) {
 
 pub fn with_server(scene: fn()) { with_database(database.Migrations.steps, [], scene) }
 
+// Writes straight to the scene's database, and fails if that refuses.
+pub fn store(statement: sql.Statement) {
+  with db.Pool = db.new_pool(), db.Db = test_db.of_scene() {
+    db.transaction(tx => tx.execute(statement))
+  }
+}
+
+// The whole name of the rule or constraint that refuses the write, or none if it's saved.
+pub fn rule_broken_by(statement: sql.Statement) -> Text? {
+  store(statement) catch e {
+    // This ends in "it broke the rule NAME" or "(violates NAME)".
+    detail = "{e.detail()}"
+    (_, name) = detail.trim_suffix(")").cut_last(' ')
+    return name
+  }
+
+  none
+}
+
 // ## People and their tokens
 
 pub fn with_token(name: Str, token: Str) -> TestClient {
@@ -273,7 +292,7 @@ pub fn with_bound_order(
 // each.
 pub fn with_stored_orders(count: Int, addresses: Int, scene: fn(TestClient)) {
   with_shop((customer, _) => {
-    outcome = refusal_of("""
+    store("""
       with orders as (
         insert into print_order (customer_id, title, over_percent, under_percent)
         select 2, 'Thesis', 0, 0 from generate_series(1, {count}) returning id
@@ -286,7 +305,6 @@ pub fn with_stored_orders(count: Int, addresses: Int, scene: fn(TestClient)) {
       )
       insert into batch (version_id, is_reprint, planned) select id, false, {addresses} from versions
       """)
-    expect outcome == "accepted"
     scene(customer)
   })
 }
@@ -333,14 +351,4 @@ fn hold(locks: [sql.Statement], time: Duration) {
       _ = tasks.sleep(time)
     })
   }
-}
-
-// ## Writes that go around the routes
-
-pub fn refusal_of(statement: sql.Statement) -> Text {
-  with db.Pool = db.new_pool(), db.Db = test_db.of_scene() {
-    db.transaction(tx => tx.execute(statement)) catch e { return "{e.detail()}" }
-  }
-
-  "accepted"
 }

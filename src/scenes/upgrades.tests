@@ -3,7 +3,7 @@ import sql
 import server/db { Schema }
 import ../database
 import ./helpers {
-  came_through, conflict, figures, finish, give_token, issue_invoice, office, refusal_of,
+  came_through, conflict, figures, finish, give_token, issue_invoice, office, rule_broken_by,
   set_tolerance, ship, ship_the_rest, to_chapel, to_hall, to_library, to_pack, with_database,
   with_token,
 }
@@ -35,7 +35,7 @@ test "a token that an earlier release stored for the first account stops working
   upgrading_from(:before_one_token_each, inserts, () => {
     expect with_token("admin", "the stored token of admin").get("/orders").status() == 401
     expect with_token("olga", "the stored token of olga").get("/orders").status() == 200
-    expect refusal_of("update account set token_hash = 'x' where id = 1").contains("one_token_each")
+    expect rule_broken_by("update account set token_hash = 'x' where id = 1") == "one_token_each"
   })
 }
 
