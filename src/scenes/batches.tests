@@ -1,8 +1,9 @@
 // Reporting a batch's good copies, and the reprints and shortages that follow.
 import server/scenarios { TestClient }
 import ./helpers {
-  add_person, at_once, conflict, correct, figures, finish, issue_invoice, office, programs, race,
-  report, ship_the_rest, statuses, take_back, with_order, with_printed_batch, with_printed_reprint,
+  add_person, amount_charged, at_once, conflict, correct, english, figures, finish, issue_invoice,
+  office, programs, race, report, ship_the_rest, short_of, statuses, take_back, to_chapel, to_hall,
+  to_library, to_pack, with_bound_order, with_order, with_printed_batch, with_printed_reprint,
 }
 
 with helpers
@@ -61,6 +62,17 @@ test "a shortage is reprinted, however many extras the other version has" {
     expect finish(otto, 4, 13).int_at("short") == 0
     expect figures("allotted", seen_by: ann) == [102, 20, 55]
     expect ann.get("/orders/1").text_at("status") == "complete"
+  })
+}
+
+test "an address that's listed twice has two shares" {
+  var listed_twice = english
+  listed_twice.versions[0].deliveries[0].address = "Library"
+  with_order(listed_twice, (_, otto) => {
+    expect report(otto, 1, "printed", 150).int_at("planned") == 150
+    expect report(otto, 1, "bound", 125).status() == 200
+    expect figures("allotted") == [105, 20] and to_pack() == [(1, 105), (2, 20)]
+    expect amount_charged() == "227.50"
   })
 }
 
@@ -161,6 +173,23 @@ test "a lower count reopens a complete order, but not an invoiced one" {
     for good in [0, 10, 500] {
       expect correct(3, printed: good + 5, bound: good).text_at("code") == "already_invoiced"
     }
+  })
+}
+
+test "once a batch that was bound by mistake is corrected to nothing, the real run is a free reprint" {
+  with_bound_order(bound: 250, (ann, otto) => {
+    corrected = correct(1, printed: 0, bound: 0)
+    expect corrected.int_at("short") == 200
+    expect corrected.json_at("next_batch")
+      == `{"id":2,"version_id":1,"is_reprint":true,"stage":"waiting","planned":275}`
+    expect short_of() == [(to_hall, 90), (to_chapel, 90), (to_library, 20)]
+    expect office().get("/shortages?awaits_reprint=true").int_at("items.size") == 3
+    expect amount_charged() == "40.00"
+
+    expect report(otto, 2, "printed", 250).status() == 200
+    expect report(otto, 2, "bound", 220).status() == 200
+    expect amount_charged() == "370.00"
+    expect ann.get("/orders/1/invoice").int_at("lines.0.free_reprints") == 1
   })
 }
 

@@ -1,8 +1,9 @@
 // Canceling an order, or one of its versions.
 import ./helpers {
-  at_once, cancel_version, conflict, correct, english, finish, issue_invoice, office, order_of_size,
-  place, programs, race, report, ship, statuses, take_back, to_chapel, to_hall, to_library,
-  two_versions, with_order, with_printed_batch, with_printed_reprint, with_stored_orders,
+  at_once, cancel_version, conflict, correct, english, figures, finish, issue_invoice, office,
+  order_of_size, place, programs, race, replace_lines, report, ship, statuses, take_back, to_chapel,
+  to_hall, to_library, two_versions, with_order, with_printed_batch, with_printed_reprint,
+  with_shop, with_stored_orders,
 }
 
 with helpers
@@ -113,7 +114,23 @@ test "a canceled version's deliveries don't count toward its customer's limit" {
   })
 }
 
-// ## Races
+test "nothing can be shipped to a canceled version's deliveries" {
+  with_order(two_versions, (_, otto) => {
+    expect report(otto, 1, "printed", 250).status() == 200
+    expect report(otto, 1, "bound", 220).status() == 200
+    expect ship(otto, [(to_hall, 100), (to_chapel, 100), (to_library, 20)]).status() == 201
+    expect cancel_version(2).status() == 204
+
+    lines = [(to_library + 3, 1)]
+    for refused in [ship(otto, lines), replace_lines(lines)] {
+      expect refused.status() == 400 and refused.text_at("code") == "unknown_delivery"
+    }
+
+    expect figures("shipped") == [100, 100, 20]
+  })
+}
+
+// ## Races and retries
 
 test "of a cancellation and a report of printing, just one goes through" {
   with_order(programs, (_, otto) => {
@@ -145,5 +162,19 @@ test "an order is complete when one version is bound just as the other is cancel
     expect report(otto, 1, "printed", 250).status() == 200
     replies = race(() => cancel_version(2), () => report(otto, 1, "bound", 220))
     expect statuses(replies) == [204, 200] and ann.get("/orders/1").text_at("status") == "complete"
+  })
+}
+
+test "a late retry of an order gets its first quote, and doesn't bring back a canceled version" {
+  with_shop((ann, _) => {
+    keyed = ann.with_header("idempotency-key", "first order")
+    expect place(keyed, two_versions).body == `{"id":1,"quoted":740.00}`
+    expect cancel_version(2).status() == 204
+
+    retried = place(keyed, two_versions)
+    expect retried.status() == 201 and retried.body == `{"id":1,"quoted":740.00}`
+    expect ann.get("/orders").int_at("items.size") == 1
+    expect ann.get("/orders/1").int_at("versions.size") == 1
+    expect ann.get("/orders/1/invoice").json_at("quoted") == "370.00"
   })
 }

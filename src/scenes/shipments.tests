@@ -2,8 +2,9 @@
 import server/scenarios { TestClient }
 import ./helpers {
   add_person, amount_charged, at_once, conflict, correct, english, figures, finish, issue_invoice,
-  office, place, programs, race, replace_lines, report, ship, ship_the_rest, shipment_of, statuses,
-  take_back, to_chapel, to_hall, to_library, to_pack, two_versions, with_bound_order,
+  office, place, programs, race, replace_lines, report, ship, ship_the_rest, shipment_of,
+  spare_copies, statuses, take_back, to_chapel, to_hall, to_library, to_pack, two_versions,
+  with_bound_order,
 }
 
 with helpers
@@ -76,6 +77,16 @@ test "a correction leaves shipped copies where they went, and an address that's 
     expect issue_invoice().json_at("amount") == "389.50"
     expect ann.get("/orders/1/invoice").int_at("lines.0.free_reprints") == 1
     expect conflict(correct(1, printed: 250, bound: 0)) == "already_invoiced"
+  })
+}
+
+test "a correction can take away the spares, but no copy that's been shipped" {
+  with_bound_order(bound: 250, (_, otto) => {
+    expect ship(otto, [(to_hall, 110), (to_chapel, 110), (to_library, 20)]).status() == 201
+    expect correct(1, printed: 250, bound: 240).status() == 200
+    expect amount_charged() == "400.00" and spare_copies() == 0
+    expect conflict(correct(1, printed: 250, bound: 239)) == "already_shipped"
+    expect issue_invoice().json_at("amount") == "400.00"
   })
 }
 
@@ -292,6 +303,24 @@ test "a shipment that's moved to another version settles the one that it leaves"
     order = ann.get("/orders/1")
     expect order.text_at("versions.0.batches.1.stage") == "withdrawn"
     expect order.text_at("status") == "complete"
+  })
+}
+
+test "a reprint that's been printed stays open when a shipment's new lines make it needless" {
+  with_bound_order(bound: 250, (ann, otto) => {
+    expect ship(otto, [(to_chapel, 110), (to_library, 20)]).status() == 201
+    expect correct(1, printed: 250, bound: 215).int_at("next_batch.planned") == 19
+    expect figures("allotted") == [85, 110, 20]
+    expect report(otto, 2, "printed", 19).status() == 200
+
+    expect replace_lines([(to_chapel, 100), (to_library, 20)]).status() == 200
+    expect figures("allotted") == [95, 100, 20] and amount_charged() == "362.50"
+    order = ann.get("/orders/1")
+    expect order.text_at("versions.0.batches.1.stage") == "printed"
+    expect order.text_at("status") == "in_production"
+
+    expect take_back(otto, 2).text_at("stage") == "withdrawn"
+    expect ann.get("/orders/1").text_at("status") == "complete"
   })
 }
 
