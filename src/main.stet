@@ -13,6 +13,7 @@ import server/tables
 import ./access { Bearer, Role }
 import ./accounts
 import ./batches
+import ./cancellations
 import ./database
 import ./invoices
 import ./ordering
@@ -51,6 +52,7 @@ fn add_routes(edit router: http.Router<Bearer>) {
   accounts.add_routes(edit router)
   products.add_routes(edit router)
   ordering.add_routes(edit router)
+  cancellations.add_routes(edit router)
   orders.add_routes(edit router)
   revisions.add_routes(edit router)
   batches.add_routes(edit router)

@@ -1,4 +1,4 @@
-// A customer places an order, and the office can cancel it, or one of its versions.
+// A customer places an order.
 import error
 import json { Json }
 import sql { Row }
@@ -9,18 +9,15 @@ import server/idempotency_sql
 import server/row
 import server/slots
 import server/verbs { Verbs }
-import ./access { Bearer, Customer, Office, Product, Scope }
+import ./access { Bearer, Customer, Product, Scope }
 import ./billing { Money, Prices }
 import ./names { Address, Name }
 import ./production { Needs }
-import ./settlement
 import ./tolerance { Need, OverPercent, Quantity, Tolerance, UnderPercent }
-import ./versions { Version }
+import ./versions
 
 pub fn add_routes(edit router: http.Router<Bearer>) {
   router.with(http.Options { max_body: 4 << 20 }, large => large.write("POST /orders", place))
-  router.change("DELETE /orders/:id", cancel)
-  router.change("DELETE /versions/:id", cancel_version)
 }
 
 data NewDelivery is Json { address: Address, ordered: Quantity, is_exact: Bool }
@@ -155,68 +152,4 @@ fn add_version(
 fn find_product(edit tx: Tx, id: Int) -> Product {
   tx.find<Product>(access.products(), id)
     else fail error.bad_request("That product isn't on the price list.", code: "unknown_product")
-}
-
-fn cancel(office: Office, edit tx: Tx, id: Int) {
-  // No good copy is thrown away with an order.
-  claim if succeeds {
-    any versions.of_order(_, _, order_id) returned found {
-      order_id == id and every version in found {
-        any Version.batches(made_for, _, _) returned made {
-          made_for.id == version.id and every batch in made { (batch.printed else 0) == 0 }
-        }
-      }
-    }
-  }
-
-  scope = office.scope()
-  canceled = versions.of_order(edit tx, scope, id)
-  for at, version in canceled {
-    invariant every done in canceled[..at] {
-      any Version.batches(made_for, _, _) returned made {
-        made_for.id == done.id and every batch in made { (batch.printed else 0) == 0 }
-      }
-    }
-
-    if is_printed(edit tx, scope, version) {
-      fail error.conflict("Some of that order has been printed.", code: "already_printed")
-    }
-
-    delete_version(edit tx, scope, version)
-  }
-
-  tx.must_change("delete from {scope.orders()} where id = {id}")
-}
-
-fn cancel_version(office: Office, edit tx: Tx, id: Int) {
-  // No good copy is thrown away with a version.
-  claim if succeeds { delete_version returned _ }
-  claim before delete_version(_, _, deleted) {
-    any Version.batches(made_for, _, _) returned made {
-      made_for.id == deleted.id and every batch in made { (batch.printed else 0) == 0 }
-    }
-  }
-
-  scope = office.scope()
-  version = error.found(tx.find<Version>(scope.versions(), id))
-  if is_printed(edit tx, scope, version) {
-    fail error.conflict("Some of that version has been printed.", code: "already_printed")
-  }
-
-  if versions.lock_by_order(edit tx, scope, version.order_id).size == 1 {
-    fail error.conflict("That's the order's only version.", code: "last_version")
-  }
-
-  delete_version(edit tx, scope, version)
-  settlement.update_status(edit tx, scope, version.order_id)
-}
-
-fn is_printed(edit tx: Tx, scope: Scope, version: Version) -> Bool {
-  version.batches(edit tx, scope).any(batch => batch.printed is some(good) and good > 0)
-}
-
-fn delete_version(edit tx: Tx, scope: Scope, version: Version) {
-  tx.execute("delete from {scope.batches()} where version_id = {version.id}")
-  tx.execute("delete from {scope.deliveries()} where version_id = {version.id}")
-  tx.execute("delete from {scope.versions()} where id = {version.id}")
 }
