@@ -16,13 +16,13 @@ import ./batches
 import ./cancellations
 import ./database
 import ./invoices
-import ./ordering
-import ./orders
+import ./new_orders
+import ./order_views
 import ./packing
 import ./products
-import ./revisions
 import ./shipments
 import ./shortages
+import ./tolerance_changes
 
 // Orders are only reached through a scope. So are their versions, deliveries, batches, shipments
 // and invoices, whose rows can only be had from their orders'.
@@ -51,10 +51,10 @@ claim before db.Tx.save inside db.change { access.confirm_token returned _ }
 fn add_routes(edit router: http.Router<Bearer>) {
   accounts.add_routes(edit router)
   products.add_routes(edit router)
-  ordering.add_routes(edit router)
+  new_orders.add_routes(edit router)
   cancellations.add_routes(edit router)
-  orders.add_routes(edit router)
-  revisions.add_routes(edit router)
+  order_views.add_routes(edit router)
+  tolerance_changes.add_routes(edit router)
   batches.add_routes(edit router)
   shortages.add_routes(edit router)
   packing.add_routes(edit router)

@@ -11,7 +11,7 @@ import server/verbs { Verbs }
 import ./access { Bearer, Office, Operator, Scope }
 import ./orders { Order }
 import ./settlement
-import ./shipping { Change }
+import ./shipment_checks { Change }
 import ./versions { Version }
 
 pub fn add_routes(edit router: http.Router<Bearer>) {
@@ -116,7 +116,7 @@ fn lock_and_check(edit tx: Tx, scope: Scope, order_id: Int, change: Change) -> L
     fail error.bad_request("A delivery isn't in that order.", code: "unknown_delivery")
   }
 
-  match shipping.refusal(touched, change) {
+  match shipment_checks.refusal(touched, change) {
     none => locked
     some(:not_allotted) =>
       fail error.conflict("That's more than an address is allotted.", code: "not_allotted")

@@ -4,7 +4,8 @@ import server/db { NoNote, Tx }
 import server/http { Noted }
 import server/verbs { Verbs }
 import ./access { Bearer, Office, Scope }
-import ./orders { Order, OrderView }
+import ./order_views { OrderView }
+import ./orders { Order }
 import ./settlement
 import ./tolerance { Need, Tolerance }
 import ./versions { Version }
@@ -20,7 +21,7 @@ fn put_tolerance(office: Office, edit tx: Tx, id: Int, terms: Tolerance) -> Note
 }
 
 fn show_changed(office: Office, edit tx: Tx, id: Int) -> OrderView? {
-  orders.find_view(edit tx, office.scope(), id)
+  order_views.find_view(edit tx, office.scope(), id)
 }
 
 fn change_tolerance(edit tx: Tx, scope: Scope, id: Int, terms: Tolerance) {
