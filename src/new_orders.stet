@@ -32,9 +32,6 @@ data NewOrder is Json {
   versions: NewVersions,
 }
 
-const max_in_production = 500
-const max_deliveries = 20_000
-
 data Placed is Json { id: Int, quoted: Money }
 
 // Any two new orders conflict, since both add to the end of each index and read it back. So they
@@ -59,12 +56,24 @@ fn add_order(edit tx: Tx, customer: Customer, new: NewOrder) -> Placed {
     }
   }
 
-  // Operators tell an order's versions apart by name.
+  check_version_names(new)
+  check_limits(edit tx, customer.scope, new)
+  save_order(edit tx, customer, new)
+}
+
+// Operators tell an order's versions apart by name.
+fn check_version_names(new: NewOrder) {
   if Set.of(new.versions.map(version => unicode.name_key(version.name))).size < new.versions.size {
     fail error.bad_request("Two versions have the same name.", code: "duplicate_version")
   }
+}
 
-  (scope, customer_id) = (customer.scope, customer.caller.id.account)
+// ## What a customer may have in production
+
+const max_in_production = 500
+const max_deliveries = 20_000
+
+fn check_limits(edit tx: Tx, scope: Scope, new: NewOrder) {
   in_production =
     tx.one<Int>("select count(*) from {scope.orders()} where status = 'in_production'")
   if row.required(in_production) >= max_in_production {
@@ -78,18 +87,6 @@ fn add_order(edit tx: Tx, customer: Customer, new: NewOrder) -> Placed {
       code: "too_many_deliveries",
     )
   }
-
-  added = tx.execute_one<Int>("""
-    insert into {scope.orders()} (customer_id, title, over_percent, under_percent)
-    values ({customer_id}, {new.title}, {new.over_percent}, {new.under_percent})
-    returning id
-    """)
-  id = row.required(added)
-
-  terms = Tolerance { over_percent: new.over_percent, under_percent: new.under_percent }
-  var quoted: Money = 0
-  for version in new.versions { quoted += add_version(edit tx, scope, id, terms, version) }
-  Placed { id, quoted }
 }
 
 // A version's positions run from 0, so the last one gives its size. Counting the rows would hold up
@@ -103,6 +100,23 @@ fn deliveries_in_production(edit tx: Tx, scope: Scope) -> Int {
     where print_order.status = 'in_production'
     """)
   row.required(count)
+}
+
+// ## Saving the order
+
+fn save_order(edit tx: Tx, customer: Customer, new: NewOrder) -> Placed {
+  (scope, customer_id) = (customer.scope, customer.caller.id.account)
+  added = tx.execute_one<Int>("""
+    insert into {scope.orders()} (customer_id, title, over_percent, under_percent)
+    values ({customer_id}, {new.title}, {new.over_percent}, {new.under_percent})
+    returning id
+    """)
+  id = row.required(added)
+
+  terms = Tolerance { over_percent: new.over_percent, under_percent: new.under_percent }
+  var quoted: Money = 0
+  for version in new.versions { quoted += add_version(edit tx, scope, id, terms, version) }
+  Placed { id, quoted }
 }
 
 data DeliveryRow is Row { position: Int, address: Text, need: Need }
