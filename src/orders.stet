@@ -1,7 +1,9 @@
 // An order, as it's stored.
 import error
+import format { Flat }
 import json { Json }
 import sql { Row }
+import ./tolerance { Tolerance }
 
 pub type Status = in_production | complete | invoiced
 pub Status is Json
@@ -12,8 +14,7 @@ pub data Order is Json, Row {
   customer_id: Int,
   title: Text,
   status: Status,
-  over_percent: Int,
-  under_percent: Int,
+  tolerance: Flat<Tolerance>,
   placed_at: Moment,
 }
 

@@ -10,7 +10,7 @@ pub type OverPercent = Int where 0 <= it <= 100
 // At 100, an address that got nothing would count as filled.
 pub type UnderPercent = Int where 0 <= it <= 99
 
-pub data Tolerance is Json { over_percent: OverPercent, under_percent: UnderPercent }
+pub data Tolerance is Json, Row { over_percent: OverPercent, under_percent: UnderPercent }
 
 // What one address needs of one version. It's short with fewer than `least` copies, and won't take
 // more than `most`. It keeps the copies that it's been `shipped`, whatever the others need.

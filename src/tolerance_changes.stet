@@ -1,5 +1,6 @@
 // The office changes an order's tolerance to what it has agreed with the customer.
 import error
+import format { Flat }
 import server/db { NoNote, Tx }
 import server/http { Noted }
 import server/verbs { Verbs }
@@ -27,11 +28,10 @@ fn show_changed(office: Office, edit tx: Tx, id: Int) -> OrderView? {
 fn change_tolerance(edit tx: Tx, scope: Scope, id: Int, terms: Tolerance) {
   order = error.found(tx.find<Order>(scope.orders(), id))
   if order.status == :invoiced { fail orders.already_invoiced() }
-  changed = Order { ..order, over_percent: terms.over_percent, under_percent: terms.under_percent }
-  if changed == order { return }
+  if order.tolerance.value == terms { return }
 
   locked = versions.lock_by_order(edit tx, scope, id)
-  tx.save(scope.orders(), order, changed)
+  tx.save(scope.orders(), order, Order { ..order, tolerance: Flat(terms) })
   for version in locked {
     save_limits(edit tx, scope, version, revised_needs(edit tx, scope, version, terms))
     _ = settlement.settle(edit tx, scope, version)

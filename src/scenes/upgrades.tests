@@ -69,25 +69,39 @@ test "a token from an earlier release came through just its issuer, if it has on
 
 // ## Orders
 
+// Gives order 1 a version whose first batch is waiting.
+const three_exact_theses: Sql = """
+  with added as (
+    insert into version (order_id, name, product, setup_price, copy_price, waste_percent)
+    values (1, 'Final', 'Thesis', 30, 10, 0)
+  ), queued as (
+    insert into batch (version_id, is_reprint, planned) values (1, false, 3)
+  )
+  insert into delivery (version_id, position, address, is_exact, least, ordered, most)
+  values (1, 0, 'Library', true, 3, 3, 3)
+  """
+
 test "an order from the first release can be finished under the later rules" {
   inserts: List<Sql> = [
     "insert into print_order (customer_id, title, over_percent, under_percent) values (1, 'Thesis', 0, 0)",
-    """
-      with added as (
-        insert into version (order_id, name, product, setup_price, copy_price, waste_percent)
-        values (1, 'Final', 'Thesis', 30, 10, 0)
-      ), queued as (
-        insert into batch (version_id, is_reprint, planned) values (1, false, 3)
-      )
-      insert into delivery (version_id, position, address, is_exact, least, ordered, most)
-      values (1, 0, 'Library', true, 3, 3, 3)
-      """,
+    three_exact_theses,
   ]
   upgrading_from(:first, inserts, () => {
     expect finish(office(), 1, 2).int_at("next_batch.planned") == 1
     _ = finish(office(), 2, 1)
     ship_the_rest()
     expect issue_invoice().json_at("amount") == "60.00"
+  })
+}
+
+test "an order from the first release can be read with the widest tolerance that it allowed" {
+  inserts: List<Sql> = [
+    "insert into print_order (customer_id, title, over_percent, under_percent) values (1, 'Thesis', 100, 99)",
+    three_exact_theses,
+  ]
+  upgrading_from(:first, inserts, () => {
+    order = office().get("/orders/1")
+    expect order.int_at("over_percent") == 100 and order.int_at("under_percent") == 99
   })
 }
 
