@@ -9,7 +9,7 @@ import server/owned
 import server/row
 import server/verbs { Verbs }
 import ./access { Bearer, Office, Operator, Scope }
-import ./orders { Order }
+import ./orders
 import ./settlement { Standing }
 import ./tolerance { Copies }
 import ./versions { Batch }
@@ -81,7 +81,8 @@ fn report_bound(operator: Operator, edit tx: Tx, id: Int, report: Report) -> Sta
   printed =
     batch.printed else fail error.conflict("Report the printed copies first.", code: "not_printed")
   if batch.bound is some(bound) and bound != report.good { fail already_bound() }
-  finish(edit tx, scope, batch, Counts { printed, bound: report.good })
+  save_counts(edit tx, scope, batch, Counts { printed, bound: report.good })
+  settlement.settle(edit tx, scope, versions.lock_by_batch(edit tx, scope, batch))
 }
 
 data Counts is Json { printed: Copies, bound: Copies }
@@ -95,9 +96,9 @@ fn correct(office: Office, edit tx: Tx, id: Int, counts: Counts) -> Standing {
   }
 
   version = versions.lock_by_batch(edit tx, scope, batch)
-  order = row.required(tx.find<Order>(scope.orders(), version.order_id))
-  if order.status == :invoiced { fail orders.already_invoiced() }
-  finish(edit tx, scope, batch, counts)
+  _ = orders.find_uninvoiced(edit tx, scope, version.order_id)
+  save_counts(edit tx, scope, batch, counts)
+  settlement.settle(edit tx, scope, version)
 }
 
 fn find_batch(edit tx: Tx, scope: Scope, id: Int) -> Batch {
@@ -109,14 +110,13 @@ fn find_batch(edit tx: Tx, scope: Scope, id: Int) -> Batch {
   batch
 }
 
-fn finish(edit tx: Tx, scope: Scope, batch: Batch, counts: Counts) -> Standing {
+fn save_counts(edit tx: Tx, scope: Scope, batch: Batch, counts: Counts) {
   if counts.bound > counts.printed {
     fail error.conflict("That's more copies than were printed.", code: "more_than_printed")
   }
 
   finished = Batch { ..batch, stage: :bound, printed: counts.printed, bound: counts.bound }
   tx.save(scope.batches(), batch, finished)
-  settlement.settle(edit tx, scope, versions.lock_by_batch(edit tx, scope, batch))
 }
 
 fn already_bound() -> error.Error {

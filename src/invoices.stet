@@ -52,11 +52,9 @@ fn show_invoice(reader: InvoiceReader, edit tx: Tx, id: Int) -> Invoice {
 
 fn issue(office: Office, edit tx: Tx, id: Int) -> Created<Summary> {
   scope = office.scope()
-  order = error.found(tx.find<Order>(scope.orders(), id))
-  match order.status {
-    :in_production => fail error.conflict("That order isn't complete.", code: "not_complete")
-    :invoiced => fail orders.already_invoiced()
-    :complete => {}
+  order = orders.find_uninvoiced(edit tx, scope, id)
+  if order.status != :complete {
+    fail error.conflict("That order isn't complete.", code: "not_complete")
   }
 
   // An invoice is final, and miscounts turn up during packing.

@@ -3,6 +3,8 @@ import error
 import format { Flat }
 import json { Json }
 import sql { Row }
+import server/db { Tx }
+import ./access { Scope }
 import ./tolerance { Tolerance }
 
 pub type Status = in_production | complete | invoiced
@@ -18,6 +20,12 @@ pub data Order is Json, Row {
   placed_at: Moment,
 }
 
-pub fn already_invoiced() -> error.Error {
-  error.conflict("That order's invoice has been issued.", code: "already_invoiced")
+// For a change that's refused once the order has been invoiced.
+pub fn find_uninvoiced(edit tx: Tx, scope: Scope, id: Int) -> Order {
+  order = error.found(tx.find<Order>(scope.orders(), id))
+  if order.status == :invoiced {
+    fail error.conflict("That order's invoice has been issued.", code: "already_invoiced")
+  }
+
+  order
 }

@@ -26,8 +26,7 @@ fn show_changed(office: Office, edit tx: Tx, id: Int) -> OrderView? {
 }
 
 fn change_tolerance(edit tx: Tx, scope: Scope, id: Int, terms: Tolerance) {
-  order = error.found(tx.find<Order>(scope.orders(), id))
-  if order.status == :invoiced { fail orders.already_invoiced() }
+  order = orders.find_uninvoiced(edit tx, scope, id)
   if order.tolerance.value == terms { return }
 
   locked = versions.lock_by_order(edit tx, scope, id)
