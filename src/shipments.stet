@@ -67,36 +67,36 @@ fn record(operator: Operator, edit tx: Tx, id: Int, new: NewShipment) -> Created
   Created(add_lines(edit tx, scope, row.required(added), new.lines))
 }
 
-// Nothing is settled until the new lines are in, so the copies that they keep can't be given away.
 fn replace_shipment(office: Office, edit tx: Tx, id: Int, new: NewShipment) -> Shipment {
   scope = office.scope()
+  replaced = replace_lines(edit tx, scope, id, new.lines)
+
+  // This changes nothing, but sets off `lock_caller`, which doesn't watch the lines.
+  tx.execute("update {scope.shipments()} set shipped_at = shipped_at where id = {id}")
+  replaced
+}
+
+fn remove(office: Office, edit tx: Tx, id: Int) {
+  scope = office.scope()
+  _ = replace_lines(edit tx, scope, id, [])
+  tx.execute("delete from {scope.shipments()} where id = {id}")
+}
+
+// This may move copies between addresses but keeps their total, so it's safe after invoicing.
+fn replace_lines(edit tx: Tx, scope: Scope, id: Int, lines: [Line]) -> Shipment {
   heading = error.found(tx.find<Heading>(scope.shipments(), id))
-  var change = adding(new.lines)
+  var change = adding(lines)
   for line in lines_of(edit tx, scope, id) {
     change.get_or_insert(line.delivery_id, 0) -= line.copies
   }
 
   touched = lock_and_check(edit tx, scope, heading.order_id, change)
-
-  // This changes nothing, but sets off `lock_caller`, which doesn't watch the lines.
-  tx.execute("update {scope.shipments()} set shipped_at = shipped_at where id = {id}")
-
   tx.execute("delete from {scope.shipment_lines()} where shipment_id = {id}")
-  replaced = add_lines(edit tx, scope, heading, new.lines)
+  replaced = add_lines(edit tx, scope, heading, lines)
+
+  // Nothing is settled until the new lines are in, or the copies they keep could be given away.
   for version in touched { _ = settlement.settle(edit tx, scope, version) }
   replaced
-}
-
-// This frees copies for the other addresses but keeps their total, so it's safe after invoicing.
-fn remove(office: Office, edit tx: Tx, id: Int) {
-  scope = office.scope()
-  heading = error.found(tx.find<Heading>(scope.shipments(), id))
-  change: Change = Map.of(lines_of(edit tx, scope, id), line => (line.delivery_id, -line.copies))
-  touched = lock_and_check(edit tx, scope, heading.order_id, change)
-
-  tx.execute("delete from {scope.shipment_lines()} where shipment_id = {id}")
-  tx.execute("delete from {scope.shipments()} where id = {id}")
-  for version in touched { _ = settlement.settle(edit tx, scope, version) }
 }
 
 fn adding(lines: [Line]) -> Change {
