@@ -23,7 +23,9 @@ pub data Version is Row {
 // What one address needs of a version, and its share of the copies so far.
 pub data Delivery is Json, Row { id: Int, address: Text, need: Flat<Need>, allotted: Copies }
 
-// A reprint is withdrawn if a corrected count shows that it isn't needed.
+// A waiting reprint is withdrawn when its version is settled and no address is short. That may
+// follow a correction, a change of tolerance, a shipment that's replaced or removed, or taking back
+// the reprint's own count.
 pub type Stage = waiting | printed | bound | withdrawn
 pub Stage is Json
 pub Stage is Row
@@ -41,8 +43,10 @@ pub data Batch is Json, Row {
 
 pub fn Batch.is_open(self) -> Bool { @stage is :waiting | :printed }
 
-// A report, a shipment, a removal and a change of tolerance each write a version's deliveries in
-// their own order. So they lock the version first, by a `lock_by_` function, or could deadlock.
+// Changes write a version's deliveries in different orders, so each locks the version first, by a
+// `lock_by_` function, or they could deadlock. That goes for binding a batch, correcting or taking
+// back its count, recording, replacing or removing a shipment, changing the tolerance and canceling
+// the version.
 pub fn lock_by_batch(edit tx: Tx, scope: Scope, batch: Batch) -> Version {
   row.required(tx.find_for_update<Version>(scope.versions(), batch.version_id))
 }
