@@ -28,9 +28,7 @@ pub fn next_batch(good: Copies, needs: Needs, waste: WastePercent) -> Copies? {
   // It's the smallest batch that makes up the order after the expected waste.
   claim if result is some(planned) {
     missing = needs.sum(need => max(need.ordered, need.shipped)) - good
-    planned >= 1
-      and planned * (100 - waste) >= missing * 100
-      and (planned - 1) * (100 - waste) < missing * 100
+    planned >= 1 and just_covers(planned, missing, waste)
   }
 
   if shortfall(good, needs) == 0 { return none }

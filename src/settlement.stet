@@ -13,37 +13,31 @@ import ./versions { Batch, Version }
 // Where a version stands. `short` is how many copies its addresses lack of the least they accept.
 pub data Standing is Json { good: Copies, short: Int, next_batch: Batch? }
 
+// The version's own batches and deliveries have been read, and any reprint that's `wanted` just
+// covers what they show to be missing.
+spec fn is_sized_for(version: Version, wanted: Copies?) -> Bool {
+  any Version.batches(made_for, _, _) returned made {
+    any Version.deliveries(sent_for, _, _) returned sent {
+      missing = sent.sum(to => max(to.need.value.ordered, to.need.value.shipped))
+        - made.sum(batch => batch.bound else 0)
+      made_for.id == version.id
+        and sent_for.id == version.id
+        and if wanted is some(planned) {
+          production.just_covers(planned, missing, version.waste_percent)
+        }
+    }
+  }
+}
+
 // It works everything out afresh, so calling it again changes nothing.
 pub fn settle(edit tx: Tx, scope: Scope, version: Version) -> Standing {
   // The database checks whether a reprint is due, but not its size.
   claim before versions.raise_batch(_, _, version_id, planned, is_reprint) {
-    any Version.batches(made_for, _, _) returned made {
-      any Version.deliveries(sent_for, _, _) returned sent {
-        missing = sent.sum(to => max(to.need.value.ordered, to.need.value.shipped))
-          - made.sum(batch => batch.bound else 0)
-        version_id == version.id
-          and made_for.id == version.id
-          and sent_for.id == version.id
-          and is_reprint
-          and production.just_covers(planned, missing, version.waste_percent)
-      }
-    }
+    version_id == version.id and is_reprint and is_sized_for(version, planned)
   }
 
   // A reprint that's resized gets the size that a new one would.
-  claim before replan(_, _, _, wanted) {
-    any Version.batches(made_for, _, _) returned made {
-      any Version.deliveries(sent_for, _, _) returned sent {
-        missing = sent.sum(to => max(to.need.value.ordered, to.need.value.shipped))
-          - made.sum(batch => batch.bound else 0)
-        made_for.id == version.id
-          and sent_for.id == version.id
-          and if wanted is some(planned) {
-            production.just_covers(planned, missing, version.waste_percent)
-          }
-      }
-    }
-  }
+  claim before replan(_, _, _, wanted) { is_sized_for(version, wanted) }
 
   needs = versions.needs_of(version.deliveries(edit tx, scope))
   batches = version.batches(edit tx, scope)
