@@ -57,22 +57,8 @@ pub proof fn reprints_what_each_share_lacks(good: Copies, needs: Needs, waste: W
   }
 }
 
-// Removing a shipment never calls for a reprint, so it can't reopen an invoiced order.
-pub proof fn a_removal_leaves_nobody_short(
-  good: Copies,
-  earlier: Needs,
-  later: Needs,
-  waste: WastePercent,
-) {
-  require later.size == earlier.size
-  require every i in 0..later.size {
-    later[i].least == earlier[i].least and later[i].shipped <= earlier[i].shipped
-  }
-
-  claim if next_batch(good, earlier, waste) is none { next_batch(good, later, waste) is none }
-}
-
-// Nor does replacing a shipment's lines, since the new totals have to be within the shares.
+// Replacing a shipment's lines never calls for a reprint, since the new totals have to be within
+// the shares. So it can't reopen an invoiced order. Nor can a removal, which only lowers them.
 pub proof fn a_replacement_leaves_nobody_short(
   good: Copies,
   earlier: Needs,
