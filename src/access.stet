@@ -55,7 +55,7 @@ pub fn confirm_token(edit tx: Tx, caller: SignedIn<Bearer>) {
   hash = caller.id.token_hash else return
   own = Accounts.readable(caller.owner())
 
-  // This also names the account for `lock_caller` in database.stet, which runs at the commit.
+  // This also names the account for `lock_caller` in migrations.stet, which runs at the commit.
   confirmed = tx.one<Text>(
     "select set_config('shop.caller', id::text, true) from {own} where token_hash = {hash}"
   )

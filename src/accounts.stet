@@ -26,7 +26,7 @@ data Account is Json, Row {
   role: Role,
   has_token: Bool,
   token_issued_by: Int?,
-  token_came_through: List<Int>?,  // `trace_token` in database.stet keeps this.
+  token_came_through: List<Int>?,  // `trace_token` in migrations.stet keeps this.
 }
 
 fn list_accounts(office: Office, paging: owned.Wanted<100>) -> Page<Account> {

@@ -1,6 +1,7 @@
 // A print shop's service, which shares finished batches among an order's addresses, raises reprints
 // and adjusts invoices. Any number of copies can share the database. NOTES.md has the rules that
-// must always hold, database.stet has the tables, and access.stet says who may do what.
+// must always hold, database.stet has those that the database keeps, migrations.stet has the
+// tables, and access.stet says who may do what.
 
 import cores
 import keys
