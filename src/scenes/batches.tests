@@ -1,10 +1,12 @@
 // Reporting a batch's good copies, and the reprints and shortages that follow.
+import json
 import server/scenarios { TestClient }
 import ./helpers {
   add_person, amount_charged, at_once, conflict, correct, english, figures, finish, issue_invoice,
   office, programs, race, report, ship_the_rest, short_of, statuses, take_back, to_chapel, to_hall,
   to_library, to_pack, with_bound_order, with_order, with_printed_batch, with_printed_reprint,
 }
+import ./model
 
 with helpers
 
@@ -258,8 +260,9 @@ test "when two operators report one batch at once, one count stands and one repr
     winner = replies.find_where(reply => reply.status() == 200) else panic("one is accepted")
     expect replies[1 - winner].text_at("code") == "already_bound"
 
-    expect figures("allotted", seen_by: ann) == [40 + winner, 20, 0]
-    expect ann.get("/orders/1").int_at("versions.0.batches.size") == 2
+    order = json.decode<model.Order>(ann.get("/orders/1").body)
+    expect order.deliveries().map(to => to.allotted) == [40 + winner, 20, 0]
+    expect order.versions[0].batches.size == 2
   })
 }
 
@@ -314,7 +317,8 @@ test "whatever fails, a report that's sent again is counted once" {
     if first.end is :status(200) { expect figures("allotted", seen_by: ann) == [40, 20, 0] }
 
     expect report(otto, 1, "bound", 60).int_at("next_batch.planned") == 75
-    expect figures("allotted", seen_by: ann) == [40, 20, 0]
-    expect ann.get("/orders/1").int_at("versions.0.batches.size") == 2
+    order = json.decode<model.Order>(ann.get("/orders/1").body)
+    expect order.deliveries().map(to => to.allotted) == [40, 20, 0]
+    expect order.versions[0].batches.size == 2
   })
 }
